@@ -1,0 +1,11 @@
+// Counts and money. The spec limits neither, so arithmetic that outgrows an Int fails.
+
+pub type Count = Int where it >= 0
+pub type Money = Decimal(2)
+pub type Price = Money where it >= 0
+
+pub data TooLarge {}
+
+pub TooLarge is Shown {
+  fn text(self) -> Text { "the order's counts or prices are too large to work with" }
+}
