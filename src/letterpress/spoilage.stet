@@ -1,7 +1,7 @@
 // How many sheets the press wastes, and how many to start with because of that.
 import ./amounts { Count, TooLarge }
 
-type Hundredths = Decimal(2)
+pub type Hundredths = Decimal(2)
 
 // At 100%, no number of sheets would be enough.
 pub type Percent = Hundredths where 0 <= it < 100

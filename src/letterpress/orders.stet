@@ -1,0 +1,73 @@
+// An approved order as the studio supplies it: the wording, the layouts and the work completed.
+import json { Json }
+import ./amounts { Count, Price }
+import ./spoilage { Spoilage }
+
+// Phrases, cards, layouts, stacks and inks all go by names that the studio chooses.
+pub data Order {
+  // The text of each phrase, such as "venue". Any number of cards may print a phrase.
+  wording: Map<Text, Text>,
+  cards: Map<Text, Card>,
+  layouts: Map<Text, Layout>,
+  press: Press,
+  work: Work = Work {},
+}
+
+pub Order is Json
+
+pub data Card { ordered: Count, lines: List<Line> }
+
+// One place on a card, where a phrase is printed in an ink.
+pub data Line { phrase: Text, ink: Text }
+
+pub type Copies = Int where it >= 1
+
+// The cards that share a sheet, and how many copies of each are cut from it.
+pub data Layout { cards: Map<Text, Copies>, plate_price: Price, sheet_price: Price }
+
+// A setup puts one plate on the press, and an impression is one pass of one sheet.
+pub data Press { setup_price: Price, impression_price: Price, spoilage: Spoilage }
+
+// A plate prints all that one layout has in one ink.
+pub data Plate { layout: Text, ink: Text }
+
+pub data Work {
+  // The plates that have been made, and are correct.
+  plates: List<Plate> = [],
+  // The plates that an earlier change spoiled, and that haven't been remade yet.
+  spoiled_plates: List<Plate> = [],
+  stacks: Map<Text, Stack> = Map(),
+  // How many of each card are printed, cut and correct. These are no longer part of any stack.
+  finished: Map<Text, Count> = Map(),
+}
+
+// Good, uncut sheets of one layout that have all been through the same passes.
+pub data Stack {
+  layout: Text,
+  sheets: Count,
+  printed: List<Text>,
+  // The cards on these sheets that an earlier change spoiled.
+  spoiled_cards: List<Text> = [],
+}
+
+// Returns what a line puts on the plate for an ink. A line with no text needs no plate.
+internal fn Order.text_in(self, line: Line, ink: Str) -> Str? {
+  text = @wording[line.phrase]
+  if line.ink == ink and not text.is_empty() { text } else { none }
+}
+
+internal fn Order.card_uses(self, card: Str, ink: Str) -> Bool {
+  @cards[card].lines.any(line => @text_in(line, ink) is not none)
+}
+
+// Returns the inks that a card needs, in the order of its lines.
+internal fn Order.card_inks(self, card: Str) -> List<Text> {
+  var inks = List<Text>()
+  for line in @cards[card].lines {
+    if @text_in(line, line.ink) is not none { inks.push_unique(line.ink) }
+  }
+
+  inks
+}
+
+internal fn Work.finished_count(self, card: Str) -> Count { @finished.get(card) else 0 }

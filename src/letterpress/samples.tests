@@ -1,0 +1,64 @@
+// One wedding's order at several stages, for the other tests to start from.
+import ./orders { Card, Layout, Line, Order, Plate, Press, Stack }
+import ./spoilage { Spoilage }
+
+pub fn card_of(ordered: Size, lines: [(Str, Str)]) -> Card {
+  Card { ordered, lines: lines.map(((phrase, ink)) => Line { phrase, ink }) }
+}
+
+pub fn layout_of(cards: [(Str, Int)]) -> Layout {
+  var layout = Layout { cards: Map(), plate_price: 60, sheet_price: 2 }
+  for (card, copies) in cards { layout.cards[card] = copies }
+  layout
+}
+
+pub fn plate_of(layout: Str, ink: Str) -> Plate { Plate { layout, ink } }
+
+// Invitations and reply cards share a sheet, and menus have their own. Nothing has been made yet.
+pub fn approved() -> Order {
+  Order {
+    wording: Map.of_pairs([
+      ("names", "Zoé & Sam"),
+      ("venue", "The Old Mill"),
+      ("rsvp", "Kindly reply"),
+      ("dinner", "Trout"),
+    ]),
+    cards: Map.of_pairs([
+      ("invitation", card_of(100, [("names", "gold"), ("venue", "navy")])),
+      ("reply", card_of(100, [("rsvp", "navy")])),
+      ("menu", card_of(120, [("names", "gold"), ("dinner", "navy")])),
+    ]),
+    layouts: Map.of_pairs([
+      ("suite", layout_of([("invitation", 2), ("reply", 2)])),
+      ("menus", layout_of([("menu", 4)])),
+    ]),
+    press: Press {
+      setup_price: 40,
+      impression_price: 0.5,
+      spoilage: Spoilage { setup_sheets: 5, percent: 0 },
+    },
+  }
+}
+
+pub fn plated() -> Order {
+  var order = approved()
+  for layout in ["suite", "menus"] {
+    for ink in ["gold", "navy"] { order.work.plates.push(plate_of(layout, ink)) }
+  }
+
+  order
+}
+
+// The menus are finished, and the shared sheets have had one of their two passes.
+pub fn half_printed(ink: Str) -> Order {
+  var order = plated()
+  order.work.stacks["rack"] = Stack { layout: "suite", sheets: 55, printed: [ink] }
+  order.work.finished["menu"] = 120
+  order
+}
+
+pub fn completed() -> Order {
+  var order = plated()
+  for name, card in order.cards { order.work.finished[name] = card.ordered }
+  order
+}
