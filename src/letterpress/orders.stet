@@ -53,7 +53,7 @@ pub data Stack {
 // Returns what a line puts on the plate for an ink. A line with no text needs no plate.
 internal fn Order.text_in(self, line: Line, ink: Str) -> Str? {
   text = @wording[line.phrase]
-  if line.ink == ink and not text.is_empty() { text } else { none }
+  if line.ink == ink and not text.is_blank() { text } else { none }
 }
 
 internal fn Order.card_uses(self, card: Str, ink: Str) -> Bool {
@@ -68,6 +68,11 @@ internal fn Order.card_inks(self, card: Str) -> List<Text> {
   }
 
   inks
+}
+
+// Returns the ink of every line, with repeats.
+internal fn Order.named_inks(self) -> List<Text> {
+  @cards.values().flat_map(card => card.lines.map(line => line.ink))
 }
 
 internal fn Work.finished_count(self, card: Str) -> Count { @finished.get(card) else 0 }

@@ -1,4 +1,5 @@
 // One wedding's order at several stages, for the other tests to start from.
+import ./changes { Change, Recolor, Reword }
 import ./orders { Card, Layout, Line, Order, Plate, Press, Stack }
 import ./spoilage { Spoilage }
 
@@ -13,6 +14,16 @@ pub fn layout_of(cards: [(Str, Int)]) -> Layout {
 }
 
 pub fn plate_of(layout: Str, ink: Str) -> Plate { Plate { layout, ink } }
+
+pub fn reword(phrase: Str, text: Str) -> Change { :reword(Reword { phrase, text }) }
+
+pub fn recolor_ink(from: Str, to: Str) -> Change { :recolor(Recolor { from, to }) }
+
+pub fn recolor_line(card: Str, phrase: Str, to: Str) -> Change {
+  :recolor(Recolor { card, phrase, to })
+}
+
+pub fn new_venue() -> Change { reword("venue", "Harbor House") }
 
 // Invitations and reply cards share a sheet, and menus have their own. Nothing has been made yet.
 pub fn approved() -> Order {

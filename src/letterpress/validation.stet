@@ -36,7 +36,7 @@ pub OrderError is Shown {
 
 pub fn validate(order: Order) fails OrderError {
   validate_design(order)
-  validate_inks(order.cards.values().flat_map(card => card.lines.map(line => line.ink)))
+  validate_inks(order.named_inks())
   made = plates_ever_made(order)
 
   // Printed work has to have its plates listed, or an unchanged plate would be charged as new.
