@@ -34,8 +34,8 @@ pub data Plate { layout: Text, ink: Text }
 pub data Work {
   // The plates that have been made, and are correct.
   plates: List<Plate> = [],
-  // The plates that an earlier change spoiled, and that haven't been remade yet.
-  spoiled_plates: List<Plate> = [],
+  // The plates that an earlier change spoiled or gave to another ink, and that haven't been remade.
+  retired_plates: List<Plate> = [],
   stacks: Map<Text, Stack> = Map(),
   // How many of each card are printed, cut and correct. These are no longer part of any stack.
   finished: Map<Text, Count> = Map(),
@@ -56,10 +56,6 @@ internal fn Order.text_in(self, line: Line, ink: Str) -> Str? {
   if line.ink == ink and not text.is_blank() { text } else { none }
 }
 
-internal fn Order.card_uses(self, card: Str, ink: Str) -> Bool {
-  @cards[card].lines.any(line => @text_in(line, ink) is not none)
-}
-
 // Returns the inks that a card needs, in the order of its lines.
 internal fn Order.card_inks(self, card: Str) -> List<Text> {
   var inks = List<Text>()
@@ -68,6 +64,11 @@ internal fn Order.card_inks(self, card: Str) -> List<Text> {
   }
 
   inks
+}
+
+// Returns the inks that a layout needs a plate for.
+internal fn Order.layout_inks(self, layout: Str) -> Set<Text> {
+  Set.of(@layouts[layout].cards.keys().flat_map(card => @card_inks(card)))
 }
 
 // Returns the ink of every line, with repeats.

@@ -77,15 +77,13 @@ internal fn validate_inks(inks: [Text]) fails OrderError {
 
 fn plates_ever_made(order: Order) -> Set<Plate> fails OrderError {
   var made = Set<Plate>()
-  for plate in order.work.plates + order.work.spoiled_plates {
+  for plate in order.work.plates + order.work.retired_plates {
     if not order.layouts.has(plate.layout) { fail :unknown_layout(plate.layout) }
     if not made.add(plate) { fail :plate_listed_twice(plate) }
   }
 
   for plate in order.work.plates {
-    if not order.layouts[plate.layout].cards.any((card, _) => order.card_uses(card, plate.ink)) {
-      fail :plate_prints_nothing(plate)
-    }
+    if not order.layout_inks(plate.layout).has(plate.ink) { fail :plate_prints_nothing(plate) }
   }
 
   made

@@ -31,7 +31,7 @@ test "a plate belongs to a layout and is listed once" {
     == "there is no layout 'maps'"
   expect refusal(plated(), order => order.work.plates.push(plate_of("suite", "red")))
     == "layout 'suite' has nothing for a 'red' plate"
-  expect refusal(plated(), order => order.work.spoiled_plates.push(plate_of("suite", "navy")))
+  expect refusal(plated(), order => order.work.retired_plates.push(plate_of("suite", "navy")))
     == "the 'navy' plate of 'suite' is listed twice"
 }
 

@@ -1,0 +1,159 @@
+// Decides which of the completed work is still good after a change. It compares the design before
+// with the design after, so it doesn't matter how many changes led from one to the other.
+import ./amounts { Count }
+import ./changes { Change, redesign }
+import ./orders { Line, Order, Plate, Stack, Work }
+import ./terms { plate_serves, right_so_far, same_card, same_image }
+import ./validation { validate }
+
+// Returns the order as it stands once the changes are accepted, before any more work is done.
+pub fn revise(order: Order, changes: [Change]) -> Order {
+  claim if succeeds { carries_over(order, result, result.work) }
+
+  validate(order)
+  design = redesign(order, changes)
+  Order { ..design, work: surviving_work(order, design) }
+}
+
+// `work` keeps all of the earlier work that is right for the new design, and nothing else.
+pub spec fn carries_over(before: Order, after: Order, work: Work) -> Bool {
+  keeps_unchanged_plates(before, after, work.plates)
+    and has_no_outdated_plate(before, after, work.plates)
+    and keeps_correct_stacks(before, after, work.stacks)
+    and keeps_correct_cards(before, after, work.finished)
+}
+
+spec fn keeps_correct_cards(before: Order, after: Order, finished: Map<Text, Count>) -> Bool {
+  every card: Text {
+    finished.get(card)
+      == if same_card(before, after, card) { before.work.finished.get(card) } else { none }
+  }
+}
+
+spec fn keeps_unchanged_plates(before: Order, after: Order, plates: [Plate]) -> Bool {
+  every plate in before.work.plates {
+    if plate_serves(before, plate, after, plate.ink) { plates.has(plate) }
+  }
+}
+
+spec fn has_no_outdated_plate(before: Order, after: Order, plates: [Plate]) -> Bool {
+  every plate in plates {
+    any made in before.work.plates {
+      made.layout == plate.layout and plate_serves(before, made, after, plate.ink)
+    }
+  }
+}
+
+spec fn keeps_correct_stacks(before: Order, after: Order, stacks: Map<Text, Stack>) -> Bool {
+  (every name, _ in before.work.stacks { stacks.has(name) }) and every name, stack in stacks {
+    before.work.stacks.get(name) is some(was) and is_marked_up(before, was, after, stack)
+  }
+}
+
+spec fn is_marked_up(before: Order, was: Stack, after: Order, now: Stack) -> Bool {
+  layout = before.layouts.get(was.layout) else return false
+  now.layout == was.layout
+    and now.sheets == was.sheets
+    and now.printed == was.printed
+    and every card, _ in layout.cards {
+      now.spoiled_cards.has(card) != right_so_far(before, was, after, card)
+    }
+}
+
+fn surviving_work(before: Order, after: Order) -> Work {
+  claim carries_over(before, after, result)
+
+  var plates = List<Plate>()
+  for at, plate in before.work.plates {
+    invariant has_no_outdated_plate(before, after, plates)
+    invariant every done in before.work.plates[..at] {
+      if plate_serves(before, done, after, done.ink) { plates.has(done) }
+    }
+
+    if ink_served(before, plate, after) is some(ink) { plates.push(Plate { ..plate, ink }) }
+  }
+
+  ever_made = before.work.retired_plates + before.work.plates
+  Work {
+    plates,
+    retired_plates: ever_made.filter(plate => not plates.has(plate)),
+    stacks: surviving_stacks(before, after),
+    finished: surviving_cards(before, after),
+  }
+}
+
+// Returns the ink that a plate can print in the new design, or none if the plate is spoiled. A
+// plate has no color of its own, so that needn't be the ink that it was made for.
+internal fn ink_served(before: Order, plate: Plate, after: Order) -> Text? {
+  claim if result is some(ink) { plate_serves(before, plate, after, ink) }
+  claim if plate_serves(before, plate, after, plate.ink) { result == plate.ink }
+
+  if has_image(before, plate, after, plate.ink) { return plate.ink }
+  for ink in after.layout_inks(plate.layout) {
+    if has_image(before, plate, after, ink) { return ink }
+  }
+
+  none
+}
+
+fn has_image(before: Order, plate: Plate, after: Order, ink: Text) -> Bool {
+  claim result == plate_serves(before, plate, after, ink)
+
+  before.layouts[plate.layout].cards.all(
+    (card, _) => is_same_image(before, plate.ink, after, ink, card)
+  )
+}
+
+fn surviving_cards(before: Order, after: Order) -> Map<Text, Count> {
+  claim keeps_correct_cards(before, after, result)
+
+  var finished = Map<Text, Count>()
+  for card, count in before.work.finished {
+    if is_same_card(before, after, card) { finished[card] = count }
+  }
+
+  finished
+}
+
+fn surviving_stacks(before: Order, after: Order) -> Map<Text, Stack> {
+  claim keeps_correct_stacks(before, after, result)
+
+  var stacks = Map<Text, Stack>()
+  for name, stack in before.work.stacks { stacks[name] = mark_up(before, stack, after) }
+  stacks
+}
+
+// A wrong pass spoils only the cards that it's wrong for, and not their neighbors on the sheet.
+fn mark_up(before: Order, stack: Stack, after: Order) -> Stack {
+  claim is_marked_up(before, stack, after, result)
+
+  spoiled_cards = before.layouts[stack.layout].cards.keys().filter(card => {
+    stack.spoiled_cards.has(card)
+      or stack.printed.any(ink => not is_same_image(before, ink, after, ink, card))
+  })
+
+  Stack { ..stack, spoiled_cards }
+}
+
+fn is_same_image(before: Order, ink: Text, after: Order, new_ink: Text, card: Text) -> Bool {
+  claim result == same_image(before, ink, after, new_ink, card)
+
+  was = before.cards[card].lines
+  now = after.cards[card].lines
+  was.size == now.size and every at in 0..was.size {
+    before.text_in(was[at], ink) == after.text_in(now[at], new_ink)
+  }
+}
+
+internal fn is_same_card(before: Order, after: Order, card: Text) -> Bool {
+  claim result == same_card(before, after, card)
+
+  was = before.cards[card].lines
+  now = after.cards[card].lines
+  was.size == now.size and every at in 0..was.size { is_same_line(before, was[at], after, now[at]) }
+}
+
+internal fn is_same_line(before: Order, was: Line, after: Order, now: Line) -> Bool {
+  text = before.text_in(was, was.ink)
+  text == after.text_in(now, now.ink) and (text is none or was.ink == now.ink)
+}
