@@ -2,6 +2,7 @@
 import json { Json }
 import ./amounts { Count, Price }
 import ./spoilage { Spoilage }
+import ./terms { mark, uses_ink }
 
 // Phrases, cards, layouts, stacks and inks all go by names that the studio chooses.
 pub data Order {
@@ -57,9 +58,16 @@ internal fn Order.text_in(self, line: Line, ink: Str) -> Str? {
 }
 
 // Returns the inks that a card needs, in the order of its lines.
-internal fn Order.card_inks(self, card: Str) -> List<Text> {
+internal fn Order.card_inks(self, card: Text) -> List<Text> {
+  claim every ink: Text { result.has(ink) == uses_ink(self, card, ink) }
+
   var inks = List<Text>()
-  for line in @cards[card].lines {
+  lines = @cards[card].lines
+  for at, line in lines {
+    invariant every ink: Text {
+      inks.has(ink) == any done in lines[..at] { mark(self, done, ink) is not none }
+    }
+
     if @text_in(line, line.ink) is not none { inks.push_unique(line.ink) }
   }
 

@@ -1,6 +1,8 @@
 // The terms that the claims are stated in. They only read the data, and call none of the code that
 // they judge.
 import ./orders { Line, Order, Plate, Stack }
+import ./runs { Paper, Run }
+import ./spoilage { survivors }
 
 pub spec fn lines_of(order: Order, card: Text) -> [Line] {
   if order.cards.get(card) is some(found) { found.lines } else { [] }
@@ -40,4 +42,62 @@ pub spec fn same_card(before: Order, after: Order, card: Text) -> Bool {
 pub spec fn right_so_far(before: Order, stack: Stack, after: Order, card: Text) -> Bool {
   not stack.spoiled_cards.has(card)
     and every ink in stack.printed { same_image(before, ink, after, ink, card) }
+}
+
+pub spec fn uses_ink(order: Order, card: Text, ink: Text) -> Bool {
+  any line in lines_of(order, card) { mark(order, line, ink) is not none }
+}
+
+// The paper has already been through the pass for this ink.
+pub spec fn has_had(order: Order, paper: Paper, ink: Text) -> Bool {
+  paper is :stack(name) and order.work.stacks.get(name) is some(stack) and stack.printed.has(ink)
+}
+
+// How many unspoiled copies of the card each sheet of the paper has room for.
+pub spec fn copies_on(order: Order, paper: Paper, card: Text) -> Int {
+  match paper {
+    :blank(layout) => copies_in(order, layout, card)
+    :stack(name) => {
+      stack = order.work.stacks.get(name) else return 0
+      if stack.spoiled_cards.has(card) { 0 } else { copies_in(order, stack.layout, card) }
+    }
+  }
+}
+
+spec fn copies_in(order: Order, layout: Text, card: Text) -> Int {
+  found = order.layouts.get(layout) else return 0
+  found.cards.get(card) else 0
+}
+
+// After the run, the card has all of its inks.
+pub spec fn completes(order: Order, run: Run, card: Text) -> Bool {
+  every ink: Text {
+    if uses_ink(order, card, ink) { run.inks.has(ink) or has_had(order, run.paper, ink) }
+  }
+}
+
+pub spec fn run_yield(order: Order, run: Run, card: Text) -> Int {
+  claim result >= 0
+
+  if not completes(order, run, card) { return 0 }
+  copies_on(order, run.paper, card) * survivors(order.press.spoilage, run.sheets, run.inks.size)
+}
+
+// How many more of the card were ordered than the finished ones and the runs come to.
+pub spec fn deficit(order: Order, runs: [Run], card: Text) -> Int {
+  (order.cards.get(card)?.ordered else 0)
+    - (order.work.finished.get(card) else 0)
+    - runs.sum(run => run_yield(order, run, card))
+}
+
+// No two runs take the same paper, and none takes more sheets than its stack has.
+pub spec fn uses_only_what_exists(order: Order, runs: [Run]) -> Bool {
+  (every run in runs { is_in_stock(order, run) }) and every later in 0..runs.size {
+    every earlier in 0..later { runs[earlier].paper != runs[later].paper }
+  }
+}
+
+pub spec fn is_in_stock(order: Order, run: Run) -> Bool {
+  :stack(name) = run.paper else return true
+  order.work.stacks.get(name) is some(stack) and run.sheets <= stack.sheets
 }
