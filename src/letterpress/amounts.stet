@@ -9,3 +9,9 @@ pub data TooLarge {}
 pub TooLarge is Shown {
   fn text(self) -> Text { "the order's counts or prices are too large to work with" }
 }
+
+internal fn add(one: Price, other: Price) -> Price { one.checked_add(other) else fail TooLarge {} }
+
+internal fn times(price: Price, count: Count) -> Price {
+  Money.units(price.units.checked_mul(count) else fail TooLarge {})
+}

@@ -1,5 +1,6 @@
 // The terms that the claims are stated in. They only read the data, and call none of the code that
 // they judge.
+import ./costs { Plan }
 import ./orders { Line, Order, Plate, Stack }
 import ./runs { Paper, Run }
 import ./spoilage { survivors }
@@ -100,4 +101,26 @@ pub spec fn uses_only_what_exists(order: Order, runs: [Run]) -> Bool {
 pub spec fn is_in_stock(order: Order, run: Run) -> Bool {
   :stack(name) = run.paper else return true
   order.work.stacks.get(name) is some(stack) and run.sheets <= stack.sheets
+}
+
+pub spec fn puts_on_press(order: Order, run: Run, plate: Plate) -> Bool {
+  run.inks.has(plate.ink) and match run.paper {
+    :blank(layout) => layout == plate.layout
+    :stack(name) => order.work.stacks.get(name) is some(stack) and stack.layout == plate.layout
+  }
+}
+
+pub spec fn plate_cents(order: Order, plate: Plate) -> Int {
+  if order.layouts.get(plate.layout) is some(layout) { layout.plate_price.units } else { 0 }
+}
+
+// The plan makes just the plates that its runs need and the studio lacks, and charges each once.
+pub spec fn charges_missing_plates_once(order: Order, plan: Plan) -> Bool {
+  plan.cost.plates.units == plan.plates.sum(plate => plate_cents(order, plate))
+    and (every plate in plan.plates { plan.plates.count(other => other == plate) == 1 })
+    and every plate: Plate {
+      plan.plates.has(plate)
+        == (not order.work.plates.has(plate)
+          and any run in plan.runs { puts_on_press(order, run, plate) })
+    }
 }
