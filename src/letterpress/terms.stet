@@ -124,3 +124,9 @@ pub spec fn charges_missing_plates_once(order: Order, plan: Plan) -> Bool {
           and any run in plan.runs { puts_on_press(order, run, plate) })
     }
 }
+
+// With the finished cards, the runs yield at least the ordered number of every card.
+pub spec fn fills_order(order: Order, runs: [Run]) -> Bool {
+  uses_only_what_exists(order, runs)
+    and every card, _ in order.cards { deficit(order, runs, card) <= 0 }
+}

@@ -34,7 +34,15 @@ pub OrderError is Shown {
   }
 }
 
+spec fn has_every_card_laid_out(order: Order) -> Bool {
+  every card, _ in order.cards {
+    any _, layout in order.layouts { layout.cards.has(card) }
+  }
+}
+
 pub fn validate(order: Order) fails OrderError {
+  claim if succeeds { has_every_card_laid_out(order) }
+
   validate_design(order)
   validate_inks(order.named_inks())
   made = plates_ever_made(order)
@@ -48,6 +56,8 @@ pub fn validate(order: Order) fails OrderError {
 }
 
 fn validate_design(order: Order) fails OrderError {
+  claim if succeeds { has_every_card_laid_out(order) }
+
   for name, card in order.cards {
     if not order.layouts.any((_, layout) => layout.cards.has(name)) {
       fail :card_on_no_layout(name)

@@ -1,0 +1,71 @@
+// Chooses the paper to finish an order on. The search only proposes a ranking of the papers, and
+// `allot` covers the order whatever the ranking is.
+import graph
+import ./amounts { Price }
+import ./costs { Plan, price_runs }
+import ./orders { Order }
+import ./runs { Paper, allot }
+import ./terms { charges_missing_plates_once, copies_on, fills_order }
+import ./validation { validate }
+
+// Returns the plates and runs that finish an order, from the work that has been completed.
+pub fn plan(order: Order) -> Plan {
+  claim if succeeds { fills_order(order, result.runs) }
+  claim if succeeds { charges_missing_plates_once(order, result) }
+
+  validate(order)
+  var preferred = List<Paper>()
+  for group in layout_groups(order) { preferred.append(cheap_ranking(order, group)) }
+  price_runs(order, allot(order, preferred, order.layouts.keys()))
+}
+
+// Groups the layouts that are linked by a card. No choice in one group affects another.
+fn layout_groups(order: Order) -> List<List<Text>> {
+  var links = graph.UnionFind.new(), first_with = Map<Text, Size>()
+  names = order.layouts.keys()
+  for at, name in names {
+    for card, _ in order.layouts[name].cards {
+      _ = links.union(at, first_with.get_or_insert(card, at))
+    }
+  }
+
+  var groups = Map<Size, List<Text>>()
+  for at, name in names { groups.get_or_insert(links.find(at), []).push(name) }
+  groups.values()
+}
+
+data Ranking { papers: List<Paper>, cost: Price }
+
+// Finding the very cheapest is a set cover problem, so this is a local search. It also starts from
+// blank paper alone, so that a plan never costs more than ignoring the stacks would.
+fn cheap_ranking(order: Order, layouts: [Text]) -> List<Paper> {
+  blanks = layouts.map(layout => Paper.blank(layout))
+  stacks = order.work.stacks.filter_map((name, stack) => {
+    if layouts.has(stack.layout) { Paper.stack(name) } else { none }
+  })
+
+  thrifty = improve(order, stacks + blanks, layouts)
+  afresh = improve(order, blanks, layouts)
+  if thrifty.cost <= afresh.cost { thrifty.papers } else { afresh.papers }
+}
+
+// Moves one paper at a time to the front or the back, for as long as that lowers the cost.
+fn improve(order: Order, papers: [Paper], layouts: [Text]) -> Ranking {
+  var best = try_ranking(order, papers, layouts)
+  loop {
+    cost_before = best.cost
+    for paper in papers {
+      others = best.papers.filter(other => other != paper)
+      for moved in [[paper] + others, others + [paper]] {
+        candidate = try_ranking(order, moved, layouts)
+        if candidate.cost < best.cost { best = candidate }
+      }
+    }
+
+    if best.cost == cost_before { return best }
+  }
+}
+
+fn try_ranking(order: Order, papers: [Paper], layouts: [Text]) -> Ranking {
+  Ranking { papers, cost: price_runs(order, allot(order, papers, layouts)).cost.total }
+}
