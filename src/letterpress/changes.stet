@@ -2,6 +2,7 @@
 import json { Json }
 import unicode
 import ./orders { Card, Line, Order }
+import ./terms { same_quantities, same_terms }
 import ./validation { validate_inks }
 
 pub type Change = reword(Reword) | recolor(Recolor)
@@ -29,8 +30,12 @@ pub ChangeError is Shown {
 
 // Returns the changed design, with no work completed. Where changes overlap, the last one wins.
 internal fn redesign(approved: Order, changes: [Change]) -> Order {
+  claim if succeeds { same_terms(approved, result) }
+
   var wording = approved.wording, cards = approved.cards, inks = approved.named_inks()
   for at, change in changes {
+    invariant same_quantities(approved.cards, cards)
+
     match change {
       :reword(Reword { phrase, text }) => {
         original = approved.wording.get(phrase) else fail ChangeError.unknown_phrase(at + 1, phrase)
@@ -56,6 +61,8 @@ fn text_to_print(original: Str, requested: Str) -> Text {
 
 // Returns whether any line matched.
 fn Recolor.apply(self, approved: Order, edit cards: Map<Text, Card>) -> Bool {
+  claim same_quantities(old cards, cards)
+
   var matched = false
   for name, card in approved.cards {
     for at, line in card.lines {

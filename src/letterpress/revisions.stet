@@ -3,12 +3,14 @@
 import ./amounts { Count }
 import ./changes { Change, redesign }
 import ./orders { Line, Order, Plate, Stack, Work }
-import ./terms { plate_serves, right_so_far, same_card, same_image }
+import ./terms { plate_serves, right_so_far, same_card, same_image, same_terms }
 import ./validation { validate }
 
 // Returns the order as it stands once the changes are accepted, before any more work is done.
 pub fn revise(order: Order, changes: [Change]) -> Order {
-  claim if succeeds { carries_over(order, result, result.work) }
+  claim if succeeds {
+    same_terms(order, result) and carries_over(order, result, result.work)
+  }
 
   validate(order)
   design = redesign(order, changes)

@@ -1,7 +1,7 @@
 // The terms that the claims are stated in. They only read the data, and call none of the code that
 // they judge.
 import ./costs { Plan }
-import ./orders { Line, Order, Plate, Stack }
+import ./orders { Card, Line, Order, Plate, Stack }
 import ./runs { Paper, Run }
 import ./spoilage { survivors }
 
@@ -129,4 +129,15 @@ pub spec fn charges_missing_plates_once(order: Order, plan: Plan) -> Bool {
 pub spec fn fills_order(order: Order, runs: [Run]) -> Bool {
   uses_only_what_exists(order, runs)
     and every card, _ in order.cards { deficit(order, runs, card) <= 0 }
+}
+
+// The quantities, the layouts, the prices and the spoilage allowance are as they were approved.
+pub spec fn same_terms(before: Order, after: Order) -> Bool {
+  identical(before.layouts, after.layouts)
+    and before.press == after.press
+    and same_quantities(before.cards, after.cards)
+}
+
+pub spec fn same_quantities(before: Map<Text, Card>, after: Map<Text, Card>) -> Bool {
+  every card: Text { before.get(card)?.ordered == after.get(card)?.ordered }
 }

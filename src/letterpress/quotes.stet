@@ -1,0 +1,127 @@
+// Prices a set of changes to an approved order.
+import json { Json }
+import ./amounts { Count, Price }
+import ./changes { Change }
+import ./costs { Plan }
+import ./orders { Order, Plate }
+import ./plans
+import ./revisions { carries_over, revise }
+import ./runs { cards_from, shortfall }
+import ./terms { charges_missing_plates_once, fills_order, plate_serves, run_yield, same_card }
+import ./validation { OrderError }
+
+pub data Quote {
+  // What the couple pays on top of the approved price.
+  price: Price,
+  // What it would have cost to finish the order unchanged, which the approved price includes.
+  already_covered: Price,
+  cards: Map<Text, CardCount>,
+  // All that it takes to finish the revised order.
+  plan: Plan,
+  // Those of the plan's plates that had been made before.
+  remade_plates: List<Plate>,
+  // The order as it will stand if the couple accepts.
+  revised: Order,
+}
+
+pub Quote is Json
+
+pub data CardCount {
+  ordered: Count,
+  usable: Count,     // finished, and still correct
+  spoiled: Count,    // finished, and made wrong by the changes
+  shortfall: Count,  // how far the usable cards fall short of the order
+  planned: Count,    // what the plan's runs yield, after spoilage
+}
+
+// Quotes changes that are submitted together.
+pub fn quote(order: Order, changes: [Change]) -> Quote {
+  // A plate is charged again only if something printed by it changed, and only once.
+  claim if succeeds {
+    every plate in order.work.plates {
+      if result.plan.plates.has(plate) { not plate_serves(order, plate, result.revised, plate.ink) }
+    }
+  }
+
+  claim if succeeds { charges_missing_plates_once(result.revised, result.plan) }
+
+  // Finished cards that remain correct count toward the order, and no others do.
+  claim if succeeds { carries_over(order, result.revised, result.revised.work) }
+  claim if succeeds {
+    counts_every_card(order, result.revised, result.plan, result.cards)
+  }
+
+  // Planned sheets yield at least the ordered number of every card.
+  claim if succeeds { fills_order(result.revised, result.plan.runs) }
+  claim if succeeds {
+    every name, card in order.cards {
+      result.cards.get(name) is some(count) and count.usable + count.planned >= card.ordered
+    }
+  }
+
+  // The couple never pays for more than the work that is left.
+  claim if succeeds { 0 <= result.price <= result.plan.cost.total }
+
+  revised = revise(order, changes)
+  already_covered = plans.plan(order).cost.total
+  plan = plans.plan(revised) catch OrderError(_) { panic("a revised order is valid") }
+  Quote {
+    price: price_of_change(already_covered, plan.cost.total),
+    already_covered,
+    cards: count_cards(order, revised, plan),
+    remade_plates: plan.plates.filter(plate => revised.work.retired_plates.has(plate)),
+    plan,
+    revised,
+  }
+}
+
+// The approved price stands, so a change that saves work is free but earns no refund.
+fn price_of_change(cost_before: Price, cost_after: Price) -> Price {
+  if cost_after > cost_before { cost_after - cost_before } else { 0 }
+}
+
+spec fn counts_every_card(
+  order: Order,
+  revised: Order,
+  plan: Plan,
+  counts: Map<Text, CardCount>,
+) -> Bool {
+  every name, card in revised.cards {
+    counts.get(name) is some(count)
+      and count.ordered == card.ordered
+      and is_right_count(order, revised, plan, name, count)
+  }
+}
+
+spec fn is_right_count(
+  order: Order,
+  revised: Order,
+  plan: Plan,
+  card: Text,
+  count: CardCount,
+) -> Bool {
+  finished = order.work.finished.get(card) else 0
+  count.usable == (if same_card(order, revised, card) { finished } else { 0 })
+    and count.usable + count.spoiled == finished
+    and count.shortfall == max(count.ordered - count.usable, 0)
+    and count.planned == plan.runs.sum(run => run_yield(revised, run, card))
+}
+
+fn count_cards(order: Order, revised: Order, plan: Plan) -> Map<Text, CardCount> {
+  proved require carries_over(order, revised, revised.work)
+  claim if succeeds { counts_every_card(order, revised, plan, result) }
+
+  var counts = Map<Text, CardCount>()
+  for name, card in revised.cards {
+    usable = revised.work.finished_count(name)
+    counts[name] = CardCount {
+      ordered: card.ordered,
+      usable,
+      spoiled: order.work.finished_count(name) - usable,
+      shortfall: shortfall(revised, [], name),
+      planned: cards_from(revised, plan.runs, name),
+    }
+  }
+
+  counts
+}
