@@ -8,6 +8,7 @@ import ./plans
 import ./revisions { carries_over, revise }
 import ./runs { cards_from, shortfall }
 import ./terms { charges_missing_plates_once, fills_order, plate_serves, run_yield, same_card }
+import ./tracing { Alteration, alterations }
 import ./validation { OrderError }
 
 pub data Quote {
@@ -15,6 +16,7 @@ pub data Quote {
   price: Price,
   // What it would have cost to finish the order unchanged, which the approved price includes.
   already_covered: Price,
+  alterations: List<Alteration>,
   cards: Map<Text, CardCount>,
   // All that it takes to finish the revised order.
   plan: Plan,
@@ -68,6 +70,7 @@ pub fn quote(order: Order, changes: [Change]) -> Quote {
   Quote {
     price: price_of_change(already_covered, plan.cost.total),
     already_covered,
+    alterations: alterations(order, revised),
     cards: count_cards(order, revised, plan),
     remade_plates: plan.plates.filter(plate => revised.work.retired_plates.has(plate)),
     plan,
