@@ -1,0 +1,1 @@
+[{"change": "reword", "phrase": "venue", "text": "Harbor House"}]
