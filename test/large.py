@@ -1,0 +1,57 @@
+#!/usr/bin/env python3
+"""Quotes a very large wedding with the built program, where each guest has their own place card."""
+import json
+import os
+import subprocess
+import time
+
+
+def place_cards(guests, shared_tag):
+    """Ten guests share each sheet. Each sheet has had its gold pass, and is waiting for its navy."""
+    wording, cards, layouts, plates, stacks = {"venue": "The Old Mill"}, {}, {}, [], {}
+    venue = {"phrase": "venue", "ink": "navy"}
+    for first in range(0, guests, 10):
+        name = f"sheet {first // 10}"
+        layouts[name] = {"cards": {}, "plate_price": 60, "sheet_price": 2}
+        plates += [{"layout": name, "ink": ink} for ink in ("gold", "navy")]
+        stacks[name] = {"layout": name, "sheets": 6, "printed": ["gold"]}
+        for guest in (f"guest {number}" for number in range(first, first + 10)):
+            wording[guest] = guest.title()
+            cards[guest] = {"ordered": 1, "lines": [{"phrase": guest, "ink": "gold"}, venue]}
+            layouts[name]["cards"][guest] = 1
+
+    # A card that is on every layout links them all, which is the planner's hardest case.
+    if shared_tag:
+        cards["tag"] = {"ordered": len(layouts), "lines": [venue]}
+        for layout in layouts.values():
+            layout["cards"]["tag"] = 1
+
+    spoilage = {"setup_sheets": 5, "percent": 0}
+    press = {"setup_price": 40, "impression_price": 1, "spoilage": spoilage}
+    work = {"plates": plates, "stacks": stacks}
+    return {"wording": wording, "cards": cards, "layouts": layouts, "press": press, "work": work}
+
+
+def check(guests, shared_tag):
+    changes = [
+        {"change": "reword", "phrase": "venue", "text": "Harbor House"},
+        {"change": "reword", "phrase": "guest 7", "text": "Dr. Seven"},
+    ]
+    for name, value in ("order", place_cards(guests, shared_tag)), ("changes", changes):
+        with open(name, "w") as file:
+            json.dump(value, file)
+
+    started = time.monotonic()
+    command = [os.environ["PROGRAM"], "order", "changes", "--show", "json"]
+    quote = json.loads(subprocess.check_output(command))
+    print(f"{guests} guests, shared tag {shared_tag}: {time.monotonic() - started:.2f} s")
+
+    # Every navy plate is remade. One sheet also needs a gold plate, a setup and 11 printed sheets.
+    assert len(quote["remade_plates"]) == guests // 10 + 1
+    assert quote["price"] == guests // 10 * 60 + 60 + 40 + 11 * (2 + 1), quote["price"]
+    assert all(card["planned"] == card["ordered"] for card in quote["cards"].values())
+
+
+if __name__ == "__main__":
+    check(5000, shared_tag=False)
+    check(300, shared_tag=True)
