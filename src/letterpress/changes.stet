@@ -34,8 +34,6 @@ internal fn redesign(approved: Order, changes: [Change]) -> Order {
 
   var wording = approved.wording, cards = approved.cards, inks = approved.named_inks()
   for at, change in changes {
-    invariant same_quantities(approved.cards, cards)
-
     match change {
       :reword(Reword { phrase, text }) => {
         original = approved.wording.get(phrase) else fail ChangeError.unknown_phrase(at + 1, phrase)

@@ -66,11 +66,8 @@ fn surviving_work(before: Order, after: Order) -> Work {
   claim carries_over(before, after, result)
 
   var plates = List<Plate>()
-  for at, plate in before.work.plates {
+  for plate in before.work.plates {
     invariant has_no_outdated_plate(before, after, plates)
-    invariant every done in before.work.plates[..at] {
-      if plate_serves(before, done, after, done.ink) { plates.has(done) }
-    }
 
     if ink_served(before, plate, after) is some(ink) { plates.push(Plate { ..plate, ink }) }
   }

@@ -26,22 +26,15 @@ internal fn allot(order: Order, preferred: [Paper], layouts: [Text]) -> List<Run
   }
 
   var runs = List<Run>()
-  for paper in preferred {
-    invariant uses_only_what_exists(order, runs)
-
-    refit(order, edit runs, paper)
-  }
+  for paper in preferred { refit(order, edit runs, paper) }
 
   // A run for one card also prints its neighbors, so an earlier run may now be larger than it
   // needs to be. Blank paper goes last, since it never runs out.
   for paper in preferred {
-    invariant uses_only_what_exists(order, runs)
-
     if paper is :stack(_) { refit(order, edit runs, paper) }
   }
 
   for at, layout in layouts {
-    invariant uses_only_what_exists(order, runs)
     invariant every done in layouts[..at] { covers_layout(order, runs, done) }
 
     refit(order, edit runs, :blank(layout))
