@@ -3,7 +3,7 @@
 ## Open questions
 - **Does a new color need a new plate?** A plate has no color of its own, so we say no, as long as all of its lines move to one ink that gains nothing else. The sheets that it printed are still spoiled.
 - **Is the unfinished work already paid for?** We say yes. A change costs what it takes to finish the changed order, less what it would have taken to finish the approved one.
-- **Does a change that saves work earn a refund?** We say no. Its price is zero, and the quote shows both costs, so the studio can offer one.
+- **Does a change that saves work earn a refund?** We say no. Its price is zero, and the quote shows both costs, so the studio can offer one. Nor is the saving carried forward, so a later change that brings the work back pays for it.
 
 ## Rules that must always hold
 1. We pay for a plate again only if something that it prints has changed.
@@ -12,3 +12,17 @@
 4. The planned sheets give us at least as many of every card as we ordered, after spoilage.
 5. No card with an old word or an old color is counted, and no outdated plate is used.
 6. Changes that leave every card as it was cost nothing, and no price is below zero.
+
+## Other rules
+- Where changes that are submitted together overlap, the last one wins. A recoloring's `from` always means the approved ink, so two inks can be swapped.
+- A change that names no phrase or line of the order is refused, along with the rest of its submission.
+- New text that differs only in the space around it, or in how an accent is encoded, isn't a change.
+- Two spellings of one ink, such as "Navy" and "navy", are refused.
+- Printed or finished work is refused unless its plates are listed, as on hand or as retired.
+- A layout has one plate for each ink. So a plate that gains or loses a line is spoiled, and so is a card on a stack if its line joins a pass that has already been run. Nothing is overprinted.
+- A spoiled plate is never used again, even for the cards that it's still right for, and is remade only if the plan needs it.
+- Once a change is accepted, the work that it spoiled is gone, even if a later submission takes the change back.
+- A reprint skips the passes that none of the lacking cards need.
+- Runs that use the same plate share one setup charge, but each has its own spoilage allowance.
+- Spare cards, such as those printed beside a reprinted one, earn no credit. Cutting isn't charged.
+- A JSON field that isn't known is refused, and so is an order whose totals outgrow 64 bits.
