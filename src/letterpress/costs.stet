@@ -2,7 +2,7 @@
 import ./amounts { Price, add, times }
 import ./orders { Order, Plate }
 import ./runs { Run }
-import ./terms { charges_missing_plates_once, plate_cents, puts_on_press }
+import ./terms { are_plates_of, impression_cents, is_priced_exactly, paper_cents, plate_cents }
 
 pub data Cost { plates: Price, setups: Price, paper: Price, impressions: Price, total: Price }
 
@@ -11,12 +11,10 @@ pub data Plan { plates: List<Plate>, runs: List<Run>, cost: Cost }
 
 // Runs that use the same plate follow each other on the press, and share its setup.
 internal fn price_runs(order: Order, runs: [Run]) -> Plan {
-  claim if succeeds {
-    result.runs == runs and charges_missing_plates_once(order, result)
-  }
+  claim if succeeds { result.runs == runs and is_priced_exactly(order, result) }
 
   used = plates_used(order, runs)
-  missing = used.keys().filter(plate => not order.work.plates.has(plate))
+  missing = missing_plates(order, used)
   plates = plate_cost(order, missing)
   setups = times(order.press.setup_price, used.size)
   paper = paper_cost(order, runs)
@@ -26,21 +24,27 @@ internal fn price_runs(order: Order, runs: [Run]) -> Plan {
 }
 
 fn plates_used(order: Order, runs: [Run]) -> Set<Plate> {
-  claim every plate: Plate {
-    result.has(plate) == any run in runs { puts_on_press(order, run, plate) }
-  }
+  claim are_plates_of(order, runs, result)
 
   var used = Set<Plate>()
   for at, run in runs {
-    invariant every plate: Plate {
-      used.has(plate) == any done in runs[..at] { puts_on_press(order, done, plate) }
-    }
+    invariant are_plates_of(order, runs[..at], used)
 
     layout = run.paper.layout(order)
     used.extend(run.inks.map(ink => Plate { layout, ink }))
   }
 
   used
+}
+
+fn missing_plates(order: Order, used: Set<Plate>) -> List<Plate> {
+  claim every plate: Plate {
+    result.has(plate) == (used.has(plate) and not order.work.plates.has(plate))
+  }
+
+  claim every plate in result { result.count(other => other == plate) == 1 }
+
+  used.keys().filter(plate => not order.work.plates.has(plate))
 }
 
 fn plate_cost(order: Order, plates: [Plate]) -> Price {
@@ -55,6 +59,8 @@ fn plate_cost(order: Order, plates: [Plate]) -> Price {
 
 // A stack's paper has been paid for already.
 fn paper_cost(order: Order, runs: [Run]) -> Price {
+  claim if succeeds { result.units == runs.sum(run => paper_cents(order, run)) }
+
   var cost: Price = 0
   for run in runs {
     :blank(layout) = run.paper else continue
@@ -66,9 +72,16 @@ fn paper_cost(order: Order, runs: [Run]) -> Price {
 
 // Each pass is fed the sheets that survived the passes before it.
 fn impression_cost(order: Order, runs: [Run]) -> Price {
+  claim if succeeds {
+    result.units == runs.sum(run => impression_cents(order.press, run.sheets, run.inks.size))
+  }
+
   var cost: Price = 0
   for run in runs {
+    spec earlier = cost.units
     for passes_done in 0..run.inks.size {
+      invariant cost.units == earlier + impression_cents(order.press, run.sheets, passes_done)
+
       fed = order.press.spoilage.good_sheets(run.sheets, passes_done)
       cost = add(cost, times(order.press.impression_price, fed))
     }

@@ -5,13 +5,13 @@ import ./amounts { Price }
 import ./costs { Plan, price_runs }
 import ./orders { Order }
 import ./runs { Paper, allot }
-import ./terms { charges_missing_plates_once, copies_on, fills_order }
+import ./terms { fills_order, is_priced_exactly }
 import ./validation { validate }
 
 // Returns the plates and runs that finish an order, from the work that has been completed.
 pub fn plan(order: Order) -> Plan {
   claim if succeeds { fills_order(order, result.runs) }
-  claim if succeeds { charges_missing_plates_once(order, result) }
+  claim if succeeds { is_priced_exactly(order, result) }
 
   validate(order)
   var preferred = List<Paper>()

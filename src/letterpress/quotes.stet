@@ -7,7 +7,10 @@ import ./orders { Order, Plate }
 import ./plans
 import ./revisions { carries_over, revise }
 import ./runs { cards_from, shortfall }
-import ./terms { charges_missing_plates_once, fills_order, plate_serves, run_yield, same_card }
+import ./terms {
+  charges_missing_plates_once, fills_order, is_priced_exactly, plate_serves, run_yield, same_card,
+  same_terms,
+}
 import ./tracing { Alteration, alterations }
 import ./validation { OrderError }
 
@@ -60,6 +63,10 @@ pub fn quote(order: Order, changes: [Change]) -> Quote {
       result.cards.get(name) is some(count) and count.usable + count.planned >= card.ordered
     }
   }
+
+  // The cost to finish is just what the plan uses, at the approved prices.
+  claim if succeeds { same_terms(order, result.revised) }
+  claim if succeeds { is_priced_exactly(result.revised, result.plan) }
 
   // The couple never pays for more than the work that is left.
   claim if succeeds { 0 <= result.price <= result.plan.cost.total }

@@ -1,7 +1,7 @@
 // The terms that the claims are stated in. They only read the data, and call none of the code that
 // they judge.
-import ./costs { Plan }
-import ./orders { Card, Line, Order, Plate, Stack }
+import ./costs { Cost, Plan }
+import ./orders { Card, Line, Order, Plate, Press, Stack }
 import ./runs { Paper, Run }
 import ./spoilage { survivors }
 
@@ -123,6 +123,43 @@ pub spec fn charges_missing_plates_once(order: Order, plan: Plan) -> Bool {
         == (not order.work.plates.has(plate)
           and any run in plan.runs { puts_on_press(order, run, plate) })
     }
+}
+
+pub spec fn paper_cents(order: Order, run: Run) -> Int {
+  :blank(name) = run.paper else return 0
+  layout = order.layouts.get(name) else return 0
+  layout.sheet_price.units * run.sheets
+}
+
+// What the first `passes` of a run cost, for the sheets that each is fed.
+pub spec fn impression_cents(press: Press, sheets: Int, passes: Int) -> Int {
+  if passes <= 0 { return 0 }
+  impression_cents(press, sheets, passes - 1)
+    + press.impression_price.units * survivors(press.spoilage, sheets, passes - 1)
+}
+
+// One setup is charged for each plate that goes on the press, however many runs use it.
+pub spec fn charges_each_setup_once(order: Order, runs: [Run], cents: Int) -> Bool {
+  any used: Set<Plate> {
+    are_plates_of(order, runs, used) and cents == order.press.setup_price.units * used.size
+  }
+}
+
+pub spec fn are_plates_of(order: Order, runs: [Run], plates: Set<Plate>) -> Bool {
+  every plate: Plate {
+    plates.has(plate) == any run in runs { puts_on_press(order, run, plate) }
+  }
+}
+
+// The total is the plan's plates, setups, paper and impressions, each counted once.
+pub spec fn is_priced_exactly(order: Order, plan: Plan) -> Bool {
+  Cost { plates, setups, paper, impressions, total } = plan.cost
+  charges_missing_plates_once(order, plan)
+    and charges_each_setup_once(order, plan.runs, setups.units)
+    and paper.units == plan.runs.sum(run => paper_cents(order, run))
+    and impressions.units
+      == plan.runs.sum(run => impression_cents(order.press, run.sheets, run.inks.size))
+    and total.units == plates.units + setups.units + paper.units + impressions.units
 }
 
 // With the finished cards, the runs yield at least the ordered number of every card.
