@@ -2,7 +2,10 @@
 import ./amounts { Price, add, times }
 import ./orders { Order, Plate }
 import ./runs { Run }
-import ./terms { are_plates_of, impression_cents, is_priced_exactly, paper_cents, plate_cents }
+import ./terms {
+  are_plates_of, impression_cents, is_priced_exactly, paper_cents, plate_cents, same_terms,
+  shared_plate_cents,
+}
 
 pub data Cost { plates: Price, setups: Price, paper: Price, impressions: Price, total: Price }
 
@@ -88,4 +91,32 @@ fn impression_cost(order: Order, runs: [Run]) -> Price {
   }
 
   cost
+}
+
+internal proof fn both_totals_cover_shared_plates(
+  before: Order,
+  was: Plan,
+  after: Order,
+  now: Plan,
+) {
+  require same_terms(before, after), is_priced_exactly(before, was), is_priced_exactly(after, now)
+  claim shared_plate_cents(before, was, now) <= was.cost.total.units
+  claim shared_plate_cents(before, was, now) <= now.cost.total.units
+
+  both = now.plates.filter(plate => was.plates.has(plate))
+  prove every plate in both { both.count(other => other == plate) == 1 }
+  fewer_plates_cost_less(before, both, was.plates)
+  fewer_plates_cost_less(before, both, now.plates)
+  sum_same(now.plates, plate => plate_cents(before, plate), plate => plate_cents(after, plate))
+}
+
+proof fn fewer_plates_cost_less(order: Order, few: [Plate], all: [Plate]) {
+  require every plate in few { all.has(plate) and few.count(other => other == plate) == 1 }
+  claim few.sum(plate => plate_cents(order, plate)) <= all.sum(plate => plate_cents(order, plate))
+  decreases few.size
+
+  if few.last() is some(last) and all.find(last) is some(at) {
+    fewer_plates_cost_less(order, few[..few.size - 1], all.without(at))
+    sum_without(all, at, plate => plate_cents(order, plate))
+  }
 }

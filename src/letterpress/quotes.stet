@@ -2,14 +2,14 @@
 import json { Json }
 import ./amounts { Count, Price }
 import ./changes { Change }
-import ./costs { Plan }
+import ./costs { Plan, both_totals_cover_shared_plates }
 import ./orders { Order, Plate }
 import ./plans
 import ./revisions { carries_over, revise }
 import ./runs { cards_from, shortfall }
 import ./terms {
   charges_missing_plates_once, fills_order, is_priced_exactly, plate_serves, run_yield, same_card,
-  same_terms,
+  same_terms, shared_plate_cents,
 }
 import ./tracing { Alteration, alterations }
 import ./validation { OrderError }
@@ -68,15 +68,27 @@ pub fn quote(order: Order, changes: [Change]) -> Quote {
   claim if succeeds { same_terms(order, result.revised) }
   claim if succeeds { is_priced_exactly(result.revised, result.plan) }
 
-  // The couple never pays for more than the work that is left.
+  // The price is what the changes add to the cost of finishing the approved order.
+  claim if succeeds { result.already_covered == plans.plan(order).cost.total }
+  claim if succeeds {
+    result.price.units == max(result.plan.cost.total.units - result.already_covered.units, 0)
+  }
+
+  // The couple never pays for more than the work that is left, or for a plate that the approved
+  // price covers.
   claim if succeeds { 0 <= result.price <= result.plan.cost.total }
+  claim if succeeds {
+    result.price.units
+      <= result.plan.cost.total.units - shared_plate_cents(order, plans.plan(order), result.plan)
+  }
 
   revised = revise(order, changes)
-  already_covered = plans.plan(order).cost.total
+  approved = plans.plan(order)
   plan = plans.plan(revised) catch OrderError(_) { panic("a revised order is valid") }
+  proof both_totals_cover_shared_plates(order, approved, revised, plan)
   Quote {
-    price: price_of_change(already_covered, plan.cost.total),
-    already_covered,
+    price: price_of_change(approved.cost.total, plan.cost.total),
+    already_covered: approved.cost.total,
     alterations: alterations(order, revised),
     cards: count_cards(order, revised, plan),
     remade_plates: plan.plates.filter(plate => revised.work.retired_plates.has(plate)),

@@ -162,6 +162,11 @@ pub spec fn is_priced_exactly(order: Order, plan: Plan) -> Bool {
     and total.units == plates.units + setups.units + paper.units + impressions.units
 }
 
+// The price of the plates that both plans make.
+pub spec fn shared_plate_cents(order: Order, one: Plan, other: Plan) -> Int {
+  other.plates.filter(plate => one.plates.has(plate)).sum(plate => plate_cents(order, plate))
+}
+
 // With the finished cards, the runs yield at least the ordered number of every card.
 pub spec fn fills_order(order: Order, runs: [Run]) -> Bool {
   uses_only_what_exists(order, runs)
