@@ -4,23 +4,37 @@ import graph
 import ./amounts { Price }
 import ./costs { Plan, price_runs }
 import ./orders { Order }
-import ./runs { Paper, allot }
-import ./terms { fills_order, is_priced_exactly }
+import ./runs { Paper, allot, ranks_every_blank }
+import ./terms { fills_order, is_priced_exactly, wastes_nothing }
 import ./validation { validate }
 
 // Returns the plates and runs that finish an order, from the work that has been completed.
 pub fn plan(order: Order) -> Plan {
   claim if succeeds { fills_order(order, result.runs) }
+  claim if succeeds { wastes_nothing(order, result.runs) }
   claim if succeeds { is_priced_exactly(order, result) }
 
   validate(order)
   var preferred = List<Paper>()
-  for group in layout_groups(order) { preferred.append(cheap_ranking(order, group)) }
+  groups = layout_groups(order)
+  for at, group in groups {
+    invariant every done in groups[..at] {
+      every layout in done { preferred.has(:blank(layout)) }
+    }
+
+    preferred.append(cheap_ranking(order, group))
+  }
+
+  prove ranks_every_blank(order, preferred)
   price_runs(order, allot(order, preferred, order.layouts.keys()))
 }
 
 // Groups the layouts that are linked by a card. No choice in one group affects another.
 fn layout_groups(order: Order) -> List<List<Text>> {
+  claim every layout, _ in order.layouts {
+    any group in result { group.has(layout) }
+  }
+
   var links = graph.UnionFind.new(), first_with = Map<Text, Size>()
   names = order.layouts.keys()
   for at, name in names {
@@ -30,7 +44,14 @@ fn layout_groups(order: Order) -> List<List<Text>> {
   }
 
   var groups = Map<Size, List<Text>>()
-  for at, name in names { groups.get_or_insert(links.find(at), []).push(name) }
+  for at, name in names {
+    invariant every done in names[..at] {
+      any _, group in groups { group.has(done) }
+    }
+
+    groups.get_or_insert(links.find(at), []).push(name)
+  }
+
   groups.values()
 }
 
@@ -39,6 +60,10 @@ data Ranking { papers: List<Paper>, cost: Price }
 // Finding the very cheapest is a set cover problem, so this is a local search. It also starts from
 // blank paper alone, so that a plan never costs more than ignoring the stacks would.
 fn cheap_ranking(order: Order, layouts: [Text]) -> List<Paper> {
+  claim if succeeds {
+    every layout in layouts { result.has(:blank(layout)) }
+  }
+
   blanks = layouts.map(layout => Paper.blank(layout))
   stacks = order.work.stacks.filter_map((name, stack) => {
     if layouts.has(stack.layout) { Paper.stack(name) } else { none }
@@ -51,6 +76,10 @@ fn cheap_ranking(order: Order, layouts: [Text]) -> List<Paper> {
 
 // Moves one paper at a time to the front or the back, for as long as that lowers the cost.
 fn improve(order: Order, papers: [Paper], layouts: [Text]) -> Ranking {
+  claim if succeeds {
+    every paper in papers { result.papers.has(paper) }
+  }
+
   var best = try_ranking(order, papers, layouts)
   loop {
     cost_before = best.cost

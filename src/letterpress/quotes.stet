@@ -6,10 +6,10 @@ import ./costs { Plan, both_totals_cover_shared_plates }
 import ./orders { Order, Plate }
 import ./plans
 import ./revisions { carries_over, revise }
-import ./runs { cards_from, shortfall }
+import ./runs { cards_from, runs_are_for_the_shortfall, shortfall }
 import ./terms {
   charges_missing_plates_once, fills_order, is_priced_exactly, plate_serves, run_yield, same_card,
-  same_terms, shared_plate_cents,
+  same_terms, shared_plate_cents, wastes_nothing, is_all_needed,
 }
 import ./tracing { Alteration, alterations }
 import ./validation { OrderError }
@@ -56,6 +56,14 @@ pub fn quote(order: Order, changes: [Change]) -> Quote {
     counts_every_card(order, result.revised, result.plan, result.cards)
   }
 
+  // Those cards aren't reprinted. No run has a sheet or a pass more than their shortfall calls for,
+  // or one that the other runs make unnecessary.
+  claim if succeeds {
+    every run in result.plan.runs { is_all_needed(result.revised, [], run) }
+  }
+
+  claim if succeeds { wastes_nothing(result.revised, result.plan.runs) }
+
   // Planned sheets yield at least the ordered number of every card.
   claim if succeeds { fills_order(result.revised, result.plan.runs) }
   claim if succeeds {
@@ -85,6 +93,7 @@ pub fn quote(order: Order, changes: [Change]) -> Quote {
   revised = revise(order, changes)
   approved = plans.plan(order)
   plan = plans.plan(revised) catch OrderError(_) { panic("a revised order is valid") }
+  proof runs_are_for_the_shortfall(revised, plan.runs)
   proof both_totals_cover_shared_plates(order, approved, revised, plan)
   Quote {
     price: price_of_change(approved.cost.total, plan.cost.total),

@@ -1,9 +1,12 @@
 // Sizes the press runs that finish an order, given which paper to try first.
+part proofs/runs
+
 import ./amounts { Count, TooLarge }
 import ./orders { Order }
-import ./spoilage { survivors }
+import ./spoilage { more_passes_leave_fewer, more_sheets_leave_more, survivors }
 import ./terms {
-  completes, copies_on, deficit, has_had, is_in_stock, run_yield, uses_ink, uses_only_what_exists,
+  completes, copies_on, deficit, has_had, is_all_needed, is_in_stock, needs_more_than, needs_pass,
+  needs_passes, run_yield, uses_ink, uses_only_what_exists, wastes_nothing,
 }
 
 pub type Paper = blank(layout: Text) | stack(name: Text)
@@ -25,21 +28,53 @@ internal fn allot(order: Order, preferred: [Paper], layouts: [Text]) -> List<Run
     every layout in layouts { covers_layout(order, result, layout) }
   }
 
-  var runs = List<Run>()
-  for paper in preferred { refit(order, edit runs, paper) }
+  claim if succeeds and ranks_every_blank(order, preferred) and layouts == order.layouts.keys() {
+    wastes_nothing(order, result)
+  }
+
+  var runs = first_fit(order, preferred)
+  spec is_whole = ranks_every_blank(order, preferred)
 
   // A run for one card also prints its neighbors, so an earlier run may now be larger than it
   // needs to be. Blank paper goes last, since it never runs out.
-  for paper in preferred {
+  for at, paper in preferred {
+    invariant uses_only_what_exists(order, runs)
+    invariant if is_whole { covers_all(order, runs) }
+    invariant if is_whole {
+      every name: Text {
+        preferred[at..].has(:stack(name)) or is_trimmed(order, runs, :stack(name))
+      }
+    }
+
+    invariant if is_whole {
+      every name: Text {
+        order.layouts.has(name) or is_trimmed(order, runs, :blank(name))
+      }
+    }
+
     if paper is :stack(_) { refit(order, edit runs, paper) }
   }
 
   for at, layout in layouts {
     invariant every done in layouts[..at] { covers_layout(order, runs, done) }
+    invariant uses_only_what_exists(order, runs)
+    invariant if is_whole { covers_all(order, runs) }
+    invariant if is_whole {
+      every name: Text { is_trimmed(order, runs, :stack(name)) }
+    }
+
+    invariant if is_whole {
+      every name: Text {
+        if layouts[..at].has(name) or not order.layouts.has(name) {
+          is_trimmed(order, runs, :blank(name))
+        }
+      }
+    }
 
     refit(order, edit runs, :blank(layout))
   }
 
+  proof trimmed_runs_waste_nothing(order, runs)
   runs
 }
 
@@ -47,6 +82,69 @@ internal spec fn covers_layout(order: Order, runs: [Run], layout: Text) -> Bool 
   every card: Text {
     if copies_on(order, :blank(layout), card) > 0 { deficit(order, runs, card) <= 0 }
   }
+}
+
+spec fn covers_all(order: Order, runs: [Run]) -> Bool {
+  every layout: Text { covers_layout(order, runs, layout) }
+}
+
+internal spec fn ranks_every_blank(order: Order, papers: [Paper]) -> Bool {
+  every layout, _ in order.layouts { papers.has(:blank(layout)) }
+}
+
+// If there's a run on this paper, all of it is needed.
+spec fn is_trimmed(order: Order, runs: [Run], paper: Paper) -> Bool {
+  opaque
+  every at, run in runs {
+    run.paper != paper or is_all_needed(order, runs.without(at), run)
+  }
+}
+
+// With the run, if there is one, no card on the paper is lacking.
+spec fn is_enough(order: Order, others: [Run], paper: Paper, run: Run?) -> Bool {
+  every card: Text {
+    if copies_on(order, paper, card) > 0 {
+      deficit(order, others, card)
+        <= if run is some(found) { run_yield(order, found, card) } else { 0 }
+    }
+  }
+}
+
+spec fn can_be_enough(order: Order, others: [Run], paper: Paper) -> Bool {
+  paper is :blank(_) or any run: Run {
+    run.paper == paper and is_in_stock(order, run) and is_enough(order, others, paper, run)
+  }
+}
+
+// Gives each paper in turn a run for what the ones before it leave lacking.
+fn first_fit(order: Order, papers: [Paper]) -> List<Run> {
+  claim if succeeds { uses_only_what_exists(order, result) }
+  claim if succeeds and ranks_every_blank(order, papers) { covers_all(order, result) }
+  claim if succeeds {
+    every paper: Paper {
+      if not papers.has(paper) or (paper is :blank(layout) and not order.layouts.has(layout)) {
+        is_trimmed(order, result, paper)
+      }
+    }
+  }
+
+  var runs = List<Run>()
+  for at, paper in papers {
+    invariant uses_only_what_exists(order, runs)
+    invariant every run in runs { papers[..at].has(run.paper) }
+    invariant every run in runs {
+      if run.paper is :blank(layout) { order.layouts.has(layout) }
+    }
+
+    invariant every layout: Text {
+      if papers[..at].has(:blank(layout)) { covers_layout(order, runs, layout) }
+    }
+
+    if runs.any(run => run.paper == paper) { continue }
+    if fit(order, runs, paper) is some(run) { runs.push(run) }
+  }
+
+  runs
 }
 
 // Replaces the run on this paper with one for what the other runs leave lacking.
@@ -61,27 +159,77 @@ fn refit(order: Order, edit runs: List<Run>, paper: Paper) {
     }
   }
 
-  if runs.find_where(run => run.paper == paper) is some(at) { _ = runs.remove(at) }
-  if fit(order, runs, paper) is some(run) { runs.push(run) }
+  claim if succeeds and covers_all(order, old runs) { covers_all(order, runs) }
+  claim if succeeds { is_trimmed(order, runs, paper) }
+  claim if succeeds and covers_all(order, old runs) {
+    every other: Paper {
+      if is_trimmed(order, old runs, other) { is_trimmed(order, runs, other) }
+    }
+  }
+
+  spec was = runs
+  _replaced = remove_run(order, edit runs, paper)
+  spec others = runs
+  spec is_covered = covers_all(order, was)
+  prove if is_covered { is_enough(order, others, paper, _replaced) }
+  fitted = fit(order, runs, paper)
+  prove if is_covered and _replaced is none { fitted is none }
+  prove if is_covered { is_enough(order, others, paper, fitted) }
+  if fitted is some(run) {
+    runs.push(run)
+    prove runs.without(others.size) == others
+    proof deficit_without(order, runs, others.size)
+  }
+
+  prove if is_covered {
+    every card: Text { deficit(order, was, card) <= deficit(order, runs, card) }
+  } by {
+    if fitted is some(run) and _replaced is some(larger) {
+      needed_run_yields_least(order, others, run, larger)
+    }
+  }
+
+  prove every other: Paper {
+    if is_covered and other != paper and is_trimmed(order, was, other) {
+      is_trimmed(order, runs, other)
+    }
+  } by {
+    stays_trimmed(order, was, runs, other)
+  }
+}
+
+fn remove_run(order: Order, edit runs: List<Run>, paper: Paper) -> Run? {
+  proved require uses_only_what_exists(order, runs)
+  claim uses_only_what_exists(order, runs)
+  claim every run in runs { run.paper != paper and (old runs).has(run) }
+  claim if result is some(run) { run.paper == paper and is_in_stock(order, run) }
+  claim every card: Text {
+    deficit(order, runs, card) - deficit(order, old runs, card)
+      == if result is some(run) { run_yield(order, run, card) } else { 0 }
+  }
+
+  at = try runs.find_where(run => run.paper == paper)
+  proof deficit_without(order, runs, at)
+  runs.remove(at)
 }
 
 // Returns the smallest run on this paper that makes up for what `others` lack, or as much of it as
 // a stack can. It skips any ink that none of the lacking cards use.
 fn fit(order: Order, others: [Run], paper: Paper) -> Run? {
   claim if succeeds and result is some(run) { run.paper == paper and is_in_stock(order, run) }
-  claim if succeeds and paper is :blank(_) {
-    every card: Text {
-      if copies_on(order, paper, card) > 0 {
-        deficit(order, others, card)
-          <= if result is some(run) { run_yield(order, run, card) } else { 0 }
-      }
-    }
+  claim if succeeds and result is some(run) { is_all_needed(order, others, run) }
+  claim if succeeds and can_be_enough(order, others, paper) {
+    is_enough(order, others, paper, result)
   }
 
   var inks = Set<Text>(), good: Count = 0
   cards = order.layouts[paper.layout(order)].cards.keys()
   for at, card in cards {
     invariant every done in cards[..at] { makes_up_for(order, others, paper, done, inks, good) }
+    invariant good == 0 or needs_more_than(order, others, paper, good - 1)
+    invariant every ink: Text {
+      if inks.has(ink) { needs_pass(order, others, paper, ink) }
+    }
 
     copies = usable_copies(order, paper, card)
     lacking = shortfall(order, others, card)
@@ -91,7 +239,15 @@ fn fit(order: Order, others: [Run], paper: Paper) -> Run? {
   }
 
   allowance = order.press.spoilage
+  prove needs_passes(order, others, paper, inks.keys())
+  prove every card: Text { makes_up_for(order, others, paper, card, inks, good) }
   if paper is :stack(name) {
+    prove if good > 0 and can_be_enough(order, others, paper) {
+      good <= survivors(allowance, order.work.stacks[name].sheets, inks.size)
+    } by {
+      stack_has_room(order, others, name, inks.keys(), good)
+    }
+
     good = min(good, allowance.good_sheets(order.work.stacks[name].sheets, inks.size))
   }
 
@@ -107,13 +263,6 @@ fn fit(order: Order, others: [Run], paper: Paper) -> Run? {
   }
 
   run
-}
-
-proof fn yields_at_least(order: Order, run: Run, card: Text, good: Int) {
-  require good <= survivors(order.press.spoilage, run.sheets, run.inks.size)
-  claim if completes(order, run, card) {
-    copies_on(order, run.paper, card) * good <= run_yield(order, run, card)
-  }
 }
 
 // If the card is lacking and is on this paper, then `good` sheets in `inks` are enough for it.

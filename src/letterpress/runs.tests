@@ -48,6 +48,12 @@ test "a stack is left alone if reprinting its spoiled card brings the others too
     == [Run { paper: :blank("suite"), inks: ["gold", "navy"], sheets: 60 }]
 }
 
+test "a paper that is ranked twice is run once" {
+  order = half_printed("gold")
+  papers = [Paper.stack("rack"), :blank("suite"), :stack("rack")]
+  expect allot(order, papers, order.layouts.keys()) == runs_for(order)
+}
+
 test "a yield that outgrows an Int is refused" {
   var order = approved()
   order.layouts["suite"].cards["reply"] = Int.max_value()

@@ -58,3 +58,18 @@ pub fn Spoilage.sheets_for(self, good: Count, passes: Size) -> Count {
 
   needed
 }
+
+// Each extra sheet adds one good sheet, or none.
+internal proof fn more_sheets_leave_more(allowance: Spoilage, few: Int, many: Int, passes: Int) {
+  require 0 <= few <= many
+  claim 0 <= survivors(allowance, many, passes) - survivors(allowance, few, passes) <= many - few
+
+  if passes > 0 { more_sheets_leave_more(allowance, few, many, passes - 1) }
+}
+
+internal proof fn more_passes_leave_fewer(allowance: Spoilage, sheets: Int, few: Int, many: Int) {
+  require sheets >= 0, 0 <= few <= many
+  claim survivors(allowance, sheets, many) <= survivors(allowance, sheets, few)
+
+  if many > few { more_passes_leave_fewer(allowance, sheets, few, many - 1) }
+}

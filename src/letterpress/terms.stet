@@ -173,6 +173,39 @@ pub spec fn fills_order(order: Order, runs: [Run]) -> Bool {
     and every card, _ in order.cards { deficit(order, runs, card) <= 0 }
 }
 
+// No run has a sheet or a pass that the finished cards and the other runs make unnecessary.
+pub spec fn wastes_nothing(order: Order, runs: [Run]) -> Bool {
+  every at, run in runs { is_all_needed(order, runs.without(at), run) }
+}
+
+pub spec fn is_all_needed(order: Order, others: [Run], run: Run) -> Bool {
+  good_with_one_fewer = survivors(order.press.spoilage, run.sheets - 1, run.inks.size)
+  run.sheets > 0
+    and needs_more_than(order, others, run.paper, good_with_one_fewer)
+    and needs_passes(order, others, run.paper, run.inks)
+}
+
+// With only `good` sheets of the paper, one of the cards on it would be short.
+pub spec fn needs_more_than(order: Order, others: [Run], paper: Paper, good: Int) -> Bool {
+  any card: Text {
+    copies_on(order, paper, card) > 0
+      and copies_on(order, paper, card) * good < deficit(order, others, card)
+  }
+}
+
+// No ink is printed twice, and each is for a card on the paper that is lacking.
+pub spec fn needs_passes(order: Order, others: [Run], paper: Paper, inks: [Text]) -> Bool {
+  inks.all_distinct(ink => ink) and every ink in inks { needs_pass(order, others, paper, ink) }
+}
+
+pub spec fn needs_pass(order: Order, others: [Run], paper: Paper, ink: Text) -> Bool {
+  not has_had(order, paper, ink) and any card: Text {
+    copies_on(order, paper, card) > 0
+      and deficit(order, others, card) > 0
+      and uses_ink(order, card, ink)
+  }
+}
+
 // The quantities, the layouts, the prices and the spoilage allowance are as they were approved.
 pub spec fn same_terms(before: Order, after: Order) -> Bool {
   identical(before.layouts, after.layouts)

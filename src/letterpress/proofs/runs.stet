@@ -1,0 +1,110 @@
+// Why a run that is fitted again, once the order is covered, keeps it covered and can only shrink.
+part of runs
+
+proof fn yields_at_least(order: Order, run: Run, card: Text, good: Int) {
+  require good <= survivors(order.press.spoilage, run.sheets, run.inks.size)
+  claim if completes(order, run, card) {
+    copies_on(order, run.paper, card) * good <= run_yield(order, run, card)
+  }
+}
+
+// A run that is enough has every pass that is needed, and at least as many good sheets.
+proof fn enough_has_what_is_needed(
+  order: Order,
+  others: [Run],
+  enough: Run,
+  inks: [Text],
+  good: Int,
+) {
+  require is_enough(order, others, enough.paper, enough)
+  require needs_passes(order, others, enough.paper, inks)
+  require needs_more_than(order, others, enough.paper, good - 1)
+  claim every ink in inks { enough.inks.has(ink) }
+  claim inks.size <= enough.inks.size
+  claim good <= survivors(order.press.spoilage, enough.sheets, enough.inks.size)
+
+  prove every ink in inks { enough.inks.has(ink) }
+
+  pigeonhole(inks, ink => ink, enough.inks)
+}
+
+// If some run on a stack is enough, the stack has room for just the passes and sheets needed.
+proof fn stack_has_room(order: Order, others: [Run], name: Text, inks: [Text], good: Int) {
+  require can_be_enough(order, others, :stack(name))
+  require needs_passes(order, others, :stack(name), inks)
+  require needs_more_than(order, others, :stack(name), good - 1)
+  claim order.work.stacks.get(name) is some(stack)
+    and good <= survivors(order.press.spoilage, stack.sheets, inks.size)
+
+  stock = order.work.stacks.get(name)?.sheets else 0
+  prove every run: Run {
+    if run.paper == :stack(name)
+        and is_in_stock(order, run)
+        and is_enough(order, others, run.paper, run) {
+      good <= survivors(order.press.spoilage, stock, inks.size)
+    }
+  } by {
+    enough_has_what_is_needed(order, others, run, inks, good)
+    more_sheets_leave_more(order.press.spoilage, run.sheets, stock, run.inks.size)
+    more_passes_leave_fewer(order.press.spoilage, stock, inks.size, run.inks.size)
+  }
+}
+
+proof fn needed_run_yields_least(order: Order, others: [Run], needed: Run, enough: Run) {
+  require needed.paper == enough.paper, is_all_needed(order, others, needed)
+  require is_enough(order, others, enough.paper, enough)
+  claim every card: Text {
+    run_yield(order, needed, card) <= run_yield(order, enough, card)
+  }
+
+  good = survivors(order.press.spoilage, needed.sheets, needed.inks.size)
+  more_sheets_leave_more(order.press.spoilage, needed.sheets - 1, needed.sheets, needed.inks.size)
+  enough_has_what_is_needed(order, others, enough, needed.inks, good)
+}
+
+proof fn stays_needed(order: Order, others: [Run], fewer: [Run], run: Run) {
+  require is_all_needed(order, others, run)
+  require every card: Text { deficit(order, others, card) <= deficit(order, fewer, card) }
+  claim is_all_needed(order, fewer, run)
+}
+
+proof fn deficit_without(order: Order, runs: [Run], at: Int) {
+  require 0 <= at < runs.size
+  claim every card: Text {
+    deficit(order, runs.without(at), card)
+      == deficit(order, runs, card) + run_yield(order, runs[at], card)
+  } by {
+    sum_without(runs, at, run => run_yield(order, run, card))
+  }
+}
+
+// When one run shrinks, the others are needed at least as much as they were.
+proof fn stays_trimmed(order: Order, was: [Run], now: [Run], paper: Paper) {
+  require is_trimmed(order, was, paper)
+  require every run in now { run.paper != paper or was.has(run) }
+  require every card: Text { deficit(order, was, card) <= deficit(order, now, card) }
+  claim is_trimmed(order, now, paper)
+
+  prove every at, run in now {
+    if run.paper == paper { is_all_needed(order, now.without(at), run) }
+  } by {
+    if was.find(run) is some(from) {
+      deficit_without(order, was, from)
+      deficit_without(order, now, at)
+      stays_needed(order, was.without(from), now.without(at), run)
+    }
+  }
+}
+
+proof fn trimmed_runs_waste_nothing(order: Order, runs: [Run]) {
+  claim if every run in runs { is_trimmed(order, runs, run.paper) } { wastes_nothing(order, runs) }
+}
+
+internal proof fn runs_are_for_the_shortfall(order: Order, runs: [Run]) {
+  require wastes_nothing(order, runs)
+  claim every run in runs { is_all_needed(order, [], run) }
+
+  prove every at, run in runs { is_all_needed(order, [], run) } by {
+    stays_needed(order, runs.without(at), [], run)
+  }
+}
