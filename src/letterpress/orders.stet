@@ -2,7 +2,7 @@
 import json { Json }
 import ./amounts { Count, Price }
 import ./spoilage { Spoilage }
-import ./terms { mark, uses_ink }
+import ./terms { layout_uses_ink, mark, uses_ink }
 
 // Phrases, cards, layouts, stacks and inks all go by names that the studio chooses.
 pub data Order {
@@ -75,7 +75,9 @@ internal fn Order.card_inks(self, card: Text) -> List<Text> {
 }
 
 // Returns the inks that a layout needs a plate for.
-internal fn Order.layout_inks(self, layout: Str) -> Set<Text> {
+internal fn Order.layout_inks(self, layout: Text) -> Set<Text> {
+  claim every ink: Text { result.has(ink) == layout_uses_ink(self, layout, ink) }
+
   Set.of(@layouts[layout].cards.keys().flat_map(card => @card_inks(card)))
 }
 

@@ -9,7 +9,7 @@ import ./revisions { carries_over, revise }
 import ./runs { cards_from, runs_are_for_the_shortfall, shortfall }
 import ./terms {
   charges_missing_plates_once, fills_order, is_priced_exactly, plate_serves, run_yield, same_card,
-  same_terms, shared_plate_cents, wastes_nothing, is_all_needed,
+  same_terms, shared_plate_cents, wastes_nothing, layout_uses_ink, is_all_needed,
 }
 import ./tracing { Alteration, alterations }
 import ./validation { OrderError }
@@ -42,12 +42,7 @@ pub data CardCount {
 // Quotes changes that are submitted together.
 pub fn quote(order: Order, changes: [Change]) -> Quote {
   // A plate is charged again only if something printed by it changed, and only once.
-  claim if succeeds {
-    every plate in order.work.plates {
-      if result.plan.plates.has(plate) { not plate_serves(order, plate, result.revised, plate.ink) }
-    }
-  }
-
+  claim if succeeds { makes_no_plate_on_hand(order, result.revised, result.plan) }
   claim if succeeds { charges_missing_plates_once(result.revised, result.plan) }
 
   // Finished cards that remain correct count toward the order, and no others do.
@@ -94,6 +89,7 @@ pub fn quote(order: Order, changes: [Change]) -> Quote {
   approved = plans.plan(order)
   plan = plans.plan(revised) catch OrderError(_) { panic("a revised order is valid") }
   proof runs_are_for_the_shortfall(revised, plan.runs)
+  proof charged_plates_are_new(order, revised, plan)
   proof both_totals_cover_shared_plates(order, approved, revised, plan)
   Quote {
     price: price_of_change(approved.cost.total, plan.cost.total),
@@ -109,6 +105,23 @@ pub fn quote(order: Order, changes: [Change]) -> Quote {
 // The approved price stands, so a change that saves work is free but earns no refund.
 fn price_of_change(cost_before: Price, cost_after: Price) -> Price {
   if cost_after > cost_before { cost_after - cost_before } else { 0 }
+}
+
+// The studio doesn't have the image of any plate that the plan makes, under any ink.
+spec fn makes_no_plate_on_hand(order: Order, revised: Order, plan: Plan) -> Bool {
+  every charged in plan.plates {
+    every made in order.work.plates {
+      made.layout != charged.layout or not plate_serves(order, made, revised, charged.ink)
+    }
+  }
+}
+
+proof fn charged_plates_are_new(order: Order, revised: Order, plan: Plan) {
+  require carries_over(order, revised, revised.work), charges_missing_plates_once(revised, plan)
+  require every run in plan.runs { is_all_needed(revised, [], run) }
+  claim makes_no_plate_on_hand(order, revised, plan)
+
+  prove every plate in plan.plates { layout_uses_ink(revised, plate.layout, plate.ink) }
 }
 
 spec fn counts_every_card(

@@ -3,7 +3,7 @@
 import ./amounts { Count }
 import ./changes { Change, redesign }
 import ./orders { Line, Order, Plate, Stack, Work }
-import ./terms { plate_serves, right_so_far, same_card, same_image, same_terms }
+import ./terms { layout_uses_ink, plate_serves, right_so_far, same_card, same_image, same_terms }
 import ./validation { validate }
 
 // Returns the order as it stands once the changes are accepted, before any more work is done.
@@ -20,6 +20,7 @@ pub fn revise(order: Order, changes: [Change]) -> Order {
 // `work` keeps all of the earlier work that is right for the new design, and nothing else.
 pub spec fn carries_over(before: Order, after: Order, work: Work) -> Bool {
   keeps_unchanged_plates(before, after, work.plates)
+    and reuses_plates_in_any_ink(before, after, before.work.plates, work.plates)
     and has_no_outdated_plate(before, after, work.plates)
     and keeps_correct_stacks(before, after, work.stacks)
     and keeps_correct_cards(before, after, work.finished)
@@ -35,6 +36,21 @@ spec fn keeps_correct_cards(before: Order, after: Order, finished: Map<Text, Cou
 spec fn keeps_unchanged_plates(before: Order, after: Order, plates: [Plate]) -> Bool {
   every plate in before.work.plates {
     if plate_serves(before, plate, after, plate.ink) { plates.has(plate) }
+  }
+}
+
+spec fn reuses_plates_in_any_ink(
+  before: Order,
+  after: Order,
+  made: [Plate],
+  kept: [Plate],
+) -> Bool {
+  every plate in made {
+    every ink: Text {
+      if layout_uses_ink(after, plate.layout, ink) and plate_serves(before, plate, after, ink) {
+        kept.has(Plate { ..plate, ink })
+      }
+    }
   }
 }
 
@@ -63,10 +79,12 @@ spec fn is_marked_up(before: Order, was: Stack, after: Order, now: Stack) -> Boo
 }
 
 fn surviving_work(before: Order, after: Order) -> Work {
+  proved require identical(before.layouts, after.layouts)
   claim carries_over(before, after, result)
 
   var plates = List<Plate>()
-  for plate in before.work.plates {
+  for at, plate in before.work.plates {
+    invariant reuses_plates_in_any_ink(before, after, before.work.plates[..at], plates)
     invariant has_no_outdated_plate(before, after, plates)
 
     if ink_served(before, plate, after) is some(ink) { plates.push(Plate { ..plate, ink }) }
@@ -86,6 +104,15 @@ fn surviving_work(before: Order, after: Order) -> Work {
 internal fn ink_served(before: Order, plate: Plate, after: Order) -> Text? {
   claim if result is some(ink) { plate_serves(before, plate, after, ink) }
   claim if plate_serves(before, plate, after, plate.ink) { result == plate.ink }
+  claim every ink: Text {
+    if identical(before.layouts, after.layouts)
+        and layout_uses_ink(after, plate.layout, ink)
+        and plate_serves(before, plate, after, ink) {
+      result == ink
+    }
+  } by {
+    if result is some(found) { serves_only_one_ink(before, plate, after, ink, found) }
+  }
 
   if has_image(before, plate, after, plate.ink) { return plate.ink }
   for ink in after.layout_inks(plate.layout) {
@@ -93,6 +120,12 @@ internal fn ink_served(before: Order, plate: Plate, after: Order) -> Text? {
   }
 
   none
+}
+
+proof fn serves_only_one_ink(before: Order, plate: Plate, after: Order, ink: Text, other: Text) {
+  require identical(before.layouts, after.layouts), layout_uses_ink(after, plate.layout, ink)
+  require plate_serves(before, plate, after, ink), plate_serves(before, plate, after, other)
+  claim ink == other
 }
 
 fn has_image(before: Order, plate: Plate, after: Order, ink: Text) -> Bool {

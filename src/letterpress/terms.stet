@@ -49,6 +49,11 @@ pub spec fn uses_ink(order: Order, card: Text, ink: Text) -> Bool {
   any line in lines_of(order, card) { mark(order, line, ink) is not none }
 }
 
+pub spec fn layout_uses_ink(order: Order, name: Text, ink: Text) -> Bool {
+  layout = order.layouts.get(name) else return false
+  any card, _ in layout.cards { uses_ink(order, card, ink) }
+}
+
 // The paper has already been through the pass for this ink.
 pub spec fn has_had(order: Order, paper: Paper, ink: Text) -> Bool {
   paper is :stack(name) and order.work.stacks.get(name) is some(stack) and stack.printed.has(ink)
