@@ -16,8 +16,8 @@
 ## Other rules
 - Where changes that are submitted together overlap, the last one wins. A recoloring's `from` always means the approved ink, so two inks can be swapped.
 - A change that names no phrase or line of the order is refused, along with the rest of its submission.
-- New text that differs only in the space around it, or in how an accent is encoded, isn't a change.
-- Two spellings of one ink, such as "Navy" and "navy", are refused.
+- New text that differs only in the space around it, or in how an accent is encoded, isn't a change. That includes zero-width spaces, but not joiners, which can reshape a letter.
+- Two spellings of one ink, such as "Navy" and "navy", are refused, even if they differ only by a zero-width space at one end.
 - Printed or finished work is refused unless its plates are listed, as on hand or as retired.
 - A layout has one plate for each ink. So a plate that gains or loses a line is spoiled, and so is a card on a stack if its line joins a pass that has already been run. Nothing is overprinted.
 - A spoiled plate is never used again, even for the cards that it's still right for, and is remade only if the plan needs it.

@@ -1,7 +1,7 @@
 // The changes that a couple can ask for, and what they do to the design.
 import json { Json }
-import unicode
 import ./orders { Card, Line, Order }
+import ./spelling { prints_alike }
 import ./terms { same_quantities, same_terms }
 import ./validation { validate_inks }
 
@@ -50,11 +50,9 @@ internal fn redesign(approved: Order, changes: [Change]) -> Order {
   Order { wording, cards, layouts: approved.layouts, press: approved.press }
 }
 
-// Retyped text may differ only in how an accent is encoded, or in the space around it. That prints
-// the same, so it mustn't spoil a plate.
+// Text that prints the same mustn't spoil a plate.
 fn text_to_print(original: Str, requested: Str) -> Text {
-  is_same = unicode.nfc(unicode.trim(requested)) == unicode.nfc(unicode.trim(original))
-  if is_same { original } else { requested }
+  if prints_alike(original, requested) { original } else { requested }
 }
 
 // Returns whether any line matched.

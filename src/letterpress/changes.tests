@@ -20,6 +20,12 @@ test "a capital or an accent is a real change" {
   expect redesign(approved(), [reword("names", text)]).wording["names"] == text
 }
 
+test "a joiner at the end is a real change, since it can reshape the last letter" {
+  var order = approved()
+  order.wording["names"] = "ه"
+  expect redesign(order, [reword("names", "ه\u{200d}")]).wording["names"] == "ه\u{200d}"
+}
+
 test "a recoloring takes an ink, a card, a phrase, a line or everything" {
   expect inks_after([recolor_ink("navy", "red")]) == "gold red red gold red"
   expect inks_after([:recolor(Recolor { card: "menu", to: "red" })]) == "gold navy navy red red"
@@ -47,4 +53,11 @@ test "a new spelling of an ink isn't taken for a new color" {
     "navy",
     "Navy",
   )
+}
+
+test "an invisible space doesn't make a new color" {
+  pasted = "navy\u{200b}"
+  change = recolor_ink("navy", pasted)
+  expect redesign(approved(), [change]) fails OrderError.ink_spelled_two_ways("navy", pasted)
+  expect redesign(approved(), [recolor_ink("navy", "\u{200b}")]) fails OrderError.unnamed_ink
 }

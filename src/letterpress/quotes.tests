@@ -77,3 +77,9 @@ test "the couple doesn't pay for a shortfall that the studio already had" {
   expect quote(order, []).price == 0 and quote(order, []).cards["menu"].shortfall == 20
   expect quote(order, [new_venue()]).price == 317.5
 }
+
+test "an invisible space that is pasted along with the same words costs nothing" {
+  space = each("\u{200b}", "\u{2060}", "\u{feff}", " \u{200b}\u{a0}")
+  pasted = each("The Old Mill{space}", "{space}The Old Mill")
+  expect quote(completed(), [reword("venue", pasted)]).price == 0
+}

@@ -1,6 +1,6 @@
 // Refuses an order that contradicts itself. The rest of the library relies on its names resolving.
-import unicode
 import ./orders { Order, Plate, Stack }
+import ./spelling { ink_key }
 
 pub type OrderError =
   | unknown_phrase(card: Text, phrase: Text)
@@ -79,8 +79,8 @@ fn validate_design(order: Order) fails OrderError {
 internal fn validate_inks(inks: [Text]) fails OrderError {
   var spellings = Map<Text, Text>()
   for ink in inks {
-    if unicode.trim(ink).is_empty() { fail :unnamed_ink }
-    first = spellings.get_or_insert(unicode.name_key(ink), ink)
+    if ink.is_blank() { fail :unnamed_ink }
+    first = spellings.get_or_insert(ink_key(ink), ink)
     if first != ink { fail :ink_spelled_two_ways(first, ink) }
   }
 }
