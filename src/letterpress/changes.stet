@@ -2,7 +2,7 @@
 import json { Json }
 import ./orders { Card, Line, Order }
 import ./spelling { prints_alike }
-import ./terms { same_quantities, same_terms }
+import ./terms { lines_of, same_quantities, same_terms }
 import ./validation { validate_inks }
 
 pub type Change = reword(Reword) | recolor(Recolor)
@@ -28,12 +28,69 @@ pub ChangeError is Shown {
   }
 }
 
+// The design has every change that was asked for, and no other.
+pub spec fn is_as_requested(approved: Order, changes: [Change], revised: Order) -> Bool {
+  has_requested_wording(approved, changes, revised.wording)
+    and has_requested_inks(approved, changes, revised.cards)
+}
+
+spec fn has_requested_wording(
+  approved: Order,
+  changes: [Change],
+  wording: Map<Text, Text>,
+) -> Bool {
+  every phrase: Text {
+    if approved.wording.get(phrase) is some(original)
+        and requested_text(changes, phrase) is some(text)
+        and not prints_alike(original, text) {
+      wording.get(phrase) == text
+    } else {
+      wording.get(phrase) == approved.wording.get(phrase)
+    }
+  }
+}
+
+// The text of the phrase's last rewording, if it has one.
+spec fn requested_text(changes: [Change], phrase: Text) -> Text? {
+  last = try changes.last()
+  if last is :reword(reword) and reword.phrase == phrase { return reword.text }
+  requested_text(changes[..changes.size - 1], phrase)
+}
+
+spec fn has_requested_inks(approved: Order, changes: [Change], cards: Map<Text, Card>) -> Bool {
+  every name, was in approved.cards {
+    cards.get(name) is some(now)
+      and now.lines.size == was.lines.size
+      and every at, line in was.lines {
+        now.lines[at].phrase == line.phrase
+          and now.lines[at].ink == requested_ink(changes, name, line)
+      }
+  }
+}
+
+// The ink of the last recoloring that takes the approved line, or else its approved ink.
+spec fn requested_ink(changes: [Change], card: Text, line: Line) -> Text {
+  last = changes.last() else return line.ink
+  if last is :recolor(recolor) and takes_line(recolor, card, line) { return recolor.to }
+  requested_ink(changes[..changes.size - 1], card, line)
+}
+
+spec fn takes_line(recolor: Recolor, card: Text, line: Line) -> Bool {
+  (recolor.from else line.ink) == line.ink
+    and (recolor.card else card) == card
+    and (recolor.phrase else line.phrase) == line.phrase
+}
+
 // Returns the changed design, with no work completed. Where changes overlap, the last one wins.
 internal fn redesign(approved: Order, changes: [Change]) -> Order {
   claim if succeeds { same_terms(approved, result) }
+  claim if succeeds { is_as_requested(approved, changes, result) }
 
   var wording = approved.wording, cards = approved.cards, inks = approved.named_inks()
   for at, change in changes {
+    invariant has_requested_wording(approved, changes[..at], wording)
+    invariant has_requested_inks(approved, changes[..at], cards)
+
     match change {
       :reword(Reword { phrase, text }) => {
         original = approved.wording.get(phrase) else fail ChangeError.unknown_phrase(at + 1, phrase)
@@ -58,17 +115,47 @@ fn text_to_print(original: Str, requested: Str) -> Text {
 // Returns whether any line matched.
 fn Recolor.apply(self, approved: Order, edit cards: Map<Text, Card>) -> Bool {
   claim same_quantities(old cards, cards)
+  claim every name, card in approved.cards {
+    (old cards).get(name) is some(was)
+      and cards.get(name) is some(now)
+      and is_recolored(self, name, card.lines, was.lines, now.lines)
+  }
 
   var matched = false
   for name, card in approved.cards {
-    for at, line in card.lines {
-      if not @matches(name, line) { continue }
-      cards[name].lines[at].ink = @to
-      matched = true
-    }
+    if @apply_to_card(name, card.lines, edit cards[name].lines) { matched = true }
   }
 
   matched
+}
+
+fn Recolor.apply_to_card(self, card: Text, approved: [Line], edit lines: List<Line>) -> Bool {
+  claim is_recolored(self, card, approved, old lines, lines)
+
+  var matched = false
+  for at, line in approved {
+    invariant is_recolored(self, card, approved[..at], old lines, lines)
+
+    if not @matches(card, line) { continue }
+    lines[at].ink = @to
+    matched = true
+  }
+
+  matched
+}
+
+spec fn is_recolored(
+  recolor: Recolor,
+  card: Text,
+  approved: [Line],
+  was: [Line],
+  now: [Line],
+) -> Bool {
+  now.size == was.size and every at in 0..was.size {
+    is_taken = at < approved.size and takes_line(recolor, card, approved[at])
+    now[at].phrase == was[at].phrase
+      and now[at].ink == if is_taken { recolor.to } else { was[at].ink }
+  }
 }
 
 fn Recolor.matches(self, card: Str, line: Line) -> Bool {

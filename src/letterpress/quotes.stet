@@ -1,7 +1,7 @@
 // Prices a set of changes to an approved order.
 import json { Json }
 import ./amounts { Count, Price }
-import ./changes { Change }
+import ./changes { Change, is_as_requested }
 import ./costs { Plan, both_totals_cover_shared_plates }
 import ./orders { Order, Plate }
 import ./plans
@@ -41,6 +41,9 @@ pub data CardCount {
 
 // Quotes changes that are submitted together.
 pub fn quote(order: Order, changes: [Change]) -> Quote {
+  // What's quoted is what the couple asked for.
+  claim if succeeds { is_as_requested(order, changes, result.revised) }
+
   // A plate is charged again only if something printed by it changed, and only once.
   claim if succeeds { makes_no_plate_on_hand(order, result.revised, result.plan) }
   claim if succeeds { charges_missing_plates_once(result.revised, result.plan) }

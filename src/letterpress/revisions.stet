@@ -1,13 +1,14 @@
 // Decides which of the completed work is still good after a change. It compares the design before
 // with the design after, so it doesn't matter how many changes led from one to the other.
 import ./amounts { Count }
-import ./changes { Change, redesign }
+import ./changes { Change, is_as_requested, redesign }
 import ./orders { Line, Order, Plate, Stack, Work }
 import ./terms { layout_uses_ink, plate_serves, right_so_far, same_card, same_image, same_terms }
 import ./validation { validate }
 
 // Returns the order as it stands once the changes are accepted, before any more work is done.
 pub fn revise(order: Order, changes: [Change]) -> Order {
+  claim if succeeds { is_as_requested(order, changes, result) }
   claim if succeeds {
     same_terms(order, result) and carries_over(order, result, result.work)
   }
