@@ -1,15 +1,19 @@
 // Prices a set of changes to an approved order.
+part proofs/quotes
+
 import json { Json }
 import ./amounts { Count, Price }
 import ./changes { Change, is_as_requested }
 import ./costs { Plan, both_totals_cover_shared_plates }
 import ./orders { Order, Plate }
 import ./plans
-import ./revisions { carries_over, revise }
-import ./runs { cards_from, runs_are_for_the_shortfall, shortfall }
+import ./revisions { carries_over, is_same_card, revise, serves_only_one_ink }
+import ./runs { Paper, Run, cards_from, runs_are_for_the_shortfall, shortfall }
 import ./terms {
-  charges_missing_plates_once, fills_order, is_priced_exactly, plate_serves, run_yield, same_card,
-  same_terms, shared_plate_cents, wastes_nothing, layout_uses_ink, is_all_needed,
+  are_plates_of, copies_on, deficit, has_had, is_in_stock, paper_cents, plate_cents, puts_on_press,
+  same_image, uses_ink, charges_missing_plates_once, fills_order, is_priced_exactly, plate_serves,
+  run_yield, same_card, same_terms, shared_plate_cents, wastes_nothing, layout_uses_ink,
+  is_all_needed,
 }
 import ./tracing { Alteration, alterations }
 import ./validation { OrderError }
@@ -88,9 +92,14 @@ pub fn quote(order: Order, changes: [Change]) -> Quote {
       <= result.plan.cost.total.units - shared_plate_cents(order, plans.plan(order), result.plan)
   }
 
+  // Changes that leave every card as it was cost nothing.
+  claim if succeeds and every card, _ in order.cards { same_card(order, result.revised, card) } {
+    result.price == 0
+  }
+
   revised = revise(order, changes)
   approved = plans.plan(order)
-  plan = plans.plan(revised) catch OrderError(_) { panic("a revised order is valid") }
+  plan = replan(order, approved, revised)
   proof runs_are_for_the_shortfall(revised, plan.runs)
   proof charged_plates_are_new(order, revised, plan)
   proof both_totals_cover_shared_plates(order, approved, revised, plan)
@@ -105,6 +114,29 @@ pub fn quote(order: Order, changes: [Change]) -> Quote {
   }
 }
 
+// If no card changes, the approved plan stands. So such a change is free without relying on the
+// search to come out the same way twice.
+fn replan(order: Order, approved: Plan, revised: Order) -> Plan {
+  proved require same_terms(order, revised), carries_over(order, revised, revised.work)
+  proved require fills_order(order, approved.runs), wastes_nothing(order, approved.runs)
+  proved require is_priced_exactly(order, approved)
+  claim if succeeds {
+    fills_order(revised, result.runs) and wastes_nothing(revised, result.runs)
+  }
+
+  claim if succeeds { is_priced_exactly(revised, result) }
+  claim if every card, _ in order.cards { same_card(order, revised, card) } {
+    succeeds and result == approved
+  }
+
+  if order.cards.all((card, _) => is_same_card(order, revised, card)) {
+    proof approved_plan_stands(order, revised, approved)
+    return approved
+  }
+
+  plans.plan(revised) catch OrderError(_) { panic("a revised order is valid") }
+}
+
 // The approved price stands, so a change that saves work is free but earns no refund.
 fn price_of_change(cost_before: Price, cost_after: Price) -> Price {
   if cost_after > cost_before { cost_after - cost_before } else { 0 }
@@ -117,14 +149,6 @@ spec fn makes_no_plate_on_hand(order: Order, revised: Order, plan: Plan) -> Bool
       made.layout != charged.layout or not plate_serves(order, made, revised, charged.ink)
     }
   }
-}
-
-proof fn charged_plates_are_new(order: Order, revised: Order, plan: Plan) {
-  require carries_over(order, revised, revised.work), charges_missing_plates_once(revised, plan)
-  require every run in plan.runs { is_all_needed(revised, [], run) }
-  claim makes_no_plate_on_hand(order, revised, plan)
-
-  prove every plate in plan.plates { layout_uses_ink(revised, plate.layout, plate.ink) }
 }
 
 spec fn counts_every_card(

@@ -83,3 +83,13 @@ test "an invisible space that is pasted along with the same words costs nothing"
   pasted = each("The Old Mill{space}", "{space}The Old Mill")
   expect quote(completed(), [reword("venue", pasted)]).price == 0
 }
+
+test "a change that shows on no card is free, though there is work left to do" {
+  var order = half_printed("gold")
+  order.wording["spare"] = "Carriages at midnight"
+  order.wording["venue"] = ""
+  quoted =
+    quote(order, [reword("spare", "Carriages at one"), recolor_line("invitation", "venue", "red")])
+  expect quoted.revised != order and quoted.already_covered > 0 and quoted.price == 0
+  expect quoted.plan == plans.plan(quoted.revised)
+}

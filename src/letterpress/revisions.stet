@@ -123,7 +123,13 @@ internal fn ink_served(before: Order, plate: Plate, after: Order) -> Text? {
   none
 }
 
-proof fn serves_only_one_ink(before: Order, plate: Plate, after: Order, ink: Text, other: Text) {
+internal proof fn serves_only_one_ink(
+  before: Order,
+  plate: Plate,
+  after: Order,
+  ink: Text,
+  other: Text,
+) {
   require identical(before.layouts, after.layouts), layout_uses_ink(after, plate.layout, ink)
   require plate_serves(before, plate, after, ink), plate_serves(before, plate, after, other)
   claim ink == other

@@ -210,6 +210,7 @@ test "over three rounds of changes, each quote delivers correct cards at its cos
     expect_order_filled(order, wanted, quoted, carry_out(order, wanted, racks, quoted))
 
     expect quoted.already_covered == quote(order, []).plan.cost.total
+    expect quoted.plan == quote(quoted.revised, []).plan
     expect quoted.price == max(quoted.plan.cost.total - quoted.already_covered, 0)
     expect quote(order, changes + changes) == quoted
     if quoted.alterations.is_empty() { expect quoted.price == 0 }
