@@ -1,6 +1,11 @@
+import json
+import random { Rng }
+import ./amounts { Money }
 import ./orders { Stack }
-import ./runs { Run }
+import ./runs { Run, shortfall }
 import ./samples { approved, card_of, completed, half_printed, layout_of, plate_of }
+
+const demo_order: [u8] = embed "../../demo/order.json"
 
 fn papers_used(order: Order) -> List<Paper> { plan(order).runs.map(run => run.paper) }
 
@@ -49,4 +54,70 @@ test "a stack isn't used if its spoilage costs more than it saves" {
   order.press.impression_price = 1
   order.work.stacks["rack"].sheets = 6
   expect papers_used(order) == [Paper.blank("suite")]
+}
+
+// Many layouts compete for a few cards, so that there are plenty of wrong turns for the search.
+fn draw_tangle(edit rng: Rng) -> Order {
+  var order = Order { ..approved(), cards: Map(), layouts: Map() }
+  order.press.setup_price = Money.units(rng.below(2000))
+  order.press.spoilage.setup_sheets = rng.below(4)
+  for number in 0..4 {
+    order.cards["card {number}"] = card_of(1 + rng.below(40), [("venue", "navy")])
+  }
+
+  for number in 0..6 {
+    var layout = layout_of([("card {number % 4}", 1 + rng.below(6))])
+    for _ in 0..rng.below(4) { layout.cards["card {rng.below(4)}"] = 1 + rng.below(6) }
+    layout.plate_price = Money.units(rng.below(6000))
+    layout.sheet_price = Money.units(rng.below(200))
+    name = "layout {number}"
+    order.layouts[name] = layout
+    if rng.below(2) == 0 {
+      order.work.stacks[name] = Stack { layout: name, sheets: rng.below(30), printed: [] }
+    }
+  }
+
+  order
+}
+
+// About one tangle in twenty misleads a search that starts from the stacks.
+test "stacks never make a tangled order cost more" (seed: u32) {
+  var rng = random.new(seed)
+  for _ in 0..3 {
+    var order = draw_tangle(edit rng)
+    with_stacks = plan(order).cost.total
+    order.work.stacks.clear()
+    expect with_stacks <= plan(order).cost.total
+  }
+}
+
+test "the search stops only when no paper is worth moving" (seed: u32) {
+  var rng = random.new(seed)
+  order = draw_tangle(edit rng)
+  layouts = order.layouts.keys()
+  stacks = order.work.stacks.map((name, _) => Paper.stack(name))
+  best = improve(order, stacks + layouts.map(layout => Paper.blank(layout)), layouts)
+  for paper in best.papers {
+    others = best.papers.filter(other => other != paper)
+    expect best.cost <= try_ranking(order, [paper] + others, layouts).cost
+    expect best.cost <= try_ranking(order, others + [paper], layouts).cost
+  }
+}
+
+// README.md gives this limit, with these figures.
+test "a layout's blank sheets share their inks, even where two runs would cost less" {
+  var order = json.decode<Order>(demo_order)
+  order.work.finished = Map.of_pairs([("invitation", 110), ("reply", 0), ("menu", 150)])
+  order.cards["reply"].ordered = 300
+  order.work.plates.retain(plate => plate != plate_of("suite", "navy"))
+  order.work.retired_plates = [plate_of("suite", "navy")]
+  expect plan(order).runs == [Run { paper: :blank("suite"), inks: ["gold", "navy"], sheets: 180 }]
+  expect plan(order).cost.total == 707.75
+
+  split = [
+    Run { paper: :blank("suite"), inks: ["gold", "navy"], sheets: 23 },
+    Run { paper: :blank("suite"), inks: ["navy"], sheets: 160 },
+  ]
+  expect order.cards.all((card, _) => shortfall(order, split, card) == 0)
+  expect price_runs(order, split).cost.total == 663.15
 }

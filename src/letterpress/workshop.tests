@@ -4,6 +4,7 @@ import random { Rng }
 import ./amounts { Money }
 import ./changes { Change, Recolor, Reword }
 import ./orders { Card, Layout, Line, Order, Plate, Press, Stack }
+import ./plans
 import ./quotes { Quote, quote }
 import ./spoilage { Hundredths, Spoilage }
 
@@ -216,5 +217,21 @@ test "over three rounds of changes, each quote delivers correct cards at its cos
     if quoted.alterations.is_empty() { expect quoted.price == 0 }
     if quoted.cards.all((_, card) => card.shortfall == 0) { expect quoted.plan.runs == [] }
     order = quoted.revised
+  }
+}
+
+fn cost_without_stacks(take order: Order) -> Money {
+  order.work.stacks.clear()
+  plans.plan(order).cost.total
+}
+
+test "a plan never costs more than ignoring the stacks would" (seed: u32) {
+  var rng = random.new(seed)
+  for _ in 0..3 {
+    var order = draw_design(edit rng)
+    for _ in 0..2 { do_some_work(edit rng, edit order) }
+    quoted = quote(order, [draw_change(edit rng, order)])
+    expect quoted.already_covered <= cost_without_stacks(order)
+    expect quoted.plan.cost.total <= cost_without_stacks(quoted.revised)
   }
 }
