@@ -7,6 +7,7 @@ import ./orders { Card, Layout, Line, Order, Plate, Press, Stack }
 import ./plans
 import ./quotes { Quote, quote }
 import ./spoilage { Hundredths, Spoilage }
+import ./tracing { Pass }
 
 const phrases: List<Text> = ["names", "venue", "date"]
 const texts: List<Text> = ["one", "two", "three", ""]
@@ -197,6 +198,41 @@ fn expect_order_filled(order: Order, wanted: Order, quoted: Quote, made: Map<Tex
   }
 }
 
+// A plate is blamed if no ink has a use for its image, and a pass if it left wrong marks on a card.
+fn expect_traced(order: Order, wanted: Order, quoted: Quote) {
+  useless = order.work.plates.filter(plate => {
+    inks.all(ink => image(wanted, plate.layout, ink) != image(order, plate.layout, plate.ink))
+  })
+
+  outdated = order.work.plates.filter(plate => {
+    image(wanted, plate.layout, plate.ink) != image(order, plate.layout, plate.ink)
+  })
+
+  expect Set.of(quoted.alterations.flat_map(found => found.spoiled_plates)) == Set.of(useless)
+  expect Set.of(quoted.alterations.flat_map(found => found.reinked_plates))
+    == Set.of(outdated).difference(Set.of(useless))
+
+  var wrong = Set<(Text, Pass)>()
+  for name, stack in order.work.stacks {
+    for ink in stack.printed {
+      printed = marks(order, stack.layout, [ink])
+      needed = marks(wanted, stack.layout, [ink])
+      for card, _ in order.cards {
+        if cut_out(printed, card) != cut_out(needed, card) and not stack.spoiled_cards.has(card) {
+          wrong.add((card, Pass { stack: name, ink }))
+        }
+      }
+    }
+  }
+
+  blamed =
+    quoted.alterations.flat_map(found => found.spoiled_passes.map(pass => (found.card, pass)))
+  expect Set.of(blamed) == wrong
+
+  ever_made = order.work.plates + order.work.retired_plates
+  expect quoted.remade_plates == quoted.plan.plates.filter(plate => ever_made.has(plate))
+}
+
 test "over three rounds of changes, each quote delivers correct cards at its cost" (seed: u32) {
   var rng = random.new(seed), order = draw_design(edit rng), racks = Map<Text, List<Mark>>()
   for _ in 0..3 {
@@ -209,6 +245,7 @@ test "over three rounds of changes, each quote delivers correct cards at its cos
     wanted = wanted_design(order, changes)
     quoted = quote(order, changes)
     expect_order_filled(order, wanted, quoted, carry_out(order, wanted, racks, quoted))
+    expect_traced(order, wanted, quoted)
 
     expect quoted.already_covered == quote(order, []).plan.cost.total
     expect quoted.plan == quote(quoted.revised, []).plan
