@@ -40,7 +40,7 @@ fn run(options: Options) {
   order = load<Order>(options.order)
   changes = load<List<Change>>(options.changes)
   quoted = quote(order, changes) catch e { fail Failure.refused("{e}") }
-  io.with_stdout(print => print(render(quoted, options.show))) catch e {
+  io.write_stdout(render(quoted, options.show)) catch e {
     fail Failure.write_failed("the output is incomplete: {e}")
   }
 }

@@ -1,5 +1,5 @@
 // These tests run the real main on a simulated machine.
-import server/scenarios { CommandResult, run_command, write_file }
+import server/scenarios { CommandResult, run_command, start_command, write_file }
 
 const demo_order: [u8] = embed "../demo/order.json"
 const new_venue: [u8] = embed "../demo/new-venue.json"
@@ -58,6 +58,23 @@ test "bad input is refused with its reason" with scenarios {
 
     expect run_command("order x")
       == CommandResult { exit_code: 2, stderr: "second-thoughts: \"x\": no such file or folder\n" }
+  })
+}
+
+test "a stack that has had every pass is reported as only needing to be cut" with scenarios {
+  with_demo(() => {
+    write_file("printed", demo_order.replace(`["gold"]`, `["gold", "navy"]`))
+    write_file("nothing", "[]")
+    printed = run_command("printed nothing").stdout
+    expect printed.contains("\nmenus   rack 1  cut only      50         0    50\n")
+  })
+}
+
+test "a quote that couldn't be written exits with 3" with scenarios {
+  with_demo(() => {
+    command = start_command("order venue", has_piped_output: true)
+    command.close_output()
+    expect command.wait_for_exit(5s) == 3
   })
 }
 

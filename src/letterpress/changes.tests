@@ -15,8 +15,8 @@ test "text that prints the same is left as it was approved" {
   expect redesign(approved(), [reword("names", "Z & S"), reword("names", retyped)]) == approved()
 }
 
-test "a capital or an accent is a real change" {
-  text = each("Zoe & Sam", "ZOÉ & SAM")
+test "a capital, an accent, an inner space or one letter is a real change" {
+  text = each("Zoe & Sam", "ZOÉ & SAM", "Zoé &  Sam", "Noé & Sam", "Zoé & Sal")
   expect redesign(approved(), [reword("names", text)]).wording["names"] == text
 }
 

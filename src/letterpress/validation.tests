@@ -50,3 +50,7 @@ test "finished cards have to agree with the design and the plates" {
   expect refusal(completed(), order => order.work.plates.truncate(3))
     == "card 'menu' is finished, but its plates weren't all made"
 }
+
+test "a finished count of zero needs no plates" {
+  expect refusal(approved(), order => order.work.finished["menu"] = 0) == "accepted"
+}
