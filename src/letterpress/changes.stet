@@ -134,8 +134,6 @@ fn Recolor.apply_to_card(self, card: Text, approved: [Line], edit lines: List<Li
 
   var matched = false
   for at, line in approved {
-    invariant is_recolored(self, card, approved[..at], old lines, lines)
-
     if not @matches(card, line) { continue }
     lines[at].ink = @to
     matched = true

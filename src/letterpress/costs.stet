@@ -104,9 +104,7 @@ internal proof fn both_totals_cover_shared_plates(
   claim shared_plate_cents(before, was, now) <= now.cost.total.units
 
   both = now.plates.filter(plate => was.plates.has(plate))
-  prove every plate in both { both.count(other => other == plate) == 1 }
   fewer_plates_cost_less(before, both, was.plates)
-  fewer_plates_cost_less(before, both, now.plates)
   sum_same(now.plates, plate => plate_cents(before, plate), plate => plate_cents(after, plate))
 }
 
@@ -117,6 +115,5 @@ proof fn fewer_plates_cost_less(order: Order, few: [Plate], all: [Plate]) {
 
   if few.last() is some(last) and all.find(last) is some(at) {
     fewer_plates_cost_less(order, few[..few.size - 1], all.without(at))
-    sum_without(all, at, plate => plate_cents(order, plate))
   }
 }

@@ -10,10 +10,10 @@ import ./plans
 import ./revisions { carries_over, is_same_card, revise, serves_only_one_ink }
 import ./runs { Paper, Run, cards_from, runs_are_for_the_shortfall, shortfall }
 import ./terms {
-  are_plates_of, copies_on, deficit, has_had, is_in_stock, paper_cents, plate_cents, puts_on_press,
-  same_image, uses_ink, charges_missing_plates_once, fills_order, is_priced_exactly, plate_serves,
-  run_yield, same_card, same_terms, shared_plate_cents, wastes_nothing, layout_uses_ink,
-  is_all_needed,
+  are_plates_of, charges_missing_plates_once, copies_on, deficit, fills_order, has_had,
+  is_all_needed, is_in_stock, is_priced_exactly, layout_uses_ink, paper_cents, plate_cents,
+  plate_serves, puts_on_press, run_yield, same_card, same_image, same_terms, shared_plate_cents,
+  uses_ink, wastes_nothing,
 }
 import ./tracing { Alteration, alterations }
 import ./validation { OrderError }

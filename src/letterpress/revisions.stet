@@ -15,7 +15,11 @@ pub fn revise(order: Order, changes: [Change]) -> Order {
 
   validate(order)
   design = redesign(order, changes)
-  Order { ..design, work: surviving_work(order, design) }
+  work = surviving_work(order, design)
+
+  // The prover can do without this step, but only by a long search.
+  proof only_the_design_matters(order, design, Order { ..design, work }, work)
+  Order { ..design, work }
 }
 
 // `work` keeps all of the earlier work that is right for the new design, and nothing else.
@@ -79,6 +83,21 @@ spec fn is_marked_up(before: Order, was: Stack, after: Order, now: Stack) -> Boo
     }
 }
 
+proof fn only_the_design_matters(before: Order, design: Order, after: Order, work: Work) {
+  require identical(after, Order { ..design, work }), carries_over(before, design, work)
+  claim keeps_unchanged_plates(before, after, work.plates)
+  claim reuses_plates_in_any_ink(before, after, before.work.plates, work.plates)
+  claim has_no_outdated_plate(before, after, work.plates)
+  claim keeps_correct_stacks(before, after, work.stacks)
+  claim keeps_correct_cards(before, after, work.finished)
+
+  prove every plate: Plate {
+    every ink: Text {
+      plate_serves(before, plate, design, ink) == plate_serves(before, plate, after, ink)
+    }
+  }
+}
+
 fn surviving_work(before: Order, after: Order) -> Work {
   proved require identical(before.layouts, after.layouts)
   claim carries_over(before, after, result)
@@ -86,7 +105,6 @@ fn surviving_work(before: Order, after: Order) -> Work {
   var plates = List<Plate>()
   for at, plate in before.work.plates {
     invariant reuses_plates_in_any_ink(before, after, before.work.plates[..at], plates)
-    invariant has_no_outdated_plate(before, after, plates)
 
     if ink_served(before, plate, after) is some(ink) { plates.push(Plate { ..plate, ink }) }
   }

@@ -33,12 +33,14 @@ internal fn allot(order: Order, preferred: [Paper], layouts: [Text]) -> List<Run
   }
 
   var runs = first_fit(order, preferred)
+
+  // If every blank was ranked, the order is covered already. From here on runs only shrink, so one
+  // that has been trimmed stays needed.
   spec is_whole = ranks_every_blank(order, preferred)
 
   // A run for one card also prints its neighbors, so an earlier run may now be larger than it
   // needs to be. Blank paper goes last, since it never runs out.
   for at, paper in preferred {
-    invariant uses_only_what_exists(order, runs)
     invariant if is_whole { covers_all(order, runs) }
     invariant if is_whole {
       every name: Text {
@@ -56,8 +58,8 @@ internal fn allot(order: Order, preferred: [Paper], layouts: [Text]) -> List<Run
   }
 
   for at, layout in layouts {
+    // This is why the layouts end up covered, whatever the ranking was.
     invariant every done in layouts[..at] { covers_layout(order, runs, done) }
-    invariant uses_only_what_exists(order, runs)
     invariant if is_whole { covers_all(order, runs) }
     invariant if is_whole {
       every name: Text { is_trimmed(order, runs, :stack(name)) }
@@ -209,7 +211,6 @@ fn remove_run(order: Order, edit runs: List<Run>, paper: Paper) -> Run? {
   }
 
   at = try runs.find_where(run => run.paper == paper)
-  proof deficit_without(order, runs, at)
   runs.remove(at)
 }
 
@@ -253,13 +254,10 @@ fn fit(order: Order, others: [Run], paper: Paper) -> Run? {
 
   if good == 0 { return none }
   run = Run { paper, inks: inks.keys(), sheets: allowance.sheets_for(good, inks.size) }
-  prove every card: Text {
-    if makes_up_for(order, others, paper, card, inks, good) {
-      deficit(order, others, card) <= run_yield(order, run, card)
-        or copies_on(order, paper, card) == 0
-    }
-  } by {
-    yields_at_least(order, run, card, good)
+
+  // The prover can do without this step, but only by a long search.
+  prove if can_be_enough(order, others, paper) { is_enough(order, others, paper, run) } by {
+    making_up_is_enough(order, others, run, inks, good)
   }
 
   run

@@ -17,7 +17,6 @@ proof fn approved_plan_stands(order: Order, revised: Order, plan: Plan) {
   claim fills_order(revised, plan.runs) and wastes_nothing(revised, plan.runs)
   claim is_priced_exactly(revised, plan)
 
-  same_cards_have_same_images(order, revised)
   paper_is_as_it_was(order, revised)
   plates_are_as_they_were(order, revised)
   deficits_are_the_same(order, revised, plan.runs)
@@ -68,17 +67,6 @@ spec fn same_plates(before: Order, after: Order) -> Bool {
   }
 }
 
-proof fn same_cards_have_same_images(before: Order, after: Order) {
-  require same_terms(before, after),
-    every card, _ in before.cards { same_card(before, after, card) }
-  claim same_images(before, after)
-
-  prove every card: Text { same_card(before, after, card) }
-  prove every card: Text {
-    every ink: Text { same_image(before, ink, after, ink, card) }
-  }
-}
-
 proof fn paper_is_as_it_was(before: Order, after: Order) {
   require same_terms(before, after),
     carries_over(before, after, after.work),
@@ -105,9 +93,7 @@ proof fn plates_are_as_they_were(before: Order, after: Order) {
 
 proof fn deficits_are_the_same(before: Order, after: Order, runs: [Run]) {
   require same_terms(before, after), same_paper(before, after)
-  claim every card: Text { deficit(before, runs, card) == deficit(after, runs, card) } by {
-    sum_same(runs, run => run_yield(before, run, card), run => run_yield(after, run, card))
-  }
+  claim every card: Text { deficit(before, runs, card) == deficit(after, runs, card) }
 }
 
 proof fn is_still_needed(before: Order, after: Order, others: [Run], run: Run) {
@@ -136,10 +122,4 @@ proof fn runs_cost_the_same(before: Order, after: Order, plan: Plan) {
   require same_terms(before, after), same_plates(before, after)
   require is_priced_exactly(before, plan), charges_missing_plates_once(after, plan)
   claim is_priced_exactly(after, plan)
-
-  prove every used: Set<Plate> {
-    if are_plates_of(before, plan.runs, used) { are_plates_of(after, plan.runs, used) }
-  }
-
-  sum_same(plan.runs, run => paper_cents(before, run), run => paper_cents(after, run))
 }

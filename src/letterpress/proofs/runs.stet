@@ -8,6 +8,22 @@ proof fn yields_at_least(order: Order, run: Run, card: Text, good: Int) {
   }
 }
 
+proof fn making_up_is_enough(order: Order, others: [Run], run: Run, inks: Set<Text>, good: Int) {
+  require run.inks == inks.keys()
+  require good <= survivors(order.press.spoilage, run.sheets, run.inks.size)
+  require every card: Text { makes_up_for(order, others, run.paper, card, inks, good) }
+  claim is_enough(order, others, run.paper, run)
+
+  prove every card: Text {
+    if copies_on(order, run.paper, card) > 0 and deficit(order, others, card) > 0 {
+      deficit(order, others, card) <= run_yield(order, run, card)
+    }
+  } by {
+    prove completes(order, run, card)
+    yields_at_least(order, run, card, good)
+  }
+}
+
 // A run that is enough has every pass that is needed, and at least as many good sheets.
 proof fn enough_has_what_is_needed(
   order: Order,
@@ -22,8 +38,6 @@ proof fn enough_has_what_is_needed(
   claim every ink in inks { enough.inks.has(ink) }
   claim inks.size <= enough.inks.size
   claim good <= survivors(order.press.spoilage, enough.sheets, enough.inks.size)
-
-  prove every ink in inks { enough.inks.has(ink) }
 
   pigeonhole(inks, ink => ink, enough.inks)
 }
@@ -73,8 +87,6 @@ proof fn deficit_without(order: Order, runs: [Run], at: Int) {
   claim every card: Text {
     deficit(order, runs.without(at), card)
       == deficit(order, runs, card) + run_yield(order, runs[at], card)
-  } by {
-    sum_without(runs, at, run => run_yield(order, run, card))
   }
 }
 
@@ -88,11 +100,7 @@ proof fn stays_trimmed(order: Order, was: [Run], now: [Run], paper: Paper) {
   prove every at, run in now {
     if run.paper == paper { is_all_needed(order, now.without(at), run) }
   } by {
-    if was.find(run) is some(from) {
-      deficit_without(order, was, from)
-      deficit_without(order, now, at)
-      stays_needed(order, was.without(from), now.without(at), run)
-    }
+    if was.find(run) is some(from) { stays_needed(order, was.without(from), now.without(at), run) }
   }
 }
 
