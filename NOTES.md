@@ -12,6 +12,8 @@
 4. The planned sheets give us at least as many of every card as we ordered, after spoilage.
 5. No card with an old word or an old color is counted, and no outdated plate is used.
 6. Changes that leave every card as it was cost nothing, and no price is below zero.
+7. We're quoted for the changes that we asked for, and no others.
+8. A plan has no sheet or pass that it could do without, and never costs more than ignoring the stacks would.
 
 ## Other rules
 - Where changes that are submitted together overlap, the last one wins. A recoloring's `from` always means the approved ink, so two inks can be swapped.
@@ -19,7 +21,7 @@
 - New text that differs only in the space around it, or in how an accent is encoded, isn't a change. That includes zero-width spaces, but not joiners, which can reshape a letter.
 - Two spellings of one ink, such as "Navy" and "navy", are refused, even if they differ only by a zero-width space at one end.
 - Printed or finished work is refused unless its plates are listed, as on hand or as retired.
-- A layout has one plate for each ink. So a plate that gains or loses a line is spoiled, and so is a card on a stack if its line joins a pass that has already been run. Nothing is overprinted.
+- A layout has one plate for each ink, and never borrows another layout's. So a plate that gains or loses a line is spoiled, and so is a card on a stack if its line joins a pass that has already been run. Nothing is overprinted.
 - A spoiled plate is never used again, even for the cards that it's still right for, and is remade only if the plan needs it.
 - Once a change is accepted, the work that it spoiled is gone, even if a later submission takes the change back.
 - A reprint skips the passes that none of the lacking cards need.

@@ -82,20 +82,36 @@ pub fn price_of_new_venue(order: Order, venue: Str) -> Price {
 
 These hold for every quote that the library returns. The claims are on `quote` in quotes.stet.
 
-- A plate that's on hand is charged again only if something that it prints has changed. Each plate that the plan needs and the studio lacks is charged exactly once.
+- The revised design has the words and colors that the changes ask for, and no other change. Where changes overlap, the last one wins. The quantities, layouts and prices stay as approved.
+- A plate isn't charged if its layout has one on hand with the same image, in any ink. Each plate that the plan needs and the studio lacks is charged exactly once.
 - The plan uses no outdated plate.
 - Finished cards count toward the order if, and only if, their words and colors are unchanged. The shortfall is what they leave lacking.
 - A card on a stack is written off if, and only if, a pass that it has had is now wrong for it, or it was written off before.
 - After spoilage, the planned sheets and the usable cards come to at least the ordered number of every card. No stack is used twice, or for more sheets than it has.
-- The price is never below zero, or above the cost of finishing the order.
+- The plan has nothing to spare. With one sheet fewer in any run, some card would be short. Each pass is for a card that the usable cards and the other runs leave lacking, and no sheet gets an ink twice.
+- The cost to finish is exactly the plan's plates, setups, paper and impressions, each counted once.
+- The price is the cost to finish, less the cost of the library's plan for the unchanged order, or zero if that would be negative. It never includes a plate that both plans make.
+- Changes that leave every card's words and colors as they were cost nothing.
 
-## What's only tested
+## Where the proofs stop
 
-- That the revised design is the one that the changes ask for, and that a valid order gets a quote and an invalid one is refused.
-- The costs of setups, paper and impressions, the totals and the price, and that changes which alter nothing are free.
-- That a plate is reused in a new color.
-- The tracing, the report and the command.
+These are only tested:
 
-Besides examples, a model workshop carries out the quotes for generated orders, and reads the cards that come out.
+- That a valid order and its changes get a quote, and that invalid ones are refused. The proofs say nothing about a call that fails, panics or never ends. That a revised order is valid is also checked at run time, whenever it's planned.
+- Which retyped texts print alike, and which names are of one ink (spelling.stet). The proofs take that judgment as given.
+- That a plan never costs more than ignoring the stacks would. Nothing about which stacks and layouts are chosen is proved.
+- The tracing, and whether a plate is called new or a remake.
+- The JSON, the report and the command.
 
-A plan isn't always the cheapest possible, since the choice among stacks and layouts is a local search. An order with 5,000 different place cards takes about a second. It's slower if many layouts have a card in common: about a second for 30 such layouts, and 20 seconds for 100.
+Besides examples, a model workshop carries out the quotes for generated orders, reads the cards that come out, and checks the bill and the tracing. The search is also tried on generated orders in which many layouts compete.
+
+## Limits
+
+A plan has nothing to spare, but it isn't always the cheapest possible, for two reasons.
+
+- The choice among stacks and layouts is a local search.
+- A layout's blank sheets make one run, as do a stack's, and all of them go through every ink that any lacking card needs. So a plan can be dearer even with one layout and no stacks. Take the demo's suite, with its navy plate to remake, and 10 invitations and 300 replies lacking. The plan is 180 sheets in both inks, for 707.75, while 23 sheets in both inks and 160 in navy would cost 663.15.
+
+The price is the difference between two such plans, so it can be above or below the difference between the two cheapest.
+
+An order with 5,000 different place cards takes about a second. It's slower if many layouts have a card in common: about a second for 30 such layouts, and 20 seconds for 100.
