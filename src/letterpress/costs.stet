@@ -105,7 +105,6 @@ internal proof fn both_totals_cover_shared_plates(
 
   both = now.plates.filter(plate => was.plates.has(plate))
   fewer_plates_cost_less(before, both, was.plates)
-  sum_same(now.plates, plate => plate_cents(before, plate), plate => plate_cents(after, plate))
 }
 
 proof fn fewer_plates_cost_less(order: Order, few: [Plate], all: [Plate]) {
