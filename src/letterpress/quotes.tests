@@ -93,3 +93,22 @@ test "a change that shows on no card is free, though there is work left to do" {
   expect quoted.revised != order and quoted.already_covered > 0 and quoted.price == 0
   expect quoted.plan == plans.plan(quoted.revised)
 }
+
+test "the same words cost nothing, whatever unprinted characters are pasted with them" {
+  var order = completed()
+  order.wording["venue"] = "The Old Mill\nBath"
+  pasted = each(
+    "The Old\u{200b} Mill\nBath",
+    "The Old\u{a0}Mill\nBath",
+    "The Old Mi\u{ad}ll\nBath",
+    "\u{202a}The Old Mill\nBath\u{202c}",
+    "The Old Mill\nBath\u{200e}",
+    "The Old Mill \r\nBath",
+  )
+  expect quote(order, [reword("venue", pasted)]).price == 0
+}
+
+test "text that is all invisible needs no plate" {
+  unseen = each("\u{200e}", "\u{202a} \u{202c}", "\u{ad}")
+  expect quote(completed(), [reword("dinner", unseen)]).plan.plates == []
+}
