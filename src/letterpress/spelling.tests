@@ -1,0 +1,84 @@
+// Draws what a card should show, and then types it in any of the ways that would show that.
+import random { Rng }
+import ./quotes { quote }
+import ./samples { completed, plate_of, reword }
+
+const words: List<Text> = ["Mill", "mill", "Zoé", "Zoe", "12", "Old-Mill"]
+
+// Hints on where a line may break, and marks that say that text runs from left to right.
+const unprinted: List<Text> = [
+  "\u{ad}",
+  "\u{200b}",
+  "\u{2060}",
+  "\u{feff}",
+  "\u{200e}",
+  "\u{202a}",
+  "\u{202c}",
+  "\u{202d}",
+  "\u{2066}",
+  "\u{2068}",
+  "\u{2069}",
+]
+
+fn pick(edit rng: Rng, choices: [Text]) -> Text { choices[rng.below(choices.size)] }
+
+fn draw_shown(edit rng: Rng) -> Text {
+  var shown = ""
+  for at in 0..rng.below(4) {
+    if at > 0 { shown.add(pick(edit rng, [" ", "  ", "\n"])) }
+    shown.add(pick(edit rng, words))
+  }
+
+  shown
+}
+
+fn draw_typing(edit rng: Rng, shown: Str) -> Text {
+  margins: List<Text> = ["", "", " ", "\n", "\t", "\u{a0}", "\u{3000}"]
+  var typed = pick(edit rng, margins)
+  for char in shown.chars {
+    typed.add(match char {
+      ' ' => pick(edit rng, [" ", "\u{a0}"])
+      '\n' => pick(edit rng, ["\n", "\r\n", " \n"])
+      'é' => pick(edit rng, ["é", "e\u{301}"])
+      else => "{char}"
+    })
+  }
+
+  typed.add(pick(edit rng, margins))
+  var chars = typed.chars.map(char => "{char}")
+  for _ in 0..rng.below(4) {
+    chars.insert(rng.below(chars.size + 1), pick(edit rng, unprinted))
+  }
+
+  chars.join("")
+}
+
+test "a rewording is charged by what the card shows, however either text was typed" (seed: u32) {
+  var rng = random.new(seed), order = completed()
+  for _ in 0..10 {
+    was = draw_shown(edit rng)
+    now = if rng.below(2) == 0 { was } else { draw_shown(edit rng) }
+    order.wording["dinner"] = draw_typing(edit rng, was)
+    order.work.plates = completed().work.plates
+    if was == "" {
+      order.work.plates.retain(plate => plate != plate_of("menus", "navy"))
+    }
+
+    quoted = quote(order, [reword("dinner", draw_typing(edit rng, now))])
+    expect (quoted.price == 0) == (now == was)
+    expect quoted.cards["menu"].usable == if now == was { 120 } else { 0 }
+    expect quoted.plan.plates.is_empty() == (now == was or now == "")
+  }
+}
+
+test "an invisible character is a change where it can reshape or reorder the words" {
+  (was, now) = each(
+    ("Auflage", "Auf\u{200c}lage"),
+    ("♥", "♥\u{fe0f}"),
+    ("Mill", "\u{202e}Mill"),
+    ("12 14", "\u{200f}12 14"),
+    ("שלום!", "\u{200e}שלום!"),
+    ("سلام!", "\u{202a}سلام!\u{202c}"),
+  )
+  expect not prints_alike(was, now) and not prints_alike(now, was)
+}
