@@ -18,7 +18,9 @@
 ## Other rules
 - Where changes that are submitted together overlap, the last one wins. A recoloring's `from` always means the approved ink, so two inks can be swapped.
 - A change that names no phrase or line of the order is refused, along with the rest of its submission.
-- New text that differs only in the space around it, or in how an accent is encoded, isn't a change. That includes zero-width spaces, but not joiners, which can reshape a letter.
+- New text isn't a change if it differs only in the space around it or at the end of a line, in its line endings, or in how an accent is encoded. Nor do soft hyphens and zero-width spaces count, and a no-break space is a space. So to move a line break, type it.
+- Direction marks count only in a text that has something right-to-left. Joiners and variation selectors always count, since they can reshape a letter.
+- Text that has only spaces and invisible characters is blank.
 - Two spellings of one ink, such as "Navy" and "navy", are refused, even if they differ only by a zero-width space at one end.
 - Printed or finished work is refused unless its plates are listed, as on hand or as retired.
 - A layout has one plate for each ink, and never borrows another layout's. So a plate that gains or loses a line is spoiled, and so is a card on a stack if its line joins a pass that has already been run. Nothing is overprinted.

@@ -6,6 +6,7 @@ import ./letterpress/amounts { Price }
 import ./letterpress/orders { Plate }
 import ./letterpress/quotes { Quote }
 import ./letterpress/runs { Paper }
+import ./letterpress/spelling { prints_nothing }
 import ./letterpress/tracing { Alteration, Print }
 
 pub fn describe(quote: Quote) -> Text {
@@ -35,7 +36,7 @@ fn alteration_lines(found: Alteration) -> List<Text> {
 }
 
 fn print_name(print: Print) -> Text {
-  if print.text.is_blank() { "nothing" } else { "{json.quote(print.text)} in {print.ink}" }
+  if prints_nothing(print.text) { "nothing" } else { "{json.quote(print.text)} in {print.ink}" }
 }
 
 fn plate_name(plate: Plate) -> Text { "{plate.ink} plate of {plate.layout}" }

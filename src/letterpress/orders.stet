@@ -1,6 +1,7 @@
 // An approved order as the studio supplies it: the wording, the layouts and the work completed.
 import json { Json }
 import ./amounts { Count, Price }
+import ./spelling { prints_nothing }
 import ./spoilage { Spoilage }
 import ./terms { layout_uses_ink, mark, uses_ink }
 
@@ -54,7 +55,7 @@ pub data Stack {
 // Returns what a line puts on the plate for an ink. A line with no text needs no plate.
 internal fn Order.text_in(self, line: Line, ink: Str) -> Str? {
   text = @wording[line.phrase]
-  if line.ink == ink and not text.is_blank() { text } else { none }
+  if line.ink == ink and not prints_nothing(text) { text } else { none }
 }
 
 // Returns the inks that a card needs, in the order of its lines.

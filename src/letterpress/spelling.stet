@@ -1,23 +1,43 @@
 // Tells a real difference in typed or pasted text from one that wouldn't show.
 import unicode
 
-// Retyped text may differ only in how an accent is encoded, or in the space around it.
-internal fn prints_alike(one: Str, other: Str) -> Bool {
-  unicode.nfc(trim(one)) == unicode.nfc(trim(other))
+internal fn prints_alike(one: Str, other: Str) -> Bool { as_printed(one) == as_printed(other) }
+
+pub fn prints_nothing(text: Str) -> Bool {
+  for char in text.chars {
+    if not char.is_space() and not unicode.is_default_ignorable(char) { return false }
+  }
+
+  true
 }
 
 // Two names are of the same ink if they have the same key.
-internal fn ink_key(name: Str) -> Text { unicode.name_key(trim(name)) }
+internal fn ink_key(name: Str) -> Text { unicode.name_key(as_printed(name)) }
 
-fn trim(text: Str) -> Text {
+// Drops what pasting brings along and the press doesn't print. Other invisible characters stay,
+// since a joiner or a variation selector can change the shape of the letter beside it.
+fn as_printed(text: Str) -> Text {
   chars = text.char_list()
-  first = chars.find_where(char => not is_spacing(char)) else return ""
-  last = chars.find_last_where(char => not is_spacing(char)) else first
-  Text.from_chars(chars[first..last + 1])
+  has_two_directions = chars.any(runs_right_to_left)
+  kept = chars.filter(
+    char => not is_break_hint(char) and (has_two_directions or not is_direction_mark(char))
+  )
+
+  spaced = Text.from_chars(kept).replace("\u{a0}", " ")
+  unicode.nfc(unicode.trim(spaced).lines().map(line => line.trim_end()).join("\n"))
 }
 
-// Pasting often brings a zero-width space along. The zero-width joiner and non-joiner aren't here,
-// since they can change the shape of the letter beside them.
-fn is_spacing(char: Char) -> Bool {
-  char.is_space() or char is '\u{200b}' | '\u{2060}' | '\u{feff}'
+// A soft hyphen or a zero-width space, which only says whether a line may break there.
+fn is_break_hint(char: Char) -> Bool { char is '\u{ad}' | '\u{200b}' | '\u{2060}' | '\u{feff}' }
+
+// These can only reorder a text if some of it runs from right to left.
+fn is_direction_mark(char: Char) -> Bool {
+  char is '\u{200e}' | '\u{202a}'..='\u{202e}' | '\u{2066}'..='\u{2069}'
+}
+
+// The blocks that Unicode keeps for right-to-left scripts, and the marks for that direction.
+fn runs_right_to_left(char: Char) -> Bool {
+  char is '\u{590}'..='\u{8ff}' | '\u{fb1d}'..='\u{fdff}' | '\u{fe70}'..='\u{fefc}'
+    or char is '\u{10800}'..='\u{10fff}' | '\u{1e800}'..='\u{1efff}'
+    or char is '\u{200f}' | '\u{202b}' | '\u{202e}' | '\u{2067}'
 }

@@ -1,8 +1,9 @@
 // The terms that the claims are stated in. They only read the data, and call none of the code that
-// they judge.
+// they judge. They take it from spelling.stet which texts print nothing.
 import ./costs { Cost, Plan }
 import ./orders { Card, Line, Order, Plate, Press, Stack }
 import ./runs { Paper, Run }
+import ./spelling { prints_nothing }
 import ./spoilage { survivors }
 
 pub spec fn lines_of(order: Order, card: Text) -> [Line] {
@@ -12,7 +13,7 @@ pub spec fn lines_of(order: Order, card: Text) -> [Line] {
 // The text that a line shows in an ink.
 pub spec fn mark(order: Order, line: Line, ink: Text) -> Text? {
   text = try order.wording.get(line.phrase)
-  if line.ink != ink or text.is_blank() { none } else { text }
+  if line.ink != ink or prints_nothing(text) { none } else { text }
 }
 
 // `new_ink` now puts on the card just what `ink` did, in the same places.

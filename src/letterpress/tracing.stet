@@ -1,6 +1,7 @@
 // Explains a quote, by tracing each altered line to the completed work that it spoils.
 import ./orders { Line, Order, Plate }
 import ./revisions { ink_served, is_same_line }
+import ./spelling { prints_nothing }
 
 // A line of a card that will print differently. Several may spoil the same plate or pass.
 pub data Alteration {
@@ -52,7 +53,7 @@ fn print_of(order: Order, line: Line) -> Print {
   Print { text: order.wording[line.phrase], ink: line.ink }
 }
 
-fn Print.uses(self, ink: Str) -> Bool { @ink == ink and not @text.is_blank() }
+fn Print.uses(self, ink: Str) -> Bool { @ink == ink and not prints_nothing(@text) }
 
 // Returns the passes that the unfinished, unspoiled copies of a card have had.
 fn passes_over(order: Order, card: Text) -> List<Pass> {
