@@ -61,3 +61,11 @@ test "an invisible space doesn't make a new color" {
   expect redesign(approved(), [change]) fails OrderError.ink_spelled_two_ways("navy", pasted)
   expect redesign(approved(), [recolor_ink("navy", "\u{200b}")]) fails OrderError.unnamed_ink
 }
+
+test "nor does a joiner or a doubled space" {
+  order = redesign(approved(), [recolor_ink("navy", "navy blue")])
+  pasted = each("navy blue\u{200d}", "navy  blue", "navy blue\u{200f}")
+  change = recolor_ink("navy blue", pasted)
+  expect redesign(order, [change]) fails OrderError.ink_spelled_two_ways("navy blue", pasted)
+  expect redesign(order, [recolor_ink("gold", "\u{200e}")]) fails OrderError.unnamed_ink
+}

@@ -112,3 +112,15 @@ test "text that is all invisible needs no plate" {
   unseen = each("\u{200e}", "\u{202a} \u{202c}", "\u{ad}")
   expect quote(completed(), [reword("dinner", unseen)]).plan.plates == []
 }
+
+test "sheets with the old venue aren't counted because their ink was spelled another way" {
+  var order = half_printed("Navy")
+  order.work.retired_plates = [plate_of("suite", "Navy")]
+  expect quote(order, [new_venue()]) fails OrderError.ink_spelled_two_ways("navy", "Navy")
+}
+
+test "an ink that an earlier change gave up can't come back in another spelling" {
+  order = quote(half_printed("gold"), [recolor_ink("gold", "copper")]).revised
+  change = recolor_line("reply", "rsvp", "Gold")
+  expect quote(order, [change]) fails OrderError.ink_spelled_two_ways("gold", "Gold")
+}
