@@ -1,7 +1,8 @@
 // Draws what a card should show, and then types it in any of the ways that would show that.
 import random { Rng }
 import ./quotes { quote }
-import ./samples { completed, plate_of, reword }
+import ./samples { completed, plate_of, recolor_ink, reword }
+import ./validation { OrderError }
 
 const words: List<Text> = ["Mill", "mill", "Zoé", "Zoe", "12", "Old-Mill"]
 
@@ -81,4 +82,19 @@ test "an invisible character is a change where it can reshape or reorder the wor
     ("سلام!", "\u{202a}سلام!\u{202c}"),
   )
   expect not prints_alike(was, now) and not prints_alike(now, was)
+}
+
+test "no case, spacing or invisible character makes a new ink" (seed: u32) {
+  var rng = random.new(seed)
+  order = quote(completed(), [recolor_ink("navy", "navy blue")]).revised
+  ranges = unicode.property_ranges("Default_Ignorable_Code_Point") else panic("it's a property")
+  at = 2 * rng.below(ranges.size / 2)
+  unseen = Char.of(u32(ranges[at])) else panic("it's a character")
+  var spelled = pick(edit rng, ["navy blue", "Navy Blue", "navy  blue"])
+  spelled.insert(rng.below(spelled.size + 1), "{unseen}")
+  name = draw_typing(edit rng, spelled)
+  expect quote(order, [recolor_ink("gold", name)]) fails OrderError.ink_spelled_two_ways(
+    "navy blue",
+    name,
+  )
 }

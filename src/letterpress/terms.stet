@@ -1,9 +1,10 @@
 // The terms that the claims are stated in. They only read the data, and call none of the code that
-// they judge. They take it from spelling.stet which texts print nothing.
+// they judge. They take it from spelling.stet which texts print nothing, and which names are of
+// one ink.
 import ./costs { Cost, Plan }
 import ./orders { Card, Line, Order, Plate, Press, Stack }
 import ./runs { Paper, Run }
-import ./spelling { prints_nothing }
+import ./spelling { ink_key, prints_nothing }
 import ./spoilage { survivors }
 
 pub spec fn lines_of(order: Order, card: Text) -> [Line] {
@@ -53,6 +54,24 @@ pub spec fn uses_ink(order: Order, card: Text, ink: Text) -> Bool {
 pub spec fn layout_uses_ink(order: Order, name: Text, ink: Text) -> Bool {
   layout = order.layouts.get(name) else return false
   any card, _ in layout.cards { uses_ink(order, card, ink) }
+}
+
+// The other terms tell inks apart by their names, which is right only if this holds.
+pub spec fn has_one_name_per_ink(order: Order) -> Bool {
+  every one: Text {
+    every other: Text {
+      if names_ink(order, one) and names_ink(order, other) and ink_key(one) == ink_key(other) {
+        one == other
+      }
+    }
+  }
+}
+
+pub spec fn names_ink(order: Order, ink: Text) -> Bool {
+  (any _, card in order.cards { any line in card.lines { line.ink == ink } })
+    or (any plate in order.work.plates { plate.ink == ink })
+    or (any plate in order.work.retired_plates { plate.ink == ink })
+    or any _, stack in order.work.stacks { stack.printed.has(ink) }
 }
 
 // The paper has already been through the pass for this ink.

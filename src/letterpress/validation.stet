@@ -1,6 +1,7 @@
 // Refuses an order that contradicts itself. The rest of the library relies on its names resolving.
 import ./orders { Order, Plate, Stack }
 import ./spelling { ink_key }
+import ./terms { has_one_name_per_ink }
 
 pub type OrderError =
   | unknown_phrase(card: Text, phrase: Text)
@@ -42,6 +43,7 @@ spec fn has_every_card_laid_out(order: Order) -> Bool {
 
 pub fn validate(order: Order) fails OrderError {
   claim if succeeds { has_every_card_laid_out(order) }
+  claim if succeeds { has_one_name_per_ink(order) }
 
   validate_design(order)
   validate_inks(order.named_inks())
