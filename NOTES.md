@@ -21,7 +21,7 @@
 - New text isn't a change if it differs only in the space around it or at the end of a line, in its line endings, or in how an accent is encoded. Nor do soft hyphens and zero-width spaces count, and a no-break space is a space. So to move a line break, type it.
 - Direction marks count only in a text that has something right-to-left. Joiners and variation selectors always count, since they can reshape a letter.
 - Text that has only spaces and invisible characters is blank.
-- Two spellings of one ink, such as "Navy" and "navy", are refused, even if they differ only by a zero-width space at one end.
+- Two spellings of one ink, such as "Navy" and "navy", are refused, even if they differ only in spacing or by an invisible character. That includes an ink that only a retired plate or a stack still names.
 - Printed or finished work is refused unless its plates are listed, as on hand or as retired.
 - A layout has one plate for each ink, and never borrows another layout's. So a plate that gains or loses a line is spoiled, and so is a card on a stack if its line joins a pass that has already been run. Nothing is overprinted.
 - A spoiled plate is never used again, even for the cards that it's still right for, and is remade only if the plan needs it.

@@ -2,7 +2,7 @@
 import json { Json }
 import ./orders { Card, Line, Order }
 import ./spelling { prints_alike }
-import ./terms { lines_of, same_quantities, same_terms }
+import ./terms { has_one_name_per_ink, lines_of, names_ink, same_quantities, same_terms }
 import ./validation { validate_inks }
 
 pub type Change = reword(Reword) | recolor(Recolor)
@@ -85,11 +85,20 @@ spec fn takes_line(recolor: Recolor, card: Text, line: Line) -> Bool {
 internal fn redesign(approved: Order, changes: [Change]) -> Order {
   claim if succeeds { same_terms(approved, result) }
   claim if succeeds { is_as_requested(approved, changes, result) }
+  claim if succeeds { has_one_name_per_ink(approved, result) }
 
   var wording = approved.wording, cards = approved.cards, inks = approved.named_inks()
   for at, change in changes {
     invariant has_requested_wording(approved, changes[..at], wording)
     invariant has_requested_inks(approved, changes[..at], cards)
+    invariant same_quantities(approved.cards, cards)
+    invariant every ink: Text {
+      if names_ink(approved, ink) { inks.has(ink) }
+    }
+
+    invariant every name, card in approved.cards {
+      every line in card.lines { inks.has(requested_ink(changes[..at], name, line)) }
+    }
 
     match change {
       :reword(Reword { phrase, text }) => {

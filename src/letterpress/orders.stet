@@ -3,7 +3,7 @@ import json { Json }
 import ./amounts { Count, Price }
 import ./spelling { prints_nothing }
 import ./spoilage { Spoilage }
-import ./terms { layout_uses_ink, mark, uses_ink }
+import ./terms { layout_uses_ink, mark, names_ink, uses_ink }
 
 // Phrases, cards, layouts, stacks and inks all go by names that the studio chooses.
 pub data Order {
@@ -82,9 +82,13 @@ internal fn Order.layout_inks(self, layout: Text) -> Set<Text> {
   Set.of(@layouts[layout].cards.keys().flat_map(card => @card_inks(card)))
 }
 
-// Returns the ink of every line, with repeats.
+// Returns the ink of every line, plate and pass, with repeats.
 internal fn Order.named_inks(self) -> List<Text> {
+  claim every ink: Text { result.has(ink) == names_ink(self, ink) }
+
   @cards.values().flat_map(card => card.lines.map(line => line.ink))
+    + (@work.plates + @work.retired_plates).map(plate => plate.ink)
+    + @work.stacks.values().flat_map(stack => stack.printed)
 }
 
 internal fn Work.finished_count(self, card: Str) -> Count { @finished.get(card) else 0 }

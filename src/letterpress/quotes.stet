@@ -10,10 +10,10 @@ import ./plans
 import ./revisions { carries_over, is_same_card, revise, serves_only_one_ink }
 import ./runs { Paper, Run, cards_from, runs_are_for_the_shortfall, shortfall }
 import ./terms {
-  are_plates_of, charges_missing_plates_once, copies_on, deficit, fills_order, has_had, has_one_name_per_ink,
-  is_all_needed, is_in_stock, is_priced_exactly, layout_uses_ink, paper_cents, plate_cents,
-  plate_serves, puts_on_press, run_yield, same_card, same_image, same_terms, shared_plate_cents,
-  uses_ink, wastes_nothing,
+  are_plates_of, charges_missing_plates_once, copies_on, deficit, fills_order, has_had,
+  has_one_name_per_ink, is_all_needed, is_in_stock, is_priced_exactly, layout_uses_ink, paper_cents,
+  plate_cents, plate_serves, puts_on_press, run_yield, same_card, same_image, same_terms,
+  shared_plate_cents, uses_ink, wastes_nothing,
 }
 import ./tracing { Alteration, alterations }
 import ./validation { OrderError }
@@ -49,7 +49,7 @@ pub fn quote(order: Order, changes: [Change]) -> Quote {
   claim if succeeds { is_as_requested(order, changes, result.revised) }
 
   // No ink passes for another by its spelling, in the design or in the completed work.
-  claim if succeeds { has_one_name_per_ink(order) and has_one_name_per_ink(result.revised) }
+  claim if succeeds { has_one_name_per_ink(order, result.revised) }
 
   // A plate is charged again only if something printed by it changed, and only once.
   claim if succeeds { makes_no_plate_on_hand(order, result.revised, result.plan) }

@@ -3,12 +3,16 @@
 import ./amounts { Count }
 import ./changes { Change, is_as_requested, redesign }
 import ./orders { Line, Order, Plate, Stack, Work }
-import ./terms { layout_uses_ink, plate_serves, right_so_far, same_card, same_image, same_terms }
+import ./terms {
+  has_one_name_per_ink, layout_uses_ink, names_ink, plate_serves, right_so_far, same_card,
+  same_image, same_terms,
+}
 import ./validation { validate }
 
 // Returns the order as it stands once the changes are accepted, before any more work is done.
 pub fn revise(order: Order, changes: [Change]) -> Order {
   claim if succeeds { is_as_requested(order, changes, result) }
+  claim if succeeds { has_one_name_per_ink(order, result) }
   claim if succeeds {
     same_terms(order, result) and carries_over(order, result, result.work)
   }
@@ -101,10 +105,14 @@ proof fn only_the_design_matters(before: Order, design: Order, after: Order, wor
 fn surviving_work(before: Order, after: Order) -> Work {
   proved require identical(before.layouts, after.layouts)
   claim carries_over(before, after, result)
+  claim every plate in result.plates + result.retired_plates {
+    names_ink(before, plate.ink) or names_ink(after, plate.ink)
+  }
 
   var plates = List<Plate>()
   for at, plate in before.work.plates {
     invariant reuses_plates_in_any_ink(before, after, before.work.plates[..at], plates)
+    invariant every kept in plates { names_ink(before, kept.ink) or names_ink(after, kept.ink) }
 
     if ink_served(before, plate, after) is some(ink) { plates.push(Plate { ..plate, ink }) }
   }
@@ -122,6 +130,7 @@ fn surviving_work(before: Order, after: Order) -> Work {
 // plate has no color of its own, so that needn't be the ink that it was made for.
 internal fn ink_served(before: Order, plate: Plate, after: Order) -> Text? {
   claim if result is some(ink) { plate_serves(before, plate, after, ink) }
+  claim if result is some(ink) { ink == plate.ink or names_ink(after, ink) }
   claim if plate_serves(before, plate, after, plate.ink) { result == plate.ink }
   claim every ink: Text {
     if identical(before.layouts, after.layouts)

@@ -11,8 +11,12 @@ pub fn prints_nothing(text: Str) -> Bool {
   true
 }
 
-// Two names are of the same ink if they have the same key.
-internal fn ink_key(name: Str) -> Text { unicode.name_key(as_printed(name)) }
+// Two names are of the same ink if they have the same key. A name isn't printed, so neither its
+// spacing nor any invisible character counts.
+internal fn ink_key(name: Str) -> Text {
+  visible = Text.from_chars(name.chars.filter(char => not unicode.is_default_ignorable(char)))
+  unicode.name_key(unicode.words(visible).join(" "))
+}
 
 // Drops what pasting brings along and the press doesn't print. Other invisible characters stay,
 // since a joiner or a variation selector can change the shape of the letter beside it.

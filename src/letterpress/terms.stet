@@ -57,18 +57,21 @@ pub spec fn layout_uses_ink(order: Order, name: Text, ink: Text) -> Bool {
 }
 
 // The other terms tell inks apart by their names, which is right only if this holds.
-pub spec fn has_one_name_per_ink(order: Order) -> Bool {
+pub spec fn has_one_name_per_ink(before: Order, after: Order) -> Bool {
   every one: Text {
     every other: Text {
-      if names_ink(order, one) and names_ink(order, other) and ink_key(one) == ink_key(other) {
-        one == other
+      if (names_ink(before, one) or names_ink(after, one))
+          and (names_ink(before, other) or names_ink(after, other)) {
+        one == other or ink_key(one) != ink_key(other)
       }
     }
   }
 }
 
 pub spec fn names_ink(order: Order, ink: Text) -> Bool {
-  (any _, card in order.cards { any line in card.lines { line.ink == ink } })
+  (any _, card in order.cards {
+    any line in card.lines { line.ink == ink }
+  })
     or (any plate in order.work.plates { plate.ink == ink })
     or (any plate in order.work.retired_plates { plate.ink == ink })
     or any _, stack in order.work.stacks { stack.printed.has(ink) }

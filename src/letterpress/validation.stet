@@ -1,6 +1,6 @@
 // Refuses an order that contradicts itself. The rest of the library relies on its names resolving.
 import ./orders { Order, Plate, Stack }
-import ./spelling { ink_key }
+import ./spelling { ink_key, prints_nothing }
 import ./terms { has_one_name_per_ink }
 
 pub type OrderError =
@@ -43,7 +43,7 @@ spec fn has_every_card_laid_out(order: Order) -> Bool {
 
 pub fn validate(order: Order) fails OrderError {
   claim if succeeds { has_every_card_laid_out(order) }
-  claim if succeeds { has_one_name_per_ink(order) }
+  claim if succeeds { has_one_name_per_ink(order, order) }
 
   validate_design(order)
   validate_inks(order.named_inks())
@@ -79,9 +79,17 @@ fn validate_design(order: Order) fails OrderError {
 
 // If "Navy" and "navy" were taken for two inks, a slip of the shift key would cost a plate.
 internal fn validate_inks(inks: [Text]) fails OrderError {
+  claim if succeeds {
+    every one in inks {
+      every other in inks { one == other or ink_key(one) != ink_key(other) }
+    }
+  }
+
   var spellings = Map<Text, Text>()
-  for ink in inks {
-    if ink.is_blank() { fail :unnamed_ink }
+  for at, ink in inks {
+    invariant every done in inks[..at] { spellings.get(ink_key(done)) == done }
+
+    if prints_nothing(ink) { fail :unnamed_ink }
     first = spellings.get_or_insert(ink_key(ink), ink)
     if first != ink { fail :ink_spelled_two_ways(first, ink) }
   }
