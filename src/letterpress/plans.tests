@@ -121,3 +121,26 @@ test "a layout's blank sheets share their inks, even where two runs would cost l
   expect order.cards.all((card, _) => shortfall(order, split, card) == 0)
   expect price_runs(order, split).cost.total == 663.15
 }
+
+test "correct sheets aren't reprinted because of a layout that the plan doesn't use" {
+  var order = completed()
+  order.cards["reply"].ordered = 150
+  order.cards["menu"].ordered = 20
+  order.layouts = Map.of_pairs([
+    ("singles", layout_of([("invitation", 3)])),
+    ("suite", layout_of([("reply", 1), ("invitation", 3), ("menu", 2)])),
+  ])
+  order.work.plates = [plate_of("suite", "gold"), plate_of("suite", "navy")]
+  order.work.finished.clear()
+  order.work.stacks["rack"] = Stack {
+    layout: "suite",
+    sheets: 23,
+    printed: ["gold", "navy"],
+    spoiled_cards: ["invitation"],
+  }
+
+  expect plan(order).runs == [
+    Run { paper: :stack("rack"), inks: [], sheets: 23 },
+    Run { paper: :blank("suite"), inks: ["navy", "gold"], sheets: 137 },
+  ]
+}
