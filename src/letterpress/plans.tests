@@ -144,3 +144,39 @@ test "correct sheets aren't reprinted because of a layout that the plan doesn't 
     Run { paper: :blank("suite"), inks: ["navy", "gold"], sheets: 137 },
   ]
 }
+
+// Every card is on the last layout, and some are on others too. Each layout has a stack.
+fn draw_racks(edit rng: Rng) -> Order {
+  var order = Order { ..approved(), layouts: Map() }
+  names = order.cards.keys()
+  for card in names { order.cards[card].ordered = 1 + rng.below(200) }
+  for number in 0..3 {
+    name = "layout {number}"
+    cards = names.filter(card => number == 2 or card == names[number] or rng.below(2) == 0)
+    order.layouts[name] = layout_of(cards.map(card => (card[..], 1 + rng.below(4))))
+    made = order.layout_inks(name).keys().filter(_ => rng.below(4) > 0)
+    for ink in made { order.work.plates.push(plate_of(name, ink)) }
+    order.work.stacks[name] = Stack {
+      layout: name,
+      sheets: rng.below(40),
+      printed: made.filter(_ => rng.below(4) > 0),
+      spoiled_cards: cards.filter(_ => rng.below(3) == 0),
+    }
+  }
+
+  order
+}
+
+test "a stack is left out only if starting the plan with it would save nothing" (seed: u32) {
+  var rng = random.new(seed)
+  for _ in 0..5 {
+    order = draw_racks(edit rng)
+    planned = plan(order)
+    papers = planned.runs.map(run => run.paper)
+    for name, _ in order.work.stacks {
+      if papers.has(:stack(name)) { continue }
+      runs = allot(order, [Paper.stack(name)] + papers, order.layouts.keys())
+      expect planned.cost.total <= price_runs(order, runs).cost.total
+    }
+  }
+}
