@@ -71,7 +71,37 @@ fn cheap_ranking(order: Order, layouts: [Text]) -> List<Paper> {
 
   thrifty = improve(order, stacks + blanks, layouts)
   afresh = improve(order, blanks, layouts)
-  if thrifty.cost <= afresh.cost { thrifty.papers } else { afresh.papers }
+  var best = if thrifty.cost <= afresh.cost { thrifty } else { afresh }
+  while with_another_stack(order, best, stacks, layouts) is some(papers) {
+    invariant every layout in layouts { best.papers.has(:blank(layout)) }
+
+    best = improve(order, papers, layouts)
+  }
+
+  best.papers
+}
+
+// Looks for an unused stack that saves money if it goes just ahead of the papers in use. `improve`
+// can miss that, since a paper that isn't in use may still be ranked between them.
+fn with_another_stack(
+  order: Order,
+  best: Ranking,
+  stacks: [Paper],
+  layouts: [Text],
+) -> List<Paper>? {
+  claim if succeeds and result is some(papers) {
+    every paper in best.papers { papers.has(paper) }
+  }
+
+  in_use = allot(order, best.papers, layouts).map(run => run.paper)
+  for stack in stacks {
+    if in_use.has(stack) { continue }
+    papers =
+      [stack] + in_use + best.papers.filter(paper => paper != stack and not in_use.has(paper))
+    if try_ranking(order, papers, layouts).cost < best.cost { return papers }
+  }
+
+  none
 }
 
 // Moves one paper at a time to the front or the back, for as long as that lowers the cost.
