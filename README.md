@@ -83,6 +83,7 @@ pub fn price_of_new_venue(order: Order, venue: Str) -> Price {
 These hold for every quote that the library returns. The claims are on `quote` in quotes.stet.
 
 - The revised design has the words and colors that the changes ask for, and no other change. Where changes overlap, the last one wins. The quantities, layouts and prices stay as approved.
+- No ink has two spellings, among the lines, plates and stacks of the order and of the revised order.
 - A plate isn't charged if its layout has one on hand with the same image, in any ink. Each plate that the plan needs and the studio lacks is charged exactly once.
 - The plan uses no outdated plate.
 - Finished cards count toward the order if, and only if, their words and colors are unchanged. The shortfall is what they leave lacking.
@@ -98,12 +99,14 @@ These hold for every quote that the library returns. The claims are on `quote` i
 These are only tested:
 
 - That a valid order and its changes get a quote, and that invalid ones are refused. The proofs say nothing about a call that fails, panics or never ends. That a revised order is valid is also checked at run time, whenever it's planned.
-- Which retyped texts print alike, and which names are of one ink (spelling.stet). The proofs take that judgment as given.
-- That a plan never costs more than ignoring the stacks would. Nothing about which stacks and layouts are chosen is proved.
+- Which retyped texts print alike, which print nothing, and which names are of one ink (spelling.stet). The proofs take that judgment as given.
+- That a plan never costs more than ignoring the stacks would, or than starting it with a stack that it leaves out. Nothing about which stacks and layouts are chosen is proved.
 - The tracing, and whether a plate is called new or a remake.
 - The JSON, the report and the command.
 
-Besides examples, a model workshop carries out the quotes for generated orders, reads the cards that come out, and checks the bill and the tracing. The search is also tried on generated orders in which many layouts compete.
+Besides examples, a model workshop carries out the quotes for generated orders, reads the cards that come out, and checks the bill and the tracing. The search is also tried on generated orders in which many layouts compete, and rewordings on generated ways of typing the same text.
+
+The record of completed work is taken on trust. If the wording or an ink is edited in the order itself, and not by a change, the plates and cards that it spoils still count as correct.
 
 ## Limits
 
@@ -114,4 +117,4 @@ A plan has nothing to spare, but it isn't always the cheapest possible, for two 
 
 The price is the difference between two such plans, so it can be above or below the difference between the two cheapest.
 
-An order with 5,000 different place cards takes about a second. It's slower if many layouts have a card in common: about a second for 30 such layouts, and 20 seconds for 100.
+An order with 5,000 different place cards takes under two seconds, and twice as many take four times as long. It's slower if many layouts have a card in common, or one layout has many stacks: about a second for 30 such layouts and 7 for 60, or 2 seconds for 80 stacks and 11 for 160.

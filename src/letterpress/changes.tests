@@ -62,7 +62,7 @@ test "an invisible space doesn't make a new color" {
   expect redesign(approved(), [recolor_ink("navy", "\u{200b}")]) fails OrderError.unnamed_ink
 }
 
-test "nor does a joiner or a doubled space" {
+test "a joiner or a doubled space doesn't make a new color" {
   order = redesign(approved(), [recolor_ink("navy", "navy blue")])
   pasted = each("navy blue\u{200d}", "navy  blue", "navy blue\u{200f}")
   change = recolor_ink("navy blue", pasted)
