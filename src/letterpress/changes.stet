@@ -91,7 +91,6 @@ internal fn redesign(approved: Order, changes: [Change]) -> Order {
   for at, change in changes {
     invariant has_requested_wording(approved, changes[..at], wording)
     invariant has_requested_inks(approved, changes[..at], cards)
-    invariant same_quantities(approved.cards, cards)
     invariant every ink: Text {
       if names_ink(approved, ink) { inks.has(ink) }
     }

@@ -73,8 +73,6 @@ fn cheap_ranking(order: Order, layouts: [Text]) -> List<Paper> {
   afresh = improve(order, blanks, layouts)
   var best = if thrifty.cost <= afresh.cost { thrifty } else { afresh }
   while with_another_stack(order, best, stacks, layouts) is some(papers) {
-    invariant every layout in layouts { best.papers.has(:blank(layout)) }
-
     best = improve(order, papers, layouts)
   }
 

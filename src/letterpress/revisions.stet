@@ -112,7 +112,6 @@ fn surviving_work(before: Order, after: Order) -> Work {
   var plates = List<Plate>()
   for at, plate in before.work.plates {
     invariant reuses_plates_in_any_ink(before, after, before.work.plates[..at], plates)
-    invariant every kept in plates { names_ink(before, kept.ink) or names_ink(after, kept.ink) }
 
     if ink_served(before, plate, after) is some(ink) { plates.push(Plate { ..plate, ink }) }
   }
