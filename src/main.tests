@@ -86,6 +86,33 @@ test "a name can't send control characters to the terminal" with scenarios {
   })
 }
 
+// The demo's report for a new venue, as it would be with other old and new texts.
+fn venue_report(was: Str, now: Str) -> CommandResult {
+  stdout = new_venue_report.utf8_lossy().replace("The Old Mill", was).replace("Harbor House", now)
+  CommandResult { stdout }
+}
+
+test "a pasted joiner is a change, and the report shows it" with scenarios {
+  with_demo(() => {
+    write_file("joiner", new_venue.replace("Harbor House", `The Old Mill\u200d`))
+    expect run_command("order joiner") == venue_report("The Old Mill", `The Old Mill\u200d`)
+    for output in ["json", "revised"] {
+      printed = run_command("order joiner --show {output}").stdout
+      expect printed.contains("The Old Mill\u{200d}") and not printed.contains(`\u200d`)
+    }
+  })
+}
+
+test "the old and new texts show their invisible characters, and keep their letters"
+    with scenarios {
+  with_demo(() => {
+    write_file("marked", demo_order.replace("The Old Mill", `The Old Mill\u200f`))
+    write_file("pasted", new_venue.replace("Harbor House", "Café Har\u{ad}bor 葛\u{e0100}"))
+    expect run_command("marked pasted")
+      == venue_report(`The Old Mill\u200f`, `Café Har\u00adbor 葛\udb40\udd00`)
+  })
+}
+
 test "a damaged order is quoted or refused, and never panics" (position: u16, new_byte: u8) {
   var damaged = copy demo_order
   damaged[Int(position) % damaged.size] = new_byte

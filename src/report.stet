@@ -36,7 +36,15 @@ fn alteration_lines(found: Alteration) -> List<Text> {
 }
 
 fn print_name(print: Print) -> Text {
-  if prints_nothing(print.text) { "nothing" } else { "{json.quote(print.text)} in {print.ink}" }
+  if prints_nothing(print.text) { "nothing" } else { "{quote_text(print.text)} in {print.ink}" }
+}
+
+// Returns a JSON string that shows every invisible character, since one may be all that changed.
+fn quote_text(text: Str) -> Text { json.quote(text).chars.map(char => show_char(char)).join("") }
+
+fn show_char(char: Char) -> Text {
+  if not unicode.is_default_ignorable(char) { return "{char}" }
+  "{char}".to_utf16().map(unit => "\\u{unit.hex(4)}").join("")
 }
 
 fn plate_name(plate: Plate) -> Text { "{plate.ink} plate of {plate.layout}" }
