@@ -1,8 +1,11 @@
 import ./costs { Cost }
+import ./orders { Layout, Press }
 import ./runs { Run }
 import ./samples {
-  approved, completed, half_printed, new_venue, plate_of, plated, recolor_ink, recolor_line, reword,
+  approved, card_of, completed, half_printed, layout_of, new_venue, plate_of, plated, recolor_ink,
+  recolor_line, reword,
 }
+import ./spoilage { Spoilage }
 
 test "a new venue costs more the later it comes" {
   expect quote(approved(), [new_venue()]).price == 0
@@ -123,4 +126,99 @@ test "an ink that an earlier change gave up can't come back in another spelling"
   order = quote(half_printed("gold"), [recolor_ink("gold", "copper")]).revised
   change = recolor_line("reply", "rsvp", "Gold")
   expect quote(order, [change]) fails OrderError.ink_spelled_two_ways("gold", "Gold")
+}
+
+fn priced_layout(cards: [(Str, Int)], plate_price: Price, sheet_price: Price) -> Layout {
+  Layout { ..layout_of(cards), plate_price, sheet_price }
+}
+
+fn blank_run(layout: Str, inks: [Text], sheets: Count) -> Run {
+  Run { paper: :blank(layout), inks, sheets }
+}
+
+// Replies and menus are on both layouts, and nothing has been made.
+fn two_layouts() -> Order {
+  var order = approved()
+  order.wording["date"] = "June 12"
+  order.cards["invitation"] = card_of(40, [("names", "navy"), ("date", "gold")])
+  order.cards["reply"].ordered = 150
+  order.cards["menu"] = card_of(60, [("venue", "navy"), ("dinner", "gold")])
+  order.layouts["suite"] = priced_layout([("reply", 2), ("menu", 2)], 55, 3)
+  order.layouts["menus"] = priced_layout([("invitation", 2), ("reply", 1), ("menu", 3)], 55, 2)
+  spoilage = Spoilage { setup_sheets: 8, percent: 4 }
+  order.press = Press { setup_price: 20, impression_price: 0.35, spoilage }
+  order
+}
+
+// Invitations and replies are on both layouts, and all of the plates have been made.
+fn two_plated_layouts() -> Order {
+  var order = two_layouts()
+  order.cards["invitation"] = card_of(150, [("names", "navy"), ("date", "navy")])
+  order.cards["reply"].ordered = 120
+  order.cards["menu"] = card_of(120, [("venue", "gold"), ("dinner", "navy")])
+  order.layouts["suite"] = priced_layout([("invitation", 3), ("reply", 1)], 55, 3)
+  order.layouts["menus"] = priced_layout([("invitation", 1), ("reply", 4), ("menu", 2)], 65, 2)
+  order.press.setup_price = 30
+  order.work.plates = [
+    plate_of("suite", "navy"),
+    plate_of("menus", "gold"),
+    plate_of("menus", "navy"),
+  ]
+  order
+}
+
+// The date is all that's gold, and only the navy plates have been made.
+fn three_layouts() -> Order {
+  var order = two_plated_layouts()
+  order.cards["invitation"] = card_of(150, [("names", "navy"), ("date", "gold")])
+  order.cards["menu"] = card_of(120, [("venue", "navy"), ("dinner", "navy")])
+  order.layouts["suite"] = priced_layout([("reply", 1)], 40, 3)
+  order.layouts["menus"] = priced_layout([("invitation", 1), ("reply", 3), ("menu", 2)], 65, 3)
+  order.layouts["extras"] = priced_layout([("invitation", 4), ("menu", 4)], 55, 2)
+  order.work.plates = order.layouts.map((name, _) => plate_of(name, "navy"))
+  order
+}
+
+test "a change is free if the approved runs still finish the order at the same cost" {
+  quoted = quote(two_layouts(), [reword("date", "")])
+  expect quoted.price == 0 and quoted.already_covered == 581.40
+  expect quoted.plan == Plan {
+    plates: [plate_of("suite", "navy"), plate_of("menus", "navy"), plate_of("menus", "gold")],
+    runs: [blank_run("suite", ["navy"], 76), blank_run("menus", ["navy", "gold"], 39)],
+    cost: Cost { plates: 165, setups: 60, paper: 306, impressions: 50.40, total: 581.40 },
+  }
+}
+
+test "a change that spoils only plates costs only those plates" {
+  quoted = quote(two_plated_layouts(), [recolor_line("menu", "dinner", "gold")])
+  expect quoted.price == 130 and quoted.already_covered == 441.55
+  expect quoted.plan == Plan {
+    plates: [plate_of("menus", "navy"), plate_of("menus", "gold")],
+    runs: [blank_run("suite", ["navy"], 40), blank_run("menus", ["navy", "gold"], 82)],
+    cost: Cost { plates: 130, setups: 90, paper: 284, impressions: 67.55, total: 571.55 },
+  }
+}
+
+test "an approved run loses a pass that would print nothing, and the sheets that it can spare" {
+  quoted = quote(three_layouts(), [reword("date", "")])
+  expect quoted.price == 0 and quoted.already_covered == 465.60
+  expect quoted.plan == Plan {
+    plates: [],
+    runs: [blank_run("menus", ["navy"], 50), blank_run("extras", ["navy"], 38)],
+    cost: Cost { plates: 0, setups: 60, paper: 226, impressions: 30.80, total: 316.80 },
+  }
+}
+
+test "a fresh plan stands if it's no dearer than the approved runs" {
+  quoted = quote(two_layouts(), [reword("rsvp", "")])
+  expect quoted.price == 0 and quoted.plan.cost.total == 446.80
+  expect quoted.plan.runs == [blank_run("suite", [], 65), blank_run("menus", ["navy", "gold"], 39)]
+  expect quoted.plan == plans.plan(quoted.revised)
+}
+
+test "a fresh plan stands if the approved runs no longer finish the order" {
+  quoted = quote(two_plated_layouts(), [recolor_line("invitation", "names", "gold")])
+  expect quoted.price == 229.20 and quoted.plan.cost.total == 670.75
+  expect quoted.plan.runs == [blank_run("menus", ["gold", "navy"], 180)]
+  expect quoted.plan == plans.plan(quoted.revised)
 }
