@@ -11,7 +11,7 @@ import ./revisions { carries_over, is_same_card, revise, serves_only_one_ink }
 import ./runs { Paper, Run, cards_from, runs_are_for_the_shortfall, shortfall }
 import ./terms {
   are_plates_of, charges_missing_plates_once, copies_on, deficit, fills_order, has_had,
-  has_one_name_per_ink, is_all_needed, is_in_stock, is_priced_exactly, layout_uses_ink, paper_cents,
+  has_one_name_per_ink, is_all_needed, is_in_stock, is_no_dearer_than_keeping, is_priced_exactly, layout_uses_ink, paper_cents,
   plate_cents, plate_serves, puts_on_press, run_yield, same_card, same_image, same_terms,
   shared_plate_cents, uses_ink, wastes_nothing,
 }
@@ -93,6 +93,12 @@ pub fn quote(order: Order, changes: [Change]) -> Quote {
   claim if succeeds {
     result.price.units
       <= result.plan.cost.total.units - shared_plate_cents(order, plans.plan(order), result.plan)
+  }
+
+  // If the approved runs still finish the changed order, the couple never pays more than sticking
+  // to them would cost.
+  claim if succeeds {
+    is_no_dearer_than_keeping(result.revised, plans.plan(order).runs, result.plan)
   }
 
   // Changes that leave every card as it was cost nothing.

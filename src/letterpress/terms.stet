@@ -234,6 +234,34 @@ pub spec fn needs_pass(order: Order, others: [Run], paper: Paper, ink: Text) -> 
   }
 }
 
+// If keeping to the approved runs would finish the revised order, the plan costs no more.
+pub spec fn is_no_dearer_than_keeping(revised: Order, approved: [Run], plan: Plan) -> Bool {
+  every kept: Plan {
+    if keeps_runs(revised, approved, kept.runs)
+        and fills_order(revised, kept.runs)
+        and is_priced_exactly(revised, kept) {
+      plan.cost.total <= kept.cost.total
+    }
+  }
+}
+
+// The runs have the same paper and sheets, and every pass whose plate still prints something.
+pub spec fn keeps_runs(revised: Order, approved: [Run], kept: [Run]) -> Bool {
+  kept.size == approved.size and every at, run in approved {
+    kept[at].paper == run.paper
+      and kept[at].sheets == run.sheets
+      and kept[at].inks == run.inks.filter(ink => paper_uses_ink(revised, run.paper, ink))
+  }
+}
+
+pub spec fn paper_uses_ink(order: Order, paper: Paper, ink: Text) -> Bool {
+  match paper {
+    :blank(layout) => layout_uses_ink(order, layout, ink)
+    :stack(name) =>
+      order.work.stacks.get(name) is some(stack) and layout_uses_ink(order, stack.layout, ink)
+  }
+}
+
 // The quantities, the layouts, the prices and the spoilage allowance are as they were approved.
 pub spec fn same_terms(before: Order, after: Order) -> Bool {
   identical(before.layouts, after.layouts)

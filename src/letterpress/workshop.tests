@@ -3,9 +3,10 @@
 import random { Rng }
 import ./amounts { Money }
 import ./changes { Change, Recolor, Reword }
-import ./orders { Card, Layout, Line, Order, Plate, Press, Stack }
+import ./orders { Card, Copies, Layout, Line, Order, Plate, Press, Stack }
 import ./plans
 import ./quotes { Quote, quote }
+import ./runs { Run }
 import ./spoilage { Hundredths, Spoilage }
 import ./tracing { Pass }
 
@@ -128,29 +129,31 @@ fn cut_out(sheet: [Mark], card: Str) -> List<Mark> {
   sheet.filter(mark => mark.relief.card == card).sorted_by(mark => mark.relief.line)
 }
 
-// Follows the plan, checks its cost, and returns how many correct cards it made. `racks` has what
-// is really on each stack's sheets, from the design as it was when they were printed.
+// How many correct cards came out, and what they cost.
+data Delivery { made: Map<Text, Int>, bill: Money }
+
+// Makes the plates and follows the runs. `racks` has what is really on each stack's sheets, from
+// the design as it was when they were printed. `stacks` says which of their cards are written off.
 fn carry_out(
   order: Order,
   wanted: Order,
   racks: Map<Text, List<Mark>>,
-  quoted: Quote,
-) -> Map<Text, Int> {
-  var shelf = order.work.plates.map(plate => image(order, plate.layout, plate.ink))
+  stacks: Map<Text, Stack>,
+  plates: [Plate],
+  runs: [Run],
+) -> Delivery {
+  var shelf = plates_on_hand(order)
   var made = Map<Text, Int>(), set_up = Set<Plate>(), bill: Money = 0
-  for plate in quoted.plan.plates {
+  for plate in plates {
     // No plate is paid for if the workshop has one just like it.
     expect not shelf.has(image(wanted, plate.layout, plate.ink))
     shelf.push(image(wanted, plate.layout, plate.ink))
     bill += order.layouts[plate.layout].plate_price
   }
 
-  for run in quoted.plan.runs {
-    (layout, earlier_marks) = match run.paper {
-      :blank(name) => (copy name, List<Mark>())
-      :stack(name) => (copy order.work.stacks[name].layout, copy racks[name])
-    }
-
+  for run in runs {
+    layout = layout_of(order, run)
+    earlier_marks = if run.paper is :stack(name) { copy racks[name] } else { List<Mark>() }
     if run.paper is :blank(_) { bill += order.layouts[layout].sheet_price * run.sheets }
 
     var sheets = run.sheets
@@ -163,16 +166,25 @@ fn carry_out(
 
     sheet = earlier_marks + marks(wanted, layout, run.inks)
     for card, copies in order.layouts[layout].cards {
-      is_written_off =
-        run.paper is :stack(name) and quoted.revised.work.stacks[name].spoiled_cards.has(card)
+      is_written_off = run.paper is :stack(name) and stacks[name].spoiled_cards.has(card)
       if reads_right(wanted, layout, sheet, card) and not is_written_off {
         made.get_or_insert(card, 0) += copies * sheets
       }
     }
   }
 
-  expect quoted.plan.cost.total == bill
-  made
+  Delivery { made, bill }
+}
+
+fn plates_on_hand(order: Order) -> List<List<Relief>> {
+  order.work.plates.map(plate => image(order, plate.layout, plate.ink))
+}
+
+fn layout_of(order: Order, run: Run) -> Text {
+  match run.paper {
+    :blank(name) => name
+    :stack(name) => order.work.stacks[name].layout
+  }
 }
 
 // The press wastes a sheet whenever it has wasted less than its share.
@@ -185,7 +197,11 @@ fn survive_pass(spoilage: Spoilage, sheets: Int) -> Int {
   good
 }
 
-fn expect_order_filled(order: Order, wanted: Order, quoted: Quote, made: Map<Text, Int>) {
+fn expect_order_filled(order: Order, wanted: Order, racks: Map<Text, List<Mark>>, quoted: Quote) {
+  Delivery { made, bill } = carry_out(
+    order, wanted, racks, quoted.revised.work.stacks, quoted.plan.plates, quoted.plan.runs,
+  )
+  expect quoted.plan.cost.total == bill
   for layout, found in order.layouts {
     for card, _ in found.cards {
       is_correct = reads_right(wanted, layout, marks(order, layout, inks), card)
@@ -195,6 +211,26 @@ fn expect_order_filled(order: Order, wanted: Order, quoted: Quote, made: Map<Tex
       expect quoted.cards[card].usable == usable and quoted.cards[card].planned == printed
       expect is_correct != quoted.alterations.any(altered => altered.card == card)
     }
+  }
+}
+
+// Sticks to the approved runs, without the passes that would print nothing, and makes any plates
+// that they lack. If that finishes the order, the quote mustn't cost more.
+fn expect_no_dearer(order: Order, wanted: Order, racks: Map<Text, List<Mark>>, quoted: Quote) {
+  var runs = plans.plan(order).runs, plates = List<Plate>()
+  for edit run in runs {
+    layout = layout_of(order, run)
+    run.inks.retain(ink => not image(wanted, layout, ink).is_empty())
+    for ink in run.inks {
+      if not plates_on_hand(order).has(image(wanted, layout, ink)) {
+        plates.push_unique(Plate { layout, ink })
+      }
+    }
+  }
+
+  kept = carry_out(order, wanted, racks, quoted.revised.work.stacks, plates, runs)
+  if quoted.cards.all((name, card) => card.usable + (kept.made.get(name) else 0) >= card.ordered) {
+    expect quoted.plan.cost.total <= kept.bill
   }
 }
 
@@ -244,7 +280,8 @@ test "over three rounds of changes, each quote delivers correct cards at its cos
     changes = List.filled_by(rng.below(4), _ => draw_change(edit rng, order))
     wanted = wanted_design(order, changes)
     quoted = quote(order, changes)
-    expect_order_filled(order, wanted, quoted, carry_out(order, wanted, racks, quoted))
+    expect_order_filled(order, wanted, racks, quoted)
+    expect_no_dearer(order, wanted, racks, quoted)
     expect_traced(order, wanted, quoted)
 
     expect quoted.already_covered == quote(order, []).plan.cost.total
@@ -254,6 +291,59 @@ test "over three rounds of changes, each quote delivers correct cards at its cos
     if quoted.alterations.is_empty() { expect quoted.price == 0 }
     if quoted.cards.all((_, card) => card.shortfall == 0) { expect quoted.plan.runs == [] }
     order = quoted.revised
+  }
+}
+
+// Each card has a phrase of its own for each line, and most cards are on several layouts.
+fn draw_shared_cards(edit rng: Rng) -> Order {
+  spoilage = Spoilage { setup_sheets: rng.below(9), percent: 4 }
+  press = Press { setup_price: Money.units(rng.below(3000)), impression_price: 0.35, spoilage }
+  var order = Order { wording: Map(), cards: Map(), layouts: Map(), press }
+  for card in 0..3 {
+    lines =
+      List.filled_by(2, line => Line { phrase: "{card}.{line}", ink: pick(edit rng, inks[..2]) })
+    for line in lines { order.wording[line.phrase] = line.phrase }
+    order.cards["card {card}"] = Card { ordered: 20 + rng.below(130), lines }
+  }
+
+  for number in 0..3 {
+    var cards = Map<Text, Copies>()
+    for card in 0..3 {
+      if card == number or rng.below(2) == 0 { cards["card {card}"] = 1 + rng.below(4) }
+    }
+
+    order.layouts["layout {number}"] = Layout {
+      cards,
+      plate_price: Money.units(rng.below(6000)),
+      sheet_price: Money.units(200 + rng.below(100)),
+    }
+  }
+
+  order
+}
+
+// Takes each line off, or moves it to the other of the first two inks.
+fn one_line_changes(order: Order) -> List<Change> {
+  order.cards.values().flat_map(card => card.lines).flat_map(line => [
+    Change.reword(Reword { phrase: line.phrase, text: "" }),
+    Change.recolor(Recolor {
+      phrase: line.phrase,
+      to: inks[if line.ink == inks[0] { 1 } else { 0 }],
+    }),
+  ])
+}
+
+test "where layouts share cards, no change costs more than keeping to the approved runs" (
+  seed: u32,
+) {
+  var rng = random.new(seed), order = draw_shared_cards(edit rng), racks = Map<Text, List<Mark>>()
+  if rng.below(2) == 0 { do_some_work(edit rng, edit order) }
+  for name, stack in order.work.stacks { racks[name] = marks(order, stack.layout, stack.printed) }
+  for change in one_line_changes(order) {
+    wanted = wanted_design(order, [change])
+    quoted = quote(order, [change])
+    expect_order_filled(order, wanted, racks, quoted)
+    expect_no_dearer(order, wanted, racks, quoted)
   }
 }
 
