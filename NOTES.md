@@ -12,11 +12,14 @@ None.
 6. Changes that leave every card as it was cost nothing, and no price is below zero.
 7. We're quoted for the changes that we asked for, and no others.
 8. A plan has no sheet or pass that it could do without, and never costs more than ignoring the stacks would. It leaves a stack out only if starting with that stack would save nothing.
+9. If the approved runs still finish our changed order, we never pay more than sticking to them would cost. Such a plan still gives us every card, with no sheet or pass to spare.
 
 ## Other rules
 - Unfinished work is already paid for. A change costs what it takes to finish the changed order, less what it would have taken to finish the approved one.
 - Saved work earns no refund, and isn't carried forward, so a later change that brings the work back pays for it.
-- A plan needn't be the cheapest. One run on each paper is enough.
+- Apart from rule 9, a plan needn't be the cheapest. One run on each paper is enough.
+- The approved runs are those of the plan for the unchanged order, with the same paper and sheets, less any pass whose plate would now print nothing. They cost what they would now, with any plates that they lack. They're cut down, and replace the fresh plan only if they're then cheaper.
+- An order doesn't store its plan. The next quote starts from a fresh plan for the revised order, even if that is dearer than the one that the couple accepted.
 - A plate is reused in a new ink, as long as all of its lines move to one ink that gains nothing else. The sheets that it printed are still spoiled.
 - Where changes that are submitted together overlap, the last one wins. A recoloring's `from` always means the approved ink, so two inks can be swapped.
 - A change that names no phrase or line of the order is refused, along with the rest of its submission.

@@ -4,8 +4,8 @@ import graph
 import ./amounts { Price }
 import ./costs { Plan, price_runs }
 import ./orders { Order }
-import ./runs { Paper, allot, ranks_every_blank }
-import ./terms { fills_order, is_priced_exactly, wastes_nothing }
+import ./runs { Paper, Run, allot, cut_down, finishes, ranks_every_blank, without_empty_passes }
+import ./terms { fills_order, is_no_dearer_than_keeping, is_priced_exactly, wastes_nothing }
 import ./validation { validate }
 
 // Returns the plates and runs that finish an order, from the work that has been completed.
@@ -27,6 +27,32 @@ pub fn plan(order: Order) -> Plan {
 
   prove ranks_every_blank(order, preferred)
   price_runs(order, allot(order, preferred, order.layouts.keys()))
+}
+
+// Plans an order that has changed since the `approved` runs were planned. The search can miss those
+// runs, so they're kept if they still finish the order and cost less than what it finds.
+internal fn plan_changed(order: Order, approved: [Run]) -> Plan {
+  claim if succeeds { is_sound(order, result) }
+  claim if succeeds { is_no_dearer_than_keeping(order, approved, result) }
+
+  fresh = plan(order)
+  cheaper_plan(order, fresh, without_empty_passes(order, approved)) else fresh
+}
+
+spec fn is_sound(order: Order, plan: Plan) -> Bool {
+  fills_order(order, plan.runs)
+    and wastes_nothing(order, plan.runs)
+    and is_priced_exactly(order, plan)
+}
+
+// Makes a plan of the runs, if they finish the order and cost less than `rival` once they're cut
+// down.
+fn cheaper_plan(order: Order, rival: Plan, runs: [Run]) -> Plan? {
+  claim if succeeds and result is some(found) { is_sound(order, found) }
+
+  if not finishes(order, runs) { return none }
+  found = price_runs(order, cut_down(order, runs))
+  if found.cost.total < rival.cost.total { found } else { none }
 }
 
 // Groups the layouts that are linked by a card. No choice in one group affects another.

@@ -11,9 +11,9 @@ import ./revisions { carries_over, is_same_card, revise, serves_only_one_ink }
 import ./runs { Paper, Run, cards_from, runs_are_for_the_shortfall, shortfall }
 import ./terms {
   are_plates_of, charges_missing_plates_once, copies_on, deficit, fills_order, has_had,
-  has_one_name_per_ink, is_all_needed, is_in_stock, is_no_dearer_than_keeping, is_priced_exactly, layout_uses_ink, paper_cents,
-  plate_cents, plate_serves, puts_on_press, run_yield, same_card, same_image, same_terms,
-  shared_plate_cents, uses_ink, wastes_nothing,
+  has_one_name_per_ink, is_all_needed, is_in_stock, is_no_dearer_than_keeping, is_priced_exactly,
+  layout_uses_ink, paper_cents, plate_cents, plate_serves, puts_on_press, run_yield, same_card,
+  same_image, same_terms, shared_plate_cents, uses_ink, wastes_nothing,
 }
 import ./tracing { Alteration, alterations }
 import ./validation { OrderError }
@@ -134,6 +134,7 @@ fn replan(order: Order, approved: Plan, revised: Order) -> Plan {
   }
 
   claim if succeeds { is_priced_exactly(revised, result) }
+  claim if succeeds { is_no_dearer_than_keeping(revised, approved.runs, result) }
   claim if every card, _ in order.cards { same_card(order, revised, card) } {
     succeeds and result == approved
   }
@@ -143,7 +144,9 @@ fn replan(order: Order, approved: Plan, revised: Order) -> Plan {
     return approved
   }
 
-  plans.plan(revised) catch OrderError(_) { panic("a revised order is valid") }
+  plans.plan_changed(revised, approved.runs) catch OrderError(_) {
+    panic("a revised order is valid")
+  }
 }
 
 // The approved price stands, so a change that saves work is free but earns no refund.

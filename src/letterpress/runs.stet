@@ -5,8 +5,9 @@ import ./amounts { Count, TooLarge }
 import ./orders { Order }
 import ./spoilage { more_passes_leave_fewer, more_sheets_leave_more, survivors }
 import ./terms {
-  completes, copies_on, deficit, has_had, is_all_needed, is_in_stock, needs_more_than, needs_pass,
-  needs_passes, run_yield, uses_ink, uses_only_what_exists, wastes_nothing,
+  completes, copies_on, deficit, fills_order, has_had, is_all_needed, is_in_stock, keeps_runs,
+  needs_more_than, needs_pass, needs_passes, run_yield, uses_ink, uses_only_what_exists,
+  wastes_nothing,
 }
 
 pub type Paper = blank(layout: Text) | stack(name: Text)
@@ -77,6 +78,37 @@ internal fn allot(order: Order, preferred: [Paper], layouts: [Text]) -> List<Run
   }
 
   proof trimmed_runs_waste_nothing(order, runs)
+  runs
+}
+
+// Returns runs that were planned before a change, less any pass whose plate would now print
+// nothing.
+internal fn without_empty_passes(order: Order, runs: [Run]) -> List<Run> {
+  claim keeps_runs(order, runs, result)
+
+  runs.map(run => {
+    inks = order.layout_inks(run.paper.layout(order))
+    Run { ..run, inks: run.inks.filter(ink => inks.has(ink)) }
+  })
+}
+
+internal fn finishes(order: Order, runs: [Run]) -> Bool {
+  claim if succeeds { result == fills_order(order, runs) }
+
+  (every at, run in runs { runs[..at].all(earlier => earlier.paper != run.paper) })
+    and runs.all(
+      run => run.paper is not :stack(name) or run.sheets <= order.work.stacks[name].sheets
+    )
+    and order.cards.all((card, _) => shortfall(order, runs, card) == 0)
+}
+
+// Takes from runs that finish the order every sheet and pass that they can spare.
+internal fn cut_down(order: Order, enough: [Run]) -> List<Run> {
+  proved require fills_order(order, enough)
+  claim if succeeds { fills_order(order, result) and wastes_nothing(order, result) }
+
+  var runs = copy enough
+  for run in enough { refit(order, edit runs, run.paper) }
   runs
 }
 

@@ -215,7 +215,8 @@ fn expect_order_filled(order: Order, wanted: Order, racks: Map<Text, List<Mark>>
 }
 
 // Sticks to the approved runs, without the passes that would print nothing, and makes any plates
-// that they lack. If that finishes the order, the quote mustn't cost more.
+// that they lack. If that finishes the order, the quote mustn't cost more. Only then may it differ
+// from a fresh plan, and only by being cheaper.
 fn expect_no_dearer(order: Order, wanted: Order, racks: Map<Text, List<Mark>>, quoted: Quote) {
   var runs = plans.plan(order).runs, plates = List<Plate>()
   for edit run in runs {
@@ -229,8 +230,12 @@ fn expect_no_dearer(order: Order, wanted: Order, racks: Map<Text, List<Mark>>, q
   }
 
   kept = carry_out(order, wanted, racks, quoted.revised.work.stacks, plates, runs)
+  fresh = quote(quoted.revised, []).plan
   if quoted.cards.all((name, card) => card.usable + (kept.made.get(name) else 0) >= card.ordered) {
     expect quoted.plan.cost.total <= kept.bill
+    expect quoted.plan == fresh or quoted.plan.cost.total < fresh.cost.total
+  } else {
+    expect quoted.plan == fresh
   }
 }
 
@@ -285,7 +290,6 @@ test "over three rounds of changes, each quote delivers correct cards at its cos
     expect_traced(order, wanted, quoted)
 
     expect quoted.already_covered == quote(order, []).plan.cost.total
-    expect quoted.plan == quote(quoted.revised, []).plan
     expect quoted.price == max(quoted.plan.cost.total - quoted.already_covered, 0)
     expect quote(order, changes + changes) == quoted
     if quoted.alterations.is_empty() { expect quoted.price == 0 }
