@@ -36,7 +36,8 @@ internal fn plan_changed(order: Order, approved: [Run]) -> Plan {
   claim if succeeds { is_no_dearer_than_keeping(order, approved, result) }
 
   fresh = plan(order)
-  cheaper_plan(order, fresh, without_empty_passes(order, approved)) else fresh
+  kept = cheaper_plan(order, fresh, without_empty_passes(order, approved)) else return fresh
+  use_more_stacks(order, kept)
 }
 
 spec fn is_sound(order: Order, plan: Plan) -> Bool {
@@ -50,9 +51,44 @@ spec fn is_sound(order: Order, plan: Plan) -> Bool {
 fn cheaper_plan(order: Order, rival: Plan, runs: [Run]) -> Plan? {
   claim if succeeds and result is some(found) { is_sound(order, found) }
 
-  if not finishes(order, runs) { return none }
+  if runs == rival.runs or not finishes(order, runs) { return none }
   found = price_runs(order, cut_down(order, runs))
   if found.cost.total < rival.cost.total { found } else { none }
+}
+
+// Starts a plan with a stack that it leaves out, for as long as that saves money.
+fn use_more_stacks(order: Order, start: Plan) -> Plan {
+  proved require is_sound(order, start)
+  claim if succeeds {
+    is_sound(order, result) and result.cost.total <= start.cost.total
+  }
+
+  groups = layout_groups(order)
+  var best = start
+  loop {
+    runs = groups.flat_map(group => runs_with_a_stack_first(order, best, group))
+    if best.runs.all(run => runs.has(run)) { return best }
+    best = cheaper_plan(order, best, runs) else return best
+  }
+}
+
+// Returns the plan's runs on these layouts, or cheaper ones that start with a stack it leaves out.
+fn runs_with_a_stack_first(order: Order, planned: Plan, layouts: [Text]) -> List<Run> {
+  runs = planned.runs.filter(run => layouts.has(run.paper.layout(order)))
+  cost = price_runs(order, runs).cost.total
+  for stack in stacks_of(order, layouts) {
+    if runs.any(run => run.paper == stack) { continue }
+    tried = allot(order, [stack] + runs.map(run => run.paper), layouts)
+    if price_runs(order, tried).cost.total < cost { return tried }
+  }
+
+  runs
+}
+
+fn stacks_of(order: Order, layouts: [Text]) -> List<Paper> {
+  order.work.stacks.filter_map((name, stack) => {
+    if layouts.has(stack.layout) { Paper.stack(name) } else { none }
+  })
 }
 
 // Groups the layouts that are linked by a card. No choice in one group affects another.
@@ -91,10 +127,7 @@ fn cheap_ranking(order: Order, layouts: [Text]) -> List<Paper> {
   }
 
   blanks = layouts.map(layout => Paper.blank(layout))
-  stacks = order.work.stacks.filter_map((name, stack) => {
-    if layouts.has(stack.layout) { Paper.stack(name) } else { none }
-  })
-
+  stacks = stacks_of(order, layouts)
   thrifty = improve(order, stacks + blanks, layouts)
   afresh = improve(order, blanks, layouts)
   var best = if thrifty.cost <= afresh.cost { thrifty } else { afresh }

@@ -1,5 +1,5 @@
 import ./costs { Cost }
-import ./orders { Layout, Press }
+import ./orders { Layout, Press, Stack }
 import ./runs { Run }
 import ./samples {
   approved, card_of, completed, half_printed, layout_of, new_venue, plate_of, plated, recolor_ink,
@@ -221,4 +221,30 @@ test "a fresh plan stands if the approved runs no longer finish the order" {
   expect quoted.price == 229.20 and quoted.plan.cost.total == 670.75
   expect quoted.plan.runs == [blank_run("menus", ["gold", "navy"], 180)]
   expect quoted.plan == plans.plan(quoted.revised)
+}
+
+test "the approved runs don't leave out a stack that the change makes worth using" {
+  var order = two_plated_layouts()
+  order.cards["invitation"] = card_of(60, [("names", "navy"), ("date", "navy")])
+  order.cards["reply"] = card_of(40, [("rsvp", "gold")])
+  order.cards["menu"].ordered = 40
+  order.layouts["suite"] = priced_layout([("invitation", 2), ("reply", 1), ("menu", 2)], 65, 2)
+  order.layouts["menus"] = priced_layout([("reply", 1), ("menu", 4)], 55, 3)
+  order.layouts["extras"] = priced_layout([("invitation", 2), ("reply", 2), ("menu", 1)], 65, 3)
+  order.work.plates.clear()
+  for (layout, sheets) in [("menus", 10), ("extras", 20)] {
+    for ink in ["gold", "navy"] { order.work.plates.push(plate_of(layout, ink)) }
+    order.work.stacks[layout] = Stack { layout, sheets, printed: ["gold"] }
+  }
+
+  // A fresh plan costs 321.50, and the approved runs 309.80. They leave out the stack of menus,
+  // which now only needs cutting.
+  quoted = quote(order, [reword("dinner", "")])
+  expect plans.plan(quoted.revised).cost.total == 321.50
+  expect quoted.plan.cost.total == 269.10
+    and quoted.plan.runs == [
+      Run { paper: :stack("menus"), inks: [], sheets: 3 },
+      Run { paper: :stack("extras"), inks: ["navy"], sheets: 20 },
+      blank_run("extras", ["navy", "gold"], 38),
+    ]
 }
