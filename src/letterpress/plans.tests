@@ -145,6 +145,27 @@ test "correct sheets aren't reprinted because of a layout that the plan doesn't 
   ]
 }
 
+test "correct sheets aren't reprinted because of blank paper that the plan doesn't use" {
+  var order = approved()
+  order.cards["invitation"].ordered = 120
+  order.cards["reply"].ordered = 120
+  order.cards["menu"] = card_of(70, [("dinner", "navy")])
+  order.layouts["suite"] = layout_of([("invitation", 4), ("reply", 3)])
+  order.layouts["menus"] = layout_of([("invitation", 3), ("reply", 1), ("menu", 2)])
+  order.work.plates = [
+    plate_of("suite", "gold"),
+    plate_of("suite", "navy"),
+    plate_of("menus", "navy"),
+  ]
+  order.work.stacks["printed"] = Stack { layout: "suite", sheets: 10, printed: ["gold", "navy"] }
+  order.work.stacks["unprinted"] = Stack { layout: "menus", sheets: 40, printed: [] }
+  expect plan(order).runs == [
+    Run { paper: :stack("printed"), inks: [], sheets: 10 },
+    Run { paper: :stack("unprinted"), inks: ["navy"], sheets: 40 },
+    Run { paper: :blank("suite"), inks: ["gold", "navy"], sheets: 30 },
+  ]
+}
+
 // Every card is on the last layout, and some are on others too. Each layout has a stack.
 fn draw_racks(edit rng: Rng) -> Order {
   var order = Order { ..approved(), layouts: Map() }
