@@ -2,8 +2,9 @@ import json
 import random { Rng }
 import ./amounts { Money }
 import ./orders { Stack }
+import ./revisions { revise }
 import ./runs { Run, shortfall }
-import ./samples { approved, card_of, completed, half_printed, layout_of, plate_of }
+import ./samples { approved, card_of, completed, half_printed, layout_of, plate_of, reword }
 
 const demo_order: [u8] = embed "../../demo/order.json"
 
@@ -188,16 +189,58 @@ fn draw_racks(edit rng: Rng) -> Order {
   order
 }
 
+// One stack has only just enough sheets for a card that is on no other layout, so that it can't
+// afford the spoilage of a second pass.
+fn draw_tight_racks(edit rng: Rng) -> Order {
+  var order = approved()
+  order.cards["menu"] = card_of(0, [("dinner", "navy")])
+  for card in order.cards.keys() { order.cards[card].ordered = 20 + rng.below(100) }
+  for (name, cards) in [("suite", 2), ("menus", 3)] {
+    order.layouts[name] =
+      layout_of(order.cards.keys()[..cards].map(card => (card[..], 1 + rng.below(4))))
+    for ink in ["gold", "navy"] {
+      if name == "suite" or rng.below(2) == 0 { order.work.plates.push(plate_of(name, ink)) }
+    }
+  }
+
+  printed: List<Text> = ["gold", "navy"]
+  order.work.stacks["spare"] = Stack {
+    layout: "suite",
+    sheets: rng.below(20),
+    printed: printed.filter(_ => rng.below(4) > 0),
+  }
+
+  needed = order.cards["menu"].ordered.ceil_div(order.layouts["menus"].cards["menu"])
+  sheets = order.press.spoilage.sheets_for(needed, 1) + rng.below(3)
+  order.work.stacks["tight"] = Stack { layout: "menus", sheets, printed: [] }
+  order
+}
+
+fn expect_no_stack_worth_adding(order: Order, planned: Plan) {
+  papers = planned.runs.map(run => run.paper)
+  for name, _ in order.work.stacks {
+    if papers.has(:stack(name)) { continue }
+    runs = allot(order, [Paper.stack(name)] + papers, order.layouts.keys())
+    expect planned.cost.total <= price_runs(order, runs).cost.total
+  }
+}
+
 test "a stack is left out only if starting the plan with it would save nothing" (seed: u32) {
   var rng = random.new(seed)
   for _ in 0..5 {
     order = draw_racks(edit rng)
+    expect_no_stack_worth_adding(order, plan(order))
+  }
+}
+
+test "no stack is left out at a cost on tight racks, or once a phrase is taken off" (seed: u32) {
+  var rng = random.new(seed)
+  for order in [draw_tight_racks(edit rng), draw_racks(edit rng)] {
     planned = plan(order)
-    papers = planned.runs.map(run => run.paper)
-    for name, _ in order.work.stacks {
-      if papers.has(:stack(name)) { continue }
-      runs = allot(order, [Paper.stack(name)] + papers, order.layouts.keys())
-      expect planned.cost.total <= price_runs(order, runs).cost.total
+    expect_no_stack_worth_adding(order, planned)
+    for phrase, _ in order.wording {
+      revised = revise(order, [reword(phrase, "")])
+      expect_no_stack_worth_adding(revised, plan_changed(revised, planned.runs))
     }
   }
 }
