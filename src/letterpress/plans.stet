@@ -26,7 +26,7 @@ pub fn plan(order: Order) -> Plan {
   }
 
   prove ranks_every_blank(order, preferred)
-  price_runs(order, allot(order, preferred, order.layouts.keys()))
+  use_more_stacks(order, price_runs(order, allot(order, preferred, order.layouts.keys())))
 }
 
 // Plans an order that has changed since the `approved` runs were planned. The search can miss those
@@ -56,7 +56,8 @@ fn cheaper_plan(order: Order, rival: Plan, runs: [Run]) -> Plan? {
   if found.cost.total < rival.cost.total { found } else { none }
 }
 
-// Starts a plan with a stack that it leaves out, for as long as that saves money.
+// Starts a plan with a stack that it leaves out, for as long as that saves money. The search tries
+// that too, but with every other paper ranked behind, and one of those can hide the saving.
 fn use_more_stacks(order: Order, start: Plan) -> Plan {
   proved require is_sound(order, start)
   claim if succeeds {

@@ -146,13 +146,14 @@ test "correct sheets aren't reprinted because of a layout that the plan doesn't 
   ]
 }
 
-test "correct sheets aren't reprinted because of blank paper that the plan doesn't use" {
+// The unprinted stack has just enough sheets for the menus, which share them with some invitations.
+fn two_stacks(invitations: Int) -> Order {
   var order = approved()
   order.cards["invitation"].ordered = 120
   order.cards["reply"].ordered = 120
   order.cards["menu"] = card_of(70, [("dinner", "navy")])
   order.layouts["suite"] = layout_of([("invitation", 4), ("reply", 3)])
-  order.layouts["menus"] = layout_of([("invitation", 3), ("reply", 1), ("menu", 2)])
+  order.layouts["menus"] = layout_of([("invitation", invitations), ("reply", 1), ("menu", 2)])
   order.work.plates = [
     plate_of("suite", "gold"),
     plate_of("suite", "navy"),
@@ -160,11 +161,28 @@ test "correct sheets aren't reprinted because of blank paper that the plan doesn
   ]
   order.work.stacks["printed"] = Stack { layout: "suite", sheets: 10, printed: ["gold", "navy"] }
   order.work.stacks["unprinted"] = Stack { layout: "menus", sheets: 40, printed: [] }
-  expect plan(order).runs == [
+  order
+}
+
+fn runs_on_both_stacks() -> List<Run> {
+  [
     Run { paper: :stack("printed"), inks: [], sheets: 10 },
     Run { paper: :stack("unprinted"), inks: ["navy"], sheets: 40 },
     Run { paper: :blank("suite"), inks: ["gold", "navy"], sheets: 30 },
   ]
+}
+
+test "correct sheets aren't reprinted because of blank paper that the plan doesn't use" {
+  expect plan(two_stacks(invitations: 2)).runs == runs_on_both_stacks()
+}
+
+// README.md gives this limit, with these figures.
+test "starting with a stack sizes every run anew, even where trimming them would cost less" {
+  order = two_stacks(invitations: 3)
+  expect papers_used(order) == [Paper.stack("unprinted"), :blank("suite")]
+  expect plan(order).cost.total == 257.50
+  expect finishes(order, runs_on_both_stacks())
+  expect price_runs(order, runs_on_both_stacks()).cost.total == 227.50
 }
 
 // Every card is on the last layout, and some are on others too. Each layout has a stack.
