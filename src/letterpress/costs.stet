@@ -1,10 +1,13 @@
 // What a set of runs costs.
+part proofs/costs
+
 import ./amounts { Price, add, times }
-import ./orders { Order, Plate }
+import ./orders { Order, Plate, Press }
 import ./runs { Run }
+import ./spoilage { more_sheets_leave_more }
 import ./terms {
-  are_plates_of, impression_cents, is_priced_exactly, paper_cents, plate_cents, same_terms,
-  shared_plate_cents,
+  are_cut_from, are_plates_of, is_cut_from, is_no_dearer_than, uses_only_what_exists,
+  impression_cents, is_priced_exactly, paper_cents, plate_cents, same_terms, shared_plate_cents,
 }
 
 pub data Cost { plates: Price, setups: Price, paper: Price, impressions: Price, total: Price }

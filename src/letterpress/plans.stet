@@ -2,10 +2,12 @@
 // `allot` covers the order whatever the ranking is.
 import graph
 import ./amounts { Price }
-import ./costs { Plan, price_runs }
+import ./costs { Plan, is_no_dearer_once_cut, price_runs }
 import ./orders { Order }
 import ./runs { Paper, Run, allot, cut_down, finishes, ranks_every_blank, without_empty_passes }
-import ./terms { fills_order, is_no_dearer_than_keeping, is_priced_exactly, wastes_nothing }
+import ./terms {
+  fills_order, is_no_dearer_than, is_no_dearer_than_keeping, is_priced_exactly, wastes_nothing,
+}
 import ./validation { validate }
 
 // Returns the plates and runs that finish an order, from the work that has been completed.
@@ -49,10 +51,19 @@ spec fn is_sound(order: Order, plan: Plan) -> Bool {
 // Makes a plan of the runs, if they finish the order and cost less than `rival` once they're cut
 // down.
 fn cheaper_plan(order: Order, rival: Plan, runs: [Run]) -> Plan? {
-  claim if succeeds and result is some(found) { is_sound(order, found) }
+  proved require is_sound(order, rival)
+  claim if succeeds and result is some(found) {
+    is_sound(order, found) and found.cost.total < rival.cost.total
+  }
 
+  claim if succeeds and fills_order(order, runs) {
+    is_no_dearer_than(order, runs, result else rival)
+  }
+
+  proof is_no_dearer_once_cut(order, runs, rival)
   if runs == rival.runs or not finishes(order, runs) { return none }
   found = price_runs(order, cut_down(order, runs))
+  proof is_no_dearer_once_cut(order, runs, found)
   if found.cost.total < rival.cost.total { found } else { none }
 }
 

@@ -4,7 +4,7 @@ part proofs/quotes
 import json { Json }
 import ./amounts { Count, Price }
 import ./changes { Change, is_as_requested }
-import ./costs { Plan, both_totals_cover_shared_plates }
+import ./costs { Plan, both_totals_cover_shared_plates, is_no_dearer_once_cut }
 import ./orders { Order, Plate }
 import ./plans
 import ./revisions { carries_over, is_same_card, revise, serves_only_one_ink }
@@ -12,8 +12,9 @@ import ./runs { Paper, Run, cards_from, runs_are_for_the_shortfall, shortfall }
 import ./terms {
   are_plates_of, charges_missing_plates_once, copies_on, deficit, fills_order, has_had,
   has_one_name_per_ink, is_all_needed, is_in_stock, is_no_dearer_than_keeping, is_priced_exactly,
-  layout_uses_ink, paper_cents, plate_cents, plate_serves, puts_on_press, run_yield, same_card,
-  same_image, same_terms, shared_plate_cents, uses_ink, wastes_nothing,
+  keeps_runs, layout_uses_ink, paper_uses_ink, paper_cents, plate_cents, plate_serves,
+  puts_on_press, run_yield, same_card, same_image, same_terms, shared_plate_cents, uses_ink,
+  wastes_nothing,
 }
 import ./tracing { Alteration, alterations }
 import ./validation { OrderError }
@@ -141,6 +142,7 @@ fn replan(order: Order, approved: Plan, revised: Order) -> Plan {
 
   if order.cards.all((card, _) => is_same_card(order, revised, card)) {
     proof approved_plan_stands(order, revised, approved)
+    proof plan_keeps_its_own_runs(revised, approved)
     return approved
   }
 

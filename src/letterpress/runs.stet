@@ -5,9 +5,9 @@ import ./amounts { Count, TooLarge }
 import ./orders { Order }
 import ./spoilage { more_passes_leave_fewer, more_sheets_leave_more, survivors }
 import ./terms {
-  completes, copies_on, deficit, fills_order, has_had, is_all_needed, is_in_stock, keeps_runs,
-  needs_more_than, needs_pass, needs_passes, run_yield, uses_ink, uses_only_what_exists,
-  wastes_nothing,
+  are_cut_from, is_cut_from, completes, copies_on, deficit, fills_order, has_had, is_all_needed,
+  is_in_stock, keeps_runs, needs_more_than, needs_pass, needs_passes, run_yield, uses_ink,
+  uses_only_what_exists, wastes_nothing,
 }
 
 pub type Paper = blank(layout: Text) | stack(name: Text)
@@ -99,16 +99,25 @@ internal fn finishes(order: Order, runs: [Run]) -> Bool {
     and runs.all(
       run => run.paper is not :stack(name) or run.sheets <= order.work.stacks[name].sheets
     )
-    and order.cards.all((card, _) => shortfall(order, runs, card) == 0)
+    and every card, _ in order.cards { shortfall(order, runs, card) == 0 }
 }
 
 // Takes from runs that finish the order every sheet and pass that they can spare.
 internal fn cut_down(order: Order, enough: [Run]) -> List<Run> {
   proved require fills_order(order, enough)
   claim if succeeds { fills_order(order, result) and wastes_nothing(order, result) }
+  claim if succeeds { are_cut_from(result, enough) }
 
   var runs = copy enough
-  for run in enough { refit(order, edit runs, run.paper) }
+  for at, run in enough {
+    invariant fills_order(order, runs) and covers_all(order, runs)
+    invariant are_cut_from(runs, enough)
+    invariant every done in enough[..at] { is_trimmed(order, runs, done.paper) }
+
+    refit(order, edit runs, run.paper)
+  }
+
+  proof trimmed_runs_waste_nothing(order, runs)
   runs
 }
 
@@ -194,6 +203,8 @@ fn refit(order: Order, edit runs: List<Run>, paper: Paper) {
   }
 
   claim if succeeds and covers_all(order, old runs) { covers_all(order, runs) }
+  claim if succeeds and covers_all(order, old runs) { are_cut_from(runs, old runs) }
+  claim if succeeds and fills_order(order, old runs) { fills_order(order, runs) }
   claim if succeeds { is_trimmed(order, runs, paper) }
   claim if succeeds and covers_all(order, old runs) {
     every other: Paper {
@@ -223,6 +234,12 @@ fn refit(order: Order, edit runs: List<Run>, paper: Paper) {
     }
   }
 
+  prove if is_covered { are_cut_from(runs, was) } by {
+    if fitted is some(run) and _replaced is some(larger) {
+      needed_run_is_smallest(order, others, run, larger)
+    }
+  }
+
   prove every other: Paper {
     if is_covered and other != paper and is_trimmed(order, was, other) {
       is_trimmed(order, runs, other)
@@ -236,7 +253,7 @@ fn remove_run(order: Order, edit runs: List<Run>, paper: Paper) -> Run? {
   proved require uses_only_what_exists(order, runs)
   claim uses_only_what_exists(order, runs)
   claim every run in runs { run.paper != paper and (old runs).has(run) }
-  claim if result is some(run) { run.paper == paper and is_in_stock(order, run) }
+  claim if result is some(run) { run.paper == paper and (old runs).has(run) }
   claim every card: Text {
     deficit(order, runs, card) - deficit(order, old runs, card)
       == if result is some(run) { run_yield(order, run, card) } else { 0 }

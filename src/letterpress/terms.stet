@@ -161,6 +161,8 @@ pub spec fn paper_cents(order: Order, run: Run) -> Int {
 
 // What the first `passes` of a run cost, for the sheets that each is fed.
 pub spec fn impression_cents(press: Press, sheets: Int, passes: Int) -> Int {
+  claim if sheets >= 0 { result >= 0 }
+
   if passes <= 0 { return 0 }
   impression_cents(press, sheets, passes - 1)
     + press.impression_price.units * survivors(press.spoilage, sheets, passes - 1)
@@ -231,6 +233,29 @@ pub spec fn needs_pass(order: Order, others: [Run], paper: Paper, ink: Text) -> 
     copies_on(order, paper, card) > 0
       and deficit(order, others, card) > 0
       and uses_ink(order, card, ink)
+  }
+}
+
+// Each of the `few` runs is one of the `many`, or a part of its sheets and passes.
+pub spec fn are_cut_from(few: [Run], many: [Run]) -> Bool {
+  every small in few {
+    any large in many { is_cut_from(small, large) }
+  }
+}
+
+pub spec fn is_cut_from(small: Run, large: Run) -> Bool {
+  small.paper == large.paper
+    and small.sheets <= large.sheets
+    and small.inks.size <= large.inks.size
+    and every ink in small.inks { large.inks.has(ink) }
+}
+
+// The plan costs no more than these runs would, with any plates that they lack.
+pub spec fn is_no_dearer_than(order: Order, runs: [Run], plan: Plan) -> Bool {
+  every other: Plan {
+    if other.runs == runs and is_priced_exactly(order, other) {
+      plan.cost.total <= other.cost.total
+    }
   }
 }
 

@@ -29,6 +29,24 @@ proof fn approved_plan_stands(order: Order, revised: Order, plan: Plan) {
   runs_cost_the_same(order, revised, plan)
 }
 
+// Every pass of the plan prints something, so keeping to its runs drops none of them.
+proof fn plan_keeps_its_own_runs(order: Order, plan: Plan) {
+  require fills_order(order, plan.runs), wastes_nothing(order, plan.runs)
+  require is_priced_exactly(order, plan)
+  claim is_no_dearer_than_keeping(order, plan.runs, plan)
+
+  runs_are_for_the_shortfall(order, plan.runs)
+  prove every run in plan.runs {
+    every ink in run.inks { paper_uses_ink(order, run.paper, ink) }
+  }
+
+  prove every kept: Plan {
+    if keeps_runs(order, plan.runs, kept.runs) { kept.runs == plan.runs }
+  }
+
+  is_no_dearer_once_cut(order, plan.runs, plan)
+}
+
 spec fn same_images(before: Order, after: Order) -> Bool {
   every card: Text {
     same_card(before, after, card) and every ink: Text {

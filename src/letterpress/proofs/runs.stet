@@ -76,6 +76,20 @@ proof fn needed_run_yields_least(order: Order, others: [Run], needed: Run, enoug
   enough_has_what_is_needed(order, others, enough, needed.inks, good)
 }
 
+proof fn needed_run_is_smallest(order: Order, others: [Run], needed: Run, enough: Run) {
+  require needed.paper == enough.paper, is_all_needed(order, others, needed)
+  require is_enough(order, others, enough.paper, enough)
+  claim is_cut_from(needed, enough)
+
+  allowance = order.press.spoilage
+  too_few = survivors(allowance, needed.sheets - 1, needed.inks.size)
+  enough_has_what_is_needed(order, others, enough, needed.inks, too_few + 1)
+  more_passes_leave_fewer(allowance, enough.sheets, needed.inks.size, enough.inks.size)
+  if enough.sheets < needed.sheets {
+    more_sheets_leave_more(allowance, enough.sheets, needed.sheets - 1, needed.inks.size)
+  }
+}
+
 proof fn stays_needed(order: Order, others: [Run], fewer: [Run], run: Run) {
   require is_all_needed(order, others, run)
   require every card: Text { deficit(order, others, card) <= deficit(order, fewer, card) }
