@@ -110,6 +110,7 @@ internal fn cut_down(order: Order, enough: [Run]) -> List<Run> {
 
   var runs = copy enough
   for at, run in enough {
+    // While the order stays covered, runs only shrink, so one that has been trimmed stays needed.
     invariant fills_order(order, runs) and covers_all(order, runs)
     invariant are_cut_from(runs, enough)
     invariant every done in enough[..at] { is_trimmed(order, runs, done.paper) }
@@ -117,7 +118,6 @@ internal fn cut_down(order: Order, enough: [Run]) -> List<Run> {
     refit(order, edit runs, run.paper)
   }
 
-  proof trimmed_runs_waste_nothing(order, runs)
   runs
 }
 

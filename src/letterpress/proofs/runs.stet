@@ -84,7 +84,6 @@ proof fn needed_run_is_smallest(order: Order, others: [Run], needed: Run, enough
   allowance = order.press.spoilage
   too_few = survivors(allowance, needed.sheets - 1, needed.inks.size)
   enough_has_what_is_needed(order, others, enough, needed.inks, too_few + 1)
-  more_passes_leave_fewer(allowance, enough.sheets, needed.inks.size, enough.inks.size)
   if enough.sheets < needed.sheets {
     more_sheets_leave_more(allowance, enough.sheets, needed.sheets - 1, needed.inks.size)
   }
