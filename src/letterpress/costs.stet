@@ -6,8 +6,8 @@ import ./orders { Order, Plate, Press }
 import ./runs { Run }
 import ./spoilage { more_sheets_leave_more }
 import ./terms {
-  are_cut_from, are_plates_of, is_cut_from, is_no_dearer_than, uses_only_what_exists,
-  impression_cents, is_priced_exactly, paper_cents, plate_cents, same_terms, shared_plate_cents,
+  are_cut_from, are_plates_of, impression_cents, is_cut_from, is_no_dearer_than, is_priced_exactly,
+  paper_cents, plate_cents, same_terms, shared_plate_cents, uses_only_what_exists,
 }
 
 pub data Cost { plates: Price, setups: Price, paper: Price, impressions: Price, total: Price }

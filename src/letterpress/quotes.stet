@@ -12,7 +12,7 @@ import ./runs { Paper, Run, cards_from, runs_are_for_the_shortfall, shortfall }
 import ./terms {
   are_plates_of, charges_missing_plates_once, copies_on, deficit, fills_order, has_had,
   has_one_name_per_ink, is_all_needed, is_in_stock, is_no_dearer_than_keeping, is_priced_exactly,
-  keeps_runs, layout_uses_ink, paper_uses_ink, paper_cents, plate_cents, plate_serves,
+  keeps_runs, layout_uses_ink, paper_cents, paper_uses_ink, plate_cents, plate_serves,
   puts_on_press, run_yield, same_card, same_image, same_terms, shared_plate_cents, uses_ink,
   wastes_nothing,
 }

@@ -5,7 +5,7 @@ import ./amounts { Count, TooLarge }
 import ./orders { Order }
 import ./spoilage { more_passes_leave_fewer, more_sheets_leave_more, survivors }
 import ./terms {
-  are_cut_from, is_cut_from, completes, copies_on, deficit, fills_order, has_had, is_all_needed,
+  are_cut_from, completes, copies_on, deficit, fills_order, has_had, is_all_needed, is_cut_from,
   is_in_stock, keeps_runs, needs_more_than, needs_pass, needs_passes, run_yield, uses_ink,
   uses_only_what_exists, wastes_nothing,
 }
@@ -92,6 +92,7 @@ internal fn without_empty_passes(order: Order, runs: [Run]) -> List<Run> {
   })
 }
 
+// Returns whether the runs take only paper that there is, and leave no card lacking.
 internal fn finishes(order: Order, runs: [Run]) -> Bool {
   claim if succeeds { result == fills_order(order, runs) }
 
