@@ -32,19 +32,25 @@ def place_cards(guests, shared_tag):
     return {"wording": wording, "cards": cards, "layouts": layouts, "press": press, "work": work}
 
 
-def check(guests, shared_tag):
-    changes = [
-        {"change": "reword", "phrase": "venue", "text": "Harbor House"},
-        {"change": "reword", "phrase": "guest 7", "text": "Dr. Seven"},
-    ]
-    for name, value in ("order", place_cards(guests, shared_tag)), ("changes", changes):
+def run_quote(label, order, changes):
+    for name, value in ("order", order), ("changes", changes):
         with open(name, "w") as file:
             json.dump(value, file)
 
     started = time.monotonic()
     command = [os.environ["PROGRAM"], "order", "changes", "--show", "json"]
     quote = json.loads(subprocess.check_output(command))
-    print(f"{guests} guests, shared tag {shared_tag}: {time.monotonic() - started:.2f} s")
+    print(f"{label}: {time.monotonic() - started:.2f} s")
+    return quote
+
+
+def check(guests, shared_tag):
+    changes = [
+        {"change": "reword", "phrase": "venue", "text": "Harbor House"},
+        {"change": "reword", "phrase": "guest 7", "text": "Dr. Seven"},
+    ]
+    label = f"{guests} guests, shared tag {shared_tag}"
+    quote = run_quote(label, place_cards(guests, shared_tag), changes)
 
     # Every navy plate is remade. One sheet also needs a gold plate, a setup and 11 printed sheets.
     assert len(quote["remade_plates"]) == guests // 10 + 1
@@ -52,6 +58,30 @@ def check(guests, shared_tag):
     assert all(card["planned"] == card["ordered"] for card in quote["cards"].values())
 
 
+def check_approved_runs(guests):
+    """Adds cards on two layouts, where a fresh plan without the date is dearer than the approved."""
+    order = place_cards(guests, shared_tag=False)
+    order["wording"].update(date="June 12", dinner="Trout")
+    date, dinner = ({"phrase": phrase, "ink": "gold"} for phrase in ("date", "dinner"))
+    venue = {"phrase": "venue", "ink": "navy"}
+    order["cards"].update(
+        invitation={"ordered": 40, "lines": [venue, date]},
+        reply={"ordered": 150, "lines": [venue]},
+        menu={"ordered": 60, "lines": [venue, dinner]},
+    )
+    order["layouts"].update(
+        suite={"cards": {"reply": 2, "menu": 2}, "plate_price": 55, "sheet_price": 3},
+        menus={"cards": {"invitation": 2, "reply": 1, "menu": 3}, "plate_price": 55, "sheet_price": 2},
+    )
+
+    changes = [{"change": "reword", "phrase": "date", "text": ""}]
+    quote = run_quote(f"{guests} guests, approved runs", order, changes)
+    fresh = run_quote(f"{guests} guests, fresh plan", quote["revised"], [])
+    assert quote["price"] == 0, quote["price"]
+    assert quote["plan"]["cost"]["total"] == quote["already_covered"] < fresh["already_covered"]
+
+
 if __name__ == "__main__":
     check(5000, shared_tag=False)
     check(300, shared_tag=True)
+    check_approved_runs(5000)
