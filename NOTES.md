@@ -1,7 +1,10 @@
 # Notes
 
 ## Open questions
-None.
+- **Does an approved pass follow its plate into a new ink?** We say no, since a pass is in an ink. So after a whole ink is replaced, the approved runs don't finish the order, and it's planned afresh. Taking the date off may then cost 33.15 if it's sent together with navy to black, where alone it's free.
+- **How far does rule 8 reach?** We compare a plan with a fresh one for the same changed order, and starting with a stack sizes every run anew. Two wider readings would make some plans cheaper, and change today's quotes.
+  - Adding a left-out stack and only trimming the other runs would save money in about 1 in 100 generated orders that have stacks.
+  - An order with no stacks on record has other approved runs. In 9 of 60,000 generated quotes, those finished the changed order for less.
 
 ## Rules that must always hold
 1. We pay for a plate again only if something that it prints has changed.
@@ -18,8 +21,7 @@ None.
 - Unfinished work is already paid for. A change costs what it takes to finish the changed order, less what it would have taken to finish the approved one.
 - Saved work earns no refund, and isn't carried forward, so a later change that brings the work back pays for it.
 - Apart from rule 9, a plan needn't be the cheapest. One run on each paper is enough.
-- The approved runs are those of the plan for the unchanged order, with the same paper and sheets, less any pass whose plate would now print nothing. They cost what they would now, with any plates that they lack. They're cut down, and replace the fresh plan only if they're then cheaper.
-- An order doesn't store its plan. The next quote starts from a fresh plan for the revised order, even if that is dearer than the one that the couple accepted.
+- The approved runs are those of the plan for the unchanged order, with the same paper and sheets, less any pass whose plate would now print nothing. They cost what they would now, with any plates that they lack. They're cut down, and replace the fresh plan only if they're then cheaper. Rule 8 holds for them too, so they gain any stack that is now worth starting with.
 - A plate is reused in a new ink, as long as all of its lines move to one ink that gains nothing else. The sheets that it printed are still spoiled.
 - Where changes that are submitted together overlap, the last one wins. A recoloring's `from` always means the approved ink, so two inks can be swapped.
 - A change that names no phrase or line of the order is refused, along with the rest of its submission.

@@ -36,6 +36,8 @@ Already in the approved price   66.35
 Price of the changes           460.35
 ```
 
+Under Changes, an invisible character in a text is shown as a JSON escape, such as `\u200d` for a joiner.
+
 `--show json` prints the quote as JSON. `--show revised` prints the order as it stands if the couple accepts, which is the ORDER for their next change. The command writes no files. It exits with 1 for input that it refuses, 2 for a wrong option or a file that can't be read, and 3 if output was lost.
 
 ## An order
@@ -76,7 +78,7 @@ pub fn price_of_new_venue(order: Order, venue: Str) -> Price {
 }
 ```
 
-`quote` fails with an `OrderError`, a `ChangeError` or `TooLarge`. Its two halves can be called alone: `revisions.revise` finds the work that survives a change, and `plans.plan` finds the work that finishes an order.
+`quote` fails with an `OrderError`, a `ChangeError` or `TooLarge`. Its two halves can be called alone: `revisions.revise` finds the work that survives a change, and `plans.plan` makes a fresh plan to finish an order. Only `quote` compares that with the approved runs.
 
 ## What's proved
 
@@ -92,6 +94,7 @@ These hold for every quote that the library returns. The claims are on `quote` i
 - The plan has nothing to spare. With one sheet fewer in any run, some card would be short. Each pass is for a card that the usable cards and the other runs leave lacking, and no sheet gets an ink twice.
 - The cost to finish is exactly the plan's plates, setups, paper and impressions, each counted once.
 - The price is the cost to finish, less the cost of the library's plan for the unchanged order, or zero if that would be negative. It never includes a plate that both plans make.
+- If the approved runs still finish the changed order, the cost to finish is no more than they would now cost, with any plates that they lack. Those are the runs of the library's plan for the unchanged order, with the same paper and sheets, less any pass whose plate would now print nothing.
 - Changes that leave every card's words and colors as they were cost nothing.
 
 ## Where the proofs stop
@@ -100,11 +103,11 @@ These are only tested:
 
 - That a valid order and its changes get a quote, and that invalid ones are refused. The proofs say nothing about a call that fails, panics or never ends. That a revised order is valid is also checked at run time, whenever it's planned.
 - Which retyped texts print alike, which print nothing, and which names are of one ink (spelling.stet). The proofs take that judgment as given.
-- That a plan never costs more than ignoring the stacks would, or than starting it with a stack that it leaves out. Nothing about which stacks and layouts are chosen is proved.
+- That a plan never costs more than a fresh one that ignores the stacks, or than starting it with a stack that it leaves out. That a quote departs from the fresh plan only for a cheaper one. Apart from the approved runs' limit on the cost, nothing about which stacks and layouts are chosen is proved.
 - The tracing, and whether a plate is called new or a remake.
 - The JSON, the report and the command.
 
-Besides examples, a model workshop carries out the quotes for generated orders, reads the cards that come out, and checks the bill and the tracing. The search is also tried on generated orders in which many layouts compete, and rewordings on generated ways of typing the same text.
+Besides examples, a model workshop carries out the quotes for generated orders, reads the cards that come out, and checks the bill and the tracing. It also carries out the approved runs, and compares the two bills. The search is also tried on generated orders in which many layouts compete, and rewordings on generated ways of typing the same text.
 
 The record of completed work is taken on trust. If the wording or an ink is edited in the order itself, and not by a change, the plates and cards that it spoils still count as correct.
 
@@ -112,9 +115,13 @@ The record of completed work is taken on trust. If the wording or an ink is edit
 
 A plan has nothing to spare, but it isn't always the cheapest possible, for two reasons.
 
-- The choice among stacks and layouts is a local search.
+- The choice among stacks and layouts is a local search. It tries a stack by putting it first and sizing every run anew, so it can leave out one that would save money if the other runs were only trimmed. In one test, the plan costs 257.50 where that would cost 227.50.
 - A layout's blank sheets make one run, as do a stack's, and all of them go through every ink that any lacking card needs. So a plan can be dearer even with one layout and no stacks. Take the demo's suite, with its navy plate to remake, and 10 invitations and 300 replies lacking. The plan is 180 sheets in both inks, for 707.75, while 23 sheets in both inks and 160 in navy would cost 663.15.
 
 The price is the difference between two such plans, so it can be above or below the difference between the two cheapest.
+
+The approved runs are kept only if they finish the whole order. If a change leaves them short of any card, all of it is planned afresh.
+
+An order doesn't store its plan. The next quote starts from a fresh plan for the revised order, even if that is dearer than the one that the couple accepted. So a quote that keeps the approved runs may have a cost to finish of 581.40, and the next may count 614.55 as already in the approved price.
 
 An order with 5,000 different place cards takes under two seconds, and twice as many take four times as long. It's slower if many layouts have a card in common, or one layout has many stacks: about a second for 30 such layouts and 7 for 60, or 2 seconds for 80 stacks and 11 for 160.
