@@ -1,10 +1,7 @@
 # Notes
 
 ## Open questions
-- **Does an approved pass follow its plate into a new ink?** We say no, since a pass is in an ink. So after a whole ink is replaced, the approved runs don't finish the order, and it's planned afresh. Taking the date off may then cost 33.15 if it's sent together with navy to black, where alone it's free.
-- **How far does rule 8 reach?** We compare a plan with a fresh one for the same changed order, and starting with a stack sizes every run anew. Two wider readings would make some plans cheaper, and change today's quotes.
-  - Adding a left-out stack and only trimming the other runs would save money in about 1 in 100 generated orders that have stacks.
-  - An order with no stacks on record has other approved runs. In 9 of 60,000 generated quotes, those finished the changed order for less.
+None.
 
 ## Rules that must always hold
 1. We pay for a plate again only if something that it prints has changed.
@@ -12,19 +9,31 @@
 3. Our finished cards that are still correct count toward the order.
 4. The planned sheets give us at least as many of every card as we ordered, after spoilage.
 5. No card with an old word or an old color is counted, and no outdated plate is used.
-6. Changes that leave every card as it was cost nothing, and no price is below zero.
+6. Changes that leave every card and its number as they were cost nothing, and no price is below zero.
 7. We're quoted for the changes that we asked for, and no others.
 8. A plan has no sheet or pass that it could do without, and never costs more than ignoring the stacks would. It leaves a stack out only if starting with that stack would save nothing.
 9. If the approved runs still finish our changed order, we never pay more than sticking to them would cost. Such a plan still gives us every card, with no sheet or pass to spare.
+10. Ordering fewer never costs us more than the same changes would with those cards left at their approved numbers.
+11. Numbers and layouts change only as we ask, and a recount spoils no plate, sheet or card.
+12. A new card is never counted from a sheet that lacks any of its words.
 
 ## Other rules
 - Unfinished work is already paid for. A change costs what it takes to finish the changed order, less what it would have taken to finish the approved one.
 - Saved work earns no refund, and isn't carried forward, so a later change that brings the work back pays for it.
-- Apart from rule 9, a plan needn't be the cheapest. One run on each paper is enough.
+- Apart from rules 9 and 10, a plan needn't be the cheapest. One run on each paper is enough.
 - The approved runs are those of the plan for the unchanged order, with the same paper and sheets, less any pass whose plate would now print nothing. They cost what they would now, with any plates that they lack. They're cut down, and replace the fresh plan only if they're then cheaper. Rule 8 holds for them too, so they gain any stack that is now worth starting with.
+- An approved pass doesn't follow its plate into a new ink. So after a whole ink is replaced, the approved runs don't finish the order, and it's planned afresh.
+- Rule 8 compares a plan with a fresh one for the same changed order, and starting with a stack sizes every run anew. It doesn't cover only trimming the other runs, or the approved runs that an order with no stacks would have had.
+- Extra cards that the approved runs already yield are free, by rule 9.
+- Ordering fewer earns no refund, but what it saves is set against the changes that are sent with it.
+- A recount to the approved number is no change. Correct finished cards beyond the new number stay on record, and at 0 a card stays on its layouts and plates.
+- A new card on an existing layout spoils the plate of each ink that it prints. A stack that has had a pass in one of those inks can't give it, and lists it in `spoiled_cards`. Other stacks can, and no other card is spoiled.
+- An add may use the phrases and layout of an earlier add in its list. Other changes can name only what the approved order has. A rewording reaches a new card wherever it comes in the list, but a recoloring doesn't.
+- New cards, phrases and layouts come last in the revised order.
+- Under Changes, a new card's lines follow the others, as lines that were `nothing`. Then comes a line for each card whose number changed, in the order of the cards. A new card goes from 0, so one that's added at 0 has no such line.
 - A plate is reused in a new ink, as long as all of its lines move to one ink that gains nothing else. The sheets that it printed are still spoiled.
 - Where changes that are submitted together overlap, the last one wins. A recoloring's `from` always means the approved ink, so two inks can be swapped.
-- A change that names no phrase or line of the order is refused, along with the rest of its submission.
+- A change that names no card, phrase or line of the order is refused, along with the rest of its submission. So is an add with a card, phrase or layout whose name is taken, an unknown phrase, an unknown layout and no prices, or just one price. So is any number, price or ink that an order couldn't hold. Where a name is at fault, the message gives it.
 - New text isn't a change if it differs only in the space around it or at the end of a line, in its line endings, or in how an accent is encoded. Nor do soft hyphens and zero-width spaces count, and a no-break space is a space. So to move a line break, type it.
 - Direction marks count only in a text that has something right-to-left. Joiners and variation selectors always count, since they can reshape a letter.
 - In the old and new texts that the report quotes, every invisible character (Unicode's default ignorable ones) is a JSON escape in lower case, such as `\u200d`, or a surrogate pair beyond U+FFFF. `--show json` and `--show revised` keep the characters themselves.
