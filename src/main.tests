@@ -120,3 +120,115 @@ test "a damaged order is quoted or refused, and never panics" (position: u16, ne
   quoted = quote(order, json.decode<List<Change>>(new_colors)) catch _ { return }
   expect report.describe(quoted).contains("Price of the changes")
 }
+
+fn expect_report(order: [u8], changes: [Str], expected: Str) {
+  with_demo(() => {
+    write_file("order", order)
+    write_file("changes", "[" + changes.join(", ") + "]")
+    expect run_command("order changes") == CommandResult { stdout: "{expected}\n" }
+  })
+}
+
+test "more cards are quoted after the spare ones are counted" with scenarios {
+  order = demo_order.replace("150", "148").replace(`120, "reply": 120`, `126, "reply": 126`)
+  changes = [
+    `{"change": "recount", "card": "menu", "ordered": 150}`,
+    `{"change": "recount", "card": "invitation", "ordered": 200}`,
+    `{"change": "recount", "card": "reply", "ordered": 120}`,
+    `{"change": "recount", "card": "invitation", "ordered": 140}`,
+  ]
+  expected = """
+    Changes
+      invitation: 120 -> 140 ordered
+      menu: 148 -> 150 ordered
+
+    Card        Ordered  Usable  Spoiled  Short  Planned
+    invitation      140     126        0     14       14
+    reply           120     126        0      0       14
+    menu            150       0        0    150      150
+
+    Plates to make: none
+
+    Layout  Paper   Passes      Sheets  Spoilage  Good
+    menus   rack 1  navy            61        11    50
+    suite   blank   gold, navy      25        18     7
+
+    Plates                           0.00
+    Press setups                   135.00
+    Paper                           60.00
+    Impressions                     35.70
+    Cost to finish                 230.70
+    Already in the approved price   66.35
+    Price of the changes           164.35
+    """
+  expect_report(order, changes, expected)
+}
+
+test "fewer cards earn no refund" with scenarios {
+  changes = [
+    `{"change": "recount", "card": "invitation", "ordered": 100}`,
+    `{"change": "recount", "card": "menu", "ordered": 0}`,
+  ]
+  expected = """
+    Changes
+      invitation: 120 -> 100 ordered
+      menu: 150 -> 0 ordered
+
+    Card        Ordered  Usable  Spoiled  Short  Planned
+    invitation      100     120        0      0        0
+    reply           120     120        0      0        0
+    menu              0       0        0      0        0
+
+    Plates to make: none
+
+    Sheets to print: none
+
+    Plates                          0.00
+    Press setups                    0.00
+    Paper                           0.00
+    Impressions                     0.00
+    Cost to finish                  0.00
+    Already in the approved price  66.35
+    Price of the changes            0.00
+    """
+  expect_report(demo_order, changes, expected)
+}
+
+test "numbers are reported after the lines, in the order of the cards" with scenarios {
+  changes = [
+    `{"change": "recount", "card": "menu", "ordered": 90}`,
+    `{"change": "reword", "phrase": "venue", "text": "Harbor House"}`,
+    `{"change": "recount", "card": "invitation", "ordered": 130}`,
+  ]
+  expected = """
+    Changes
+      invitation, venue: "The Old Mill" in navy -> "Harbor House" in navy
+        spoils the navy plate of suite
+      menu, venue: "The Old Mill" in navy -> "Harbor House" in navy
+        spoils the navy plate of menus
+      invitation: 120 -> 130 ordered
+      menu: 150 -> 90 ordered
+
+    Card        Ordered  Usable  Spoiled  Short  Planned
+    invitation      130       0      120    130      130
+    reply           120     120        0      0      130
+    menu             90       0        0     90       90
+
+    Plates to make
+      navy plate of menus (remake)
+      navy plate of suite (remake)
+
+    Layout  Paper   Passes      Sheets  Spoilage  Good
+    menus   rack 1  navy            40        10    30
+    suite   blank   gold, navy      88        23    65
+
+    Plates                         120.00
+    Press setups                   135.00
+    Paper                          211.20
+    Impressions                     71.40
+    Cost to finish                 537.60
+    Already in the approved price   66.35
+    Price of the changes           471.25
+    """
+  expect_report(demo_order, changes, expected)
+}

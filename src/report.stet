@@ -11,7 +11,7 @@ import ./letterpress/tracing { Alteration, Print }
 
 pub fn describe(quote: Quote) -> Text {
   sections: List<Text> = [
-    list("Changes", quote.alterations.flat_map(alteration_lines)),
+    list("Changes", quote.alterations.flat_map(alteration_lines) + number_lines(quote)),
     card_table(quote),
     list("Plates to make", plate_lines(quote)),
     run_table(quote),
@@ -33,6 +33,13 @@ fn alteration_lines(found: Alteration) -> List<Text> {
   for plate in found.spoiled_plates { lines.push("  spoils the {plate_name(plate)}") }
   for pass in found.spoiled_passes { lines.push("  spoils the {pass.ink} pass on {pass.stack}") }
   lines
+}
+
+fn number_lines(quote: Quote) -> List<Text> {
+  quote.cards.filter_map((name, card) => {
+    if card.ordered == card.approved { return none }
+    "{name}: {card.approved} -> {card.ordered} ordered"
+  })
 }
 
 fn print_name(print: Print) -> Text {

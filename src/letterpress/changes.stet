@@ -1,11 +1,12 @@
 // The changes that a couple can ask for, and what they do to the design.
 import json { Json }
+import ./amounts { Count }
 import ./orders { Card, Line, Order }
 import ./spelling { prints_alike }
-import ./terms { has_one_name_per_ink, lines_of, names_ink, same_quantities, same_terms }
+import ./terms { has_one_name_per_ink, lines_of, names_ink, same_prices, same_quantities }
 import ./validation { validate_inks }
 
-pub type Change = reword(Reword) | recolor(Recolor)
+pub type Change = reword(Reword) | recolor(Recolor) | recount(Recount)
 
 pub Change is Json { tag = :member("change") }
 
@@ -16,13 +17,20 @@ pub data Reword { phrase: Text, text: Text }
 // given. `from` is a line's approved ink, so two changes that are sent together can swap two inks.
 pub data Recolor { to: Text, from: Text? = none, card: Text? = none, phrase: Text? = none }
 
+// Sets how many of a card are ordered.
+pub data Recount { card: Text, ordered: Count }
+
 // Changes are numbered from 1.
-pub type ChangeError = unknown_phrase(number: Int, phrase: Text) | matches_no_line(number: Int)
+pub type ChangeError =
+  | unknown_phrase(number: Int, phrase: Text)
+  | unknown_card(number: Int, card: Text)
+  | matches_no_line(number: Int)
 
 pub ChangeError is Shown {
   fn text(self) -> Text {
     match self {
       :unknown_phrase(number, phrase) => "change {number}: '{phrase}' isn't in the wording"
+      :unknown_card(number, card) => "change {number}: the approved order has no card '{card}'"
       :matches_no_line(number) => "change {number}: no line of the approved order matches"
     }
   }
@@ -32,6 +40,8 @@ pub ChangeError is Shown {
 pub spec fn is_as_requested(approved: Order, changes: [Change], revised: Order) -> Bool {
   has_requested_wording(approved, changes, revised.wording)
     and has_requested_inks(approved, changes, revised.cards)
+    and has_requested_numbers(approved, changes, revised.cards)
+    and identical(approved.layouts, revised.layouts)
 }
 
 spec fn has_requested_wording(
@@ -81,9 +91,22 @@ spec fn takes_line(recolor: Recolor, card: Text, line: Line) -> Bool {
     and (recolor.phrase else line.phrase) == line.phrase
 }
 
+spec fn has_requested_numbers(approved: Order, changes: [Change], cards: Map<Text, Card>) -> Bool {
+  every name: Text {
+    cards.get(name)?.ordered == requested_number(approved, changes, name)
+  }
+}
+
+// The number of the card's last recount, or else its approved number.
+spec fn requested_number(approved: Order, changes: [Change], card: Text) -> Count? {
+  last = changes.last() else return approved.cards.get(card)?.ordered
+  if last is :recount(recount) and recount.card == card { return recount.ordered }
+  requested_number(approved, changes[..changes.size - 1], card)
+}
+
 // Returns the changed design, with no work completed. Where changes overlap, the last one wins.
 internal fn redesign(approved: Order, changes: [Change]) -> Order {
-  claim if succeeds { same_terms(approved, result) }
+  claim if succeeds { same_prices(approved, result) }
   claim if succeeds { is_as_requested(approved, changes, result) }
   claim if succeeds { has_one_name_per_ink(approved, result) }
 
@@ -91,6 +114,7 @@ internal fn redesign(approved: Order, changes: [Change]) -> Order {
   for at, change in changes {
     invariant has_requested_wording(approved, changes[..at], wording)
     invariant has_requested_inks(approved, changes[..at], cards)
+    invariant has_requested_numbers(approved, changes[..at], cards)
     invariant every ink: Text {
       if names_ink(approved, ink) { inks.has(ink) }
     }
@@ -107,6 +131,10 @@ internal fn redesign(approved: Order, changes: [Change]) -> Order {
       :recolor(recolor) => {
         if not recolor.apply(approved, edit cards) { fail ChangeError.matches_no_line(at + 1) }
         inks.push(recolor.to)
+      }
+      :recount(Recount { card, ordered }) => {
+        if not approved.cards.has(card) { fail ChangeError.unknown_card(at + 1, card) }
+        cards[card].ordered = ordered
       }
     }
   }

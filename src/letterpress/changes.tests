@@ -1,4 +1,4 @@
-import ./samples { approved, new_venue, recolor_ink, recolor_line, reword }
+import ./samples { approved, new_venue, recolor_ink, recolor_line, recount, reword }
 import ./validation { OrderError }
 
 // The inks of the invitation's two lines, the reply card's one and the menu's two.
@@ -68,4 +68,15 @@ test "a joiner or a doubled space doesn't make a new color" {
   change = recolor_ink("navy blue", pasted)
   expect redesign(order, [change]) fails OrderError.ink_spelled_two_ways("navy blue", pasted)
   expect redesign(order, [recolor_ink("gold", "\u{200e}")]) fails OrderError.unnamed_ink
+}
+
+test "a recount changes one number, and the last one wins" {
+  var expected = approved()
+  expected.cards["reply"].ordered = each(0, 100, 140)
+  last = recount("reply", expected.cards["reply"].ordered)
+  expect redesign(approved(), [recount("reply", 7), last]) == expected
+}
+
+test "a recount of an unknown card is refused" {
+  expect redesign(approved(), [recount("map", 7)]) fails ChangeError.unknown_card(1, "map")
 }

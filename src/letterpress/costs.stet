@@ -7,7 +7,7 @@ import ./runs { Run }
 import ./spoilage { more_sheets_leave_more }
 import ./terms {
   are_cut_from, are_plates_of, impression_cents, is_cut_from, is_no_dearer_than, is_priced_exactly,
-  paper_cents, plate_cents, same_terms, shared_plate_cents, uses_only_what_exists,
+  paper_cents, plate_cents, same_prices, shared_plate_cents, uses_only_what_exists,
 }
 
 pub data Cost { plates: Price, setups: Price, paper: Price, impressions: Price, total: Price }
@@ -102,7 +102,7 @@ internal proof fn both_totals_cover_shared_plates(
   after: Order,
   now: Plan,
 ) {
-  require same_terms(before, after), is_priced_exactly(before, was), is_priced_exactly(after, now)
+  require same_prices(before, after), is_priced_exactly(before, was), is_priced_exactly(after, now)
   claim shared_plate_cents(before, was, now) <= was.cost.total.units
   claim shared_plate_cents(before, was, now) <= now.cost.total.units
 

@@ -5,7 +5,7 @@ import json { Json }
 import ./amounts { Count, Price }
 import ./changes { Change, is_as_requested }
 import ./costs { Plan, both_totals_cover_shared_plates, is_no_dearer_once_cut }
-import ./orders { Order, Plate }
+import ./orders { Order, Plate, Work }
 import ./plans
 import ./revisions { carries_over, is_same_card, revise, serves_only_one_ink }
 import ./runs { Paper, Run, cards_from, runs_are_for_the_shortfall, shortfall }
@@ -13,8 +13,8 @@ import ./terms {
   are_plates_of, charges_missing_plates_once, copies_on, deficit, fills_order, has_had,
   has_one_name_per_ink, is_all_needed, is_in_stock, is_no_dearer_than_keeping, is_priced_exactly,
   keeps_runs, layout_uses_ink, paper_cents, paper_uses_ink, plate_cents, plate_serves,
-  puts_on_press, run_yield, same_card, same_image, same_terms, shared_plate_cents, uses_ink,
-  wastes_nothing,
+  puts_on_press, run_yield, same_card, same_image, same_prices, same_terms, shared_plate_cents,
+  uses_ink, wastes_nothing,
 }
 import ./tracing { Alteration, alterations }
 import ./validation { OrderError }
@@ -37,6 +37,7 @@ pub data Quote {
 pub Quote is Json
 
 pub data CardCount {
+  approved: Count,  // how many were ordered before the changes
   ordered: Count,
   usable: Count,     // finished, and still correct
   spoiled: Count,    // finished, and made wrong by the changes
@@ -73,13 +74,13 @@ pub fn quote(order: Order, changes: [Change]) -> Quote {
   // Planned sheets yield at least the ordered number of every card.
   claim if succeeds { fills_order(result.revised, result.plan.runs) }
   claim if succeeds {
-    every name, card in order.cards {
+    every name, card in result.revised.cards {
       result.cards.get(name) is some(count) and count.usable + count.planned >= card.ordered
     }
   }
 
   // The cost to finish is just what the plan uses, at the approved prices.
-  claim if succeeds { same_terms(order, result.revised) }
+  claim if succeeds { same_prices(order, result.revised) }
   claim if succeeds { is_priced_exactly(result.revised, result.plan) }
 
   // The price is what the changes add to the cost of finishing the approved order.
@@ -102,9 +103,12 @@ pub fn quote(order: Order, changes: [Change]) -> Quote {
     is_no_dearer_than_keeping(result.revised, plans.plan(order).runs, result.plan)
   }
 
-  // Changes that leave every card as it was cost nothing.
-  claim if succeeds and every card, _ in order.cards { same_card(order, result.revised, card) } {
-    result.price == 0
+  // Changes that leave every card and its number as they were cost nothing.
+  claim if succeeds and changes_nothing(order, result.revised) { result.price == 0 }
+
+  // A recount spoils no plate, sheet or card.
+  claim if succeeds and changes.all(change => change is :recount(_)) {
+    spoils_nothing(order, result.revised.work)
   }
 
   revised = revise(order, changes)
@@ -124,10 +128,10 @@ pub fn quote(order: Order, changes: [Change]) -> Quote {
   }
 }
 
-// If no card changes, the approved plan stands. So such a change is free without relying on the
-// search to come out the same way twice.
+// If no card or number changes, the approved plan stands. So such a change is free without relying
+// on the search to come out the same way twice.
 fn replan(order: Order, approved: Plan, revised: Order) -> Plan {
-  proved require same_terms(order, revised), carries_over(order, revised, revised.work)
+  proved require same_prices(order, revised), carries_over(order, revised, revised.work)
   proved require fills_order(order, approved.runs), wastes_nothing(order, approved.runs)
   proved require is_priced_exactly(order, approved)
   claim if succeeds {
@@ -136,11 +140,9 @@ fn replan(order: Order, approved: Plan, revised: Order) -> Plan {
 
   claim if succeeds { is_priced_exactly(revised, result) }
   claim if succeeds { is_no_dearer_than_keeping(revised, approved.runs, result) }
-  claim if every card, _ in order.cards { same_card(order, revised, card) } {
-    succeeds and result == approved
-  }
+  claim if changes_nothing(order, revised) { succeeds and result == approved }
 
-  if order.cards.all((card, _) => is_same_card(order, revised, card)) {
+  if is_unchanged(order, revised) {
     proof approved_plan_stands(order, revised, approved)
     proof plan_keeps_its_own_runs(revised, approved)
     return approved
@@ -151,9 +153,35 @@ fn replan(order: Order, approved: Plan, revised: Order) -> Plan {
   }
 }
 
+fn is_unchanged(order: Order, revised: Order) -> Bool {
+  proved require same_prices(order, revised)
+  claim result == changes_nothing(order, revised)
+
+  order.layouts == revised.layouts
+    and revised.cards.all((name, _) => order.cards.has(name))
+    and order.cards.all((name, card) => {
+      revised.cards.get(name)?.ordered == card.ordered and is_same_card(order, revised, name)
+    })
+}
+
 // The approved price stands, so a change that saves work is free but earns no refund.
 fn price_of_change(cost_before: Price, cost_after: Price) -> Price {
   if cost_after > cost_before { cost_after - cost_before } else { 0 }
+}
+
+spec fn changes_nothing(order: Order, revised: Order) -> Bool {
+  same_terms(order, revised) and every card, _ in order.cards { same_card(order, revised, card) }
+}
+
+// All of the plates, sheets and finished cards are as good as they were.
+spec fn spoils_nothing(order: Order, work: Work) -> Bool {
+  (every plate in order.work.plates { work.plates.has(plate) })
+    and (every card, count in order.work.finished { work.finished.get(card) == count })
+    and every name, was in order.work.stacks {
+      work.stacks.get(name) is some(now)
+        and now.sheets == was.sheets
+        and every card in now.spoiled_cards { was.spoiled_cards.has(card) }
+    }
 }
 
 // The studio doesn't have the image of any plate that the plan makes, under any ink.
@@ -173,6 +201,7 @@ spec fn counts_every_card(
 ) -> Bool {
   every name, card in revised.cards {
     counts.get(name) is some(count)
+      and count.approved == (order.cards.get(name)?.ordered else 0)
       and count.ordered == card.ordered
       and is_right_count(order, revised, plan, name, count)
   }
@@ -200,6 +229,7 @@ fn count_cards(order: Order, revised: Order, plan: Plan) -> Map<Text, CardCount>
   for name, card in revised.cards {
     usable = revised.work.finished_count(name)
     counts[name] = CardCount {
+      approved: order.cards[name].ordered,
       ordered: card.ordered,
       usable,
       spoiled: order.work.finished_count(name) - usable,

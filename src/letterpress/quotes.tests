@@ -3,7 +3,7 @@ import ./orders { Layout, Press, Stack }
 import ./runs { Run }
 import ./samples {
   approved, card_of, completed, half_printed, layout_of, new_venue, plate_of, plated, recolor_ink,
-  recolor_line, reword,
+  recolor_line, recount, reword,
 }
 import ./spoilage { Spoilage }
 
@@ -32,9 +32,16 @@ test "correct cards count toward the order, and spoiled ones leave a shortfall" 
   order.work.finished["reply"] = 90
   order.work.finished["menu"] = 130
   expect quote(order, [new_venue()]).cards.values() == [
-    CardCount { ordered: 100, usable: 0, spoiled: 100, shortfall: 100, planned: 100 },
-    CardCount { ordered: 100, usable: 90, spoiled: 0, shortfall: 10, planned: 100 },
-    CardCount { ordered: 120, usable: 130, spoiled: 0, shortfall: 0, planned: 0 },
+    CardCount {
+      approved: 100,
+      ordered: 100,
+      usable: 0,
+      spoiled: 100,
+      shortfall: 100,
+      planned: 100,
+    },
+    CardCount { approved: 100, ordered: 100, usable: 90, spoiled: 0, shortfall: 10, planned: 100 },
+    CardCount { approved: 120, ordered: 120, usable: 130, spoiled: 0, shortfall: 0, planned: 0 },
   ]
 }
 
@@ -247,4 +254,24 @@ test "the approved runs don't leave out a stack that the change makes worth usin
       Run { paper: :stack("extras"), inks: ["navy"], sheets: 20 },
       blank_run("extras", ["navy", "gold"], 38),
     ]
+}
+
+test "a recount to the approved number is no change" {
+  order = half_printed("gold")
+  expect quote(order, [recount("reply", 7), recount("reply", 100)]) == quote(order, [])
+}
+
+test "extra cards are free as far as the approved runs yield them" {
+  var order = approved()
+  order.cards["reply"].ordered = 60
+  expect quote(order, [recount("reply", 100)]).price == 0
+
+  // One more sheet, and its two passes.
+  expect quote(order, [recount("reply", 101)]).price == 3
+}
+
+test "ordering fewer earns no refund, but is set against the changes sent with it" {
+  expect quote(plated(), [recount("menu", 80)]).price == 0
+  expect quote(plated(), [new_venue()]).price == 60
+  expect quote(plated(), [new_venue(), recount("menu", 80)]).price == 30
 }

@@ -5,7 +5,7 @@ import ./changes { Change, is_as_requested, redesign }
 import ./orders { Line, Order, Plate, Stack, Work }
 import ./terms {
   has_one_name_per_ink, layout_uses_ink, names_ink, plate_serves, right_so_far, same_card,
-  same_image, same_terms,
+  same_image, same_prices,
 }
 import ./validation { validate }
 
@@ -14,7 +14,7 @@ pub fn revise(order: Order, changes: [Change]) -> Order {
   claim if succeeds { is_as_requested(order, changes, result) }
   claim if succeeds { has_one_name_per_ink(order, result) }
   claim if succeeds {
-    same_terms(order, result) and carries_over(order, result, result.work)
+    same_prices(order, result) and carries_over(order, result, result.work)
   }
 
   validate(order)
@@ -82,6 +82,7 @@ spec fn is_marked_up(before: Order, was: Stack, after: Order, now: Stack) -> Boo
   now.layout == was.layout
     and now.sheets == was.sheets
     and now.printed == was.printed
+    and (every card in now.spoiled_cards { layout.cards.has(card) })
     and every card, _ in layout.cards {
       now.spoiled_cards.has(card) != right_so_far(before, was, after, card)
     }

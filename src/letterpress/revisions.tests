@@ -1,5 +1,5 @@
 import ./samples {
-  completed, half_printed, new_venue, plate_of, plated, recolor_ink, recolor_line, reword,
+  completed, half_printed, new_venue, plate_of, plated, recolor_ink, recolor_line, recount, reword,
 }
 
 fn retired_by(changes: [Change]) -> List<Plate> { revise(plated(), changes).work.retired_plates }
@@ -50,4 +50,15 @@ test "the color of a blank line doesn't matter" {
 test "what an earlier submission spoiled stays spoiled" {
   once = revise(half_printed("navy"), [new_venue()])
   expect revise(once, []) == once
+}
+
+test "a recount spoils nothing, and cards beyond the new number stay on record" {
+  order = each(completed(), half_printed("navy"))
+  change = recount(each("invitation", "menu"), each(0, 60, 500))
+  expect revise(order, [change]).work == order.work
+}
+
+test "a card that is no longer wanted stays on its plates" {
+  expect retired_by([recount("reply", 0), reword("rsvp", "Do reply")])
+    == [plate_of("suite", "navy")]
 }

@@ -1,5 +1,5 @@
 // One wedding's order at several stages, for the other tests to start from.
-import ./changes { Change, Recolor, Reword }
+import ./changes { Change, Recolor, Recount, Reword }
 import ./orders { Card, Layout, Line, Order, Plate, Press, Stack }
 import ./spoilage { Spoilage }
 
@@ -22,6 +22,8 @@ pub fn recolor_ink(from: Str, to: Str) -> Change { :recolor(Recolor { from, to }
 pub fn recolor_line(card: Str, phrase: Str, to: Str) -> Change {
   :recolor(Recolor { card, phrase, to })
 }
+
+pub fn recount(card: Str, ordered: Size) -> Change { :recount(Recount { card, ordered }) }
 
 pub fn new_venue() -> Change { reword("venue", "Harbor House") }
 

@@ -2,7 +2,7 @@
 // model shares only data types with the library.
 import random { Rng }
 import ./amounts { Money }
-import ./changes { Change, Recolor, Reword }
+import ./changes { Change, Recolor, Recount, Reword }
 import ./orders { Card, Copies, Layout, Line, Order, Plate, Press, Stack }
 import ./plans
 import ./quotes { Quote, quote }
@@ -69,6 +69,8 @@ fn do_some_work(edit rng: Rng, edit order: Order) {
 
 fn draw_change(edit rng: Rng, order: Order) -> Change {
   card = pick(edit rng, order.cards.keys())
+  if rng.below(4) == 0 { return :recount(Recount { card, ordered: rng.below(30) }) }
+
   lines = order.cards[card].lines
   if lines.is_empty() or rng.below(2) == 0 {
     return :reword(Reword { phrase: pick(edit rng, phrases), text: pick(edit rng, texts) })
@@ -87,6 +89,7 @@ fn wanted_design(order: Order, changes: [Change]) -> Order {
   for change in changes {
     match change {
       :reword(reword) => wanted.wording[reword.phrase] = reword.text
+      :recount(recount) => wanted.cards[recount.card].ordered = recount.ordered
       :recolor(recolor) => for name, card in order.cards {
         for at, line in card.lines {
           if recolor.card is some(only) and only != name { continue }
@@ -202,12 +205,14 @@ fn expect_order_filled(order: Order, wanted: Order, racks: Map<Text, List<Mark>>
     order, wanted, racks, quoted.revised.work.stacks, quoted.plan.plates, quoted.plan.runs,
   )
   expect quoted.plan.cost.total == bill
+  expect quoted.revised.cards == wanted.cards and quoted.revised.layouts == wanted.layouts
   for layout, found in order.layouts {
     for card, _ in found.cards {
       is_correct = reads_right(wanted, layout, marks(order, layout, inks), card)
       usable = if is_correct { order.work.finished.get(card) else 0 } else { 0 }
       printed = made.get(card) else 0
-      expect usable + printed >= order.cards[card].ordered
+      expect usable + printed >= wanted.cards[card].ordered
+      expect quoted.cards[card].approved == order.cards[card].ordered
       expect quoted.cards[card].usable == usable and quoted.cards[card].planned == printed
       expect is_correct != quoted.alterations.any(altered => altered.card == card)
     }
@@ -282,7 +287,7 @@ test "over three rounds of changes, each quote delivers correct cards at its cos
       if not racks.has(name) { racks[name] = marks(order, stack.layout, stack.printed) }
     }
 
-    changes = List.filled_by(rng.below(4), _ => draw_change(edit rng, order))
+    changes = List.filled_by(rng.below(5), _ => draw_change(edit rng, order))
     wanted = wanted_design(order, changes)
     quoted = quote(order, changes)
     expect_order_filled(order, wanted, racks, quoted)
@@ -292,7 +297,13 @@ test "over three rounds of changes, each quote delivers correct cards at its cos
     expect quoted.already_covered == quote(order, []).plan.cost.total
     expect quoted.price == max(quoted.plan.cost.total - quoted.already_covered, 0)
     expect quote(order, changes + changes) == quoted
-    if quoted.alterations.is_empty() { expect quoted.price == 0 }
+    expect quoted.revised.work
+      == quote(order, changes.filter(change => change is not :recount(_))).revised.work
+    if quoted.alterations.is_empty()
+        and quoted.cards.all((_, card) => card.ordered <= card.approved) {
+      expect quoted.price == 0
+    }
+
     if quoted.cards.all((_, card) => card.shortfall == 0) { expect quoted.plan.runs == [] }
     order = quoted.revised
   }
