@@ -37,12 +37,23 @@ internal fn plan_changed(order: Order, approved: [Run]) -> Plan {
   claim if succeeds { is_sound(order, result) }
   claim if succeeds { is_no_dearer_than_keeping(order, approved, result) }
 
-  fresh = plan(order)
-  kept = cheaper_plan(order, fresh, without_empty_passes(order, approved)) else return fresh
+  keep_if_cheaper(order, plan(order), without_empty_passes(order, approved))
+}
+
+// Returns the `rival` plan, unless the runs finish the order for less once they're cut down.
+internal fn keep_if_cheaper(order: Order, rival: Plan, runs: [Run]) -> Plan {
+  proved require is_sound(order, rival)
+  claim if succeeds {
+    is_sound(order, result) and result.cost.total <= rival.cost.total
+  }
+
+  claim if succeeds and fills_order(order, runs) { is_no_dearer_than(order, runs, result) }
+
+  kept = cheaper_plan(order, rival, runs) else return rival
   use_more_stacks(order, kept)
 }
 
-spec fn is_sound(order: Order, plan: Plan) -> Bool {
+internal spec fn is_sound(order: Order, plan: Plan) -> Bool {
   fills_order(order, plan.runs)
     and wastes_nothing(order, plan.runs)
     and is_priced_exactly(order, plan)

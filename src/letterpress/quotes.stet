@@ -6,7 +6,7 @@ import ./amounts { Count, Price }
 import ./changes { Change, is_as_requested }
 import ./costs { Plan, both_totals_cover_shared_plates, is_no_dearer_once_cut }
 import ./orders { Order, Plate, Work }
-import ./plans
+import ./plans { is_sound }
 import ./revisions { carries_over, is_same_card, revise, serves_only_one_ink }
 import ./runs { Paper, Run, cards_from, runs_are_for_the_shortfall, shortfall }
 import ./terms {
@@ -113,7 +113,7 @@ pub fn quote(order: Order, changes: [Change]) -> Quote {
 
   revised = revise(order, changes)
   approved = plans.plan(order)
-  plan = replan(order, approved, revised)
+  plan = plan_revised(order, approved, revised)
   proof runs_are_for_the_shortfall(revised, plan.runs)
   proof charged_plates_are_new(order, revised, plan)
   proof both_totals_cover_shared_plates(order, approved, revised, plan)
@@ -128,17 +128,33 @@ pub fn quote(order: Order, changes: [Change]) -> Quote {
   }
 }
 
+// A fresh plan for fewer cards can be the dearer one. So if any number is lowered, this also plans
+// for the approved numbers, and cuts that plan down.
+fn plan_revised(order: Order, approved: Plan, revised: Order) -> Plan {
+  proved require same_prices(order, revised), carries_over(order, revised, revised.work)
+  proved require is_sound(order, approved)
+  claim if succeeds { is_sound(revised, result) }
+  claim if succeeds { is_no_dearer_than_keeping(revised, approved.runs, result) }
+  claim if changes_nothing(order, revised) { succeeds and result == approved }
+
+  plan = replan(order, approved, revised)
+  larger = with_no_fewer(order, revised) else return plan
+  plans.keep_if_cheaper(revised, plan, replan(order, approved, larger).runs)
+}
+
+// Returns the revised order with each lowered number back as approved, or none if none was lowered.
+fn with_no_fewer(order: Order, revised: Order) -> Order? {
+  var cards = revised.cards
+  for name, card in order.cards { cards[name].ordered = max(cards[name].ordered, card.ordered) }
+  if cards == revised.cards { none } else { Order { ..revised, cards } }
+}
+
 // If no card or number changes, the approved plan stands. So such a change is free without relying
 // on the search to come out the same way twice.
 fn replan(order: Order, approved: Plan, revised: Order) -> Plan {
   proved require same_prices(order, revised), carries_over(order, revised, revised.work)
-  proved require fills_order(order, approved.runs), wastes_nothing(order, approved.runs)
-  proved require is_priced_exactly(order, approved)
-  claim if succeeds {
-    fills_order(revised, result.runs) and wastes_nothing(revised, result.runs)
-  }
-
-  claim if succeeds { is_priced_exactly(revised, result) }
+  proved require is_sound(order, approved)
+  claim if succeeds { is_sound(revised, result) }
   claim if succeeds { is_no_dearer_than_keeping(revised, approved.runs, result) }
   claim if changes_nothing(order, revised) { succeeds and result == approved }
 

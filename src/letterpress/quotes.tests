@@ -275,3 +275,23 @@ test "ordering fewer earns no refund, but is set against the changes sent with i
   expect quote(plated(), [new_venue()]).price == 60
   expect quote(plated(), [new_venue(), recount("menu", 80)]).price == 30
 }
+
+test "ordering fewer doesn't raise the price, though a fresh plan for fewer is dearer" {
+  var order = two_plated_layouts()
+  order.cards["invitation"] = card_of(80, [("names", "gold"), ("date", "navy")])
+  order.cards["reply"].ordered = 40
+  order.cards["menu"] = card_of(60, [("venue", "gold"), ("dinner", "gold")])
+  order.layouts["suite"] = priced_layout([("invitation", 4), ("reply", 2), ("menu", 4)], 55, 3)
+  order.layouts["menus"] = priced_layout([("reply", 1), ("menu", 2)], 40, 1)
+  order.work.plates.push(plate_of("suite", "gold"))
+
+  quoted = quote(order, [reword("names", ""), recount("invitation", 70)])
+  expect quoted.price == 10.35 and quote(order, [reword("names", "")]).price == 10.35
+  expect quoted.plan == Plan {
+    plates: [],
+    runs: [blank_run("suite", ["navy"], 29), blank_run("menus", ["gold"], 40)],
+    cost: Cost { plates: 0, setups: 60, paper: 127, impressions: 24.15, total: 211.15 },
+  }
+
+  expect plans.plan(quoted.revised).cost.total > quoted.plan.cost.total
+}

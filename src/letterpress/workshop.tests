@@ -220,8 +220,8 @@ fn expect_order_filled(order: Order, wanted: Order, racks: Map<Text, List<Mark>>
 }
 
 // Sticks to the approved runs, without the passes that would print nothing, and makes any plates
-// that they lack. If that finishes the order, the quote mustn't cost more. Only then may it differ
-// from a fresh plan, and only by being cheaper.
+// that they lack. If that finishes the order, the quote mustn't cost more. Only then, or if fewer
+// of some card are ordered, may it differ from a fresh plan, and only by being cheaper.
 fn expect_no_dearer(order: Order, wanted: Order, racks: Map<Text, List<Mark>>, quoted: Quote) {
   var runs = plans.plan(order).runs, plates = List<Plate>()
   for edit run in runs {
@@ -236,12 +236,25 @@ fn expect_no_dearer(order: Order, wanted: Order, racks: Map<Text, List<Mark>>, q
 
   kept = carry_out(order, wanted, racks, quoted.revised.work.stacks, plates, runs)
   fresh = quote(quoted.revised, []).plan
-  if quoted.cards.all((name, card) => card.usable + (kept.made.get(name) else 0) >= card.ordered) {
-    expect quoted.plan.cost.total <= kept.bill
+  is_enough =
+    quoted.cards.all((name, card) => card.usable + (kept.made.get(name) else 0) >= card.ordered)
+  if is_enough { expect quoted.plan.cost.total <= kept.bill }
+  if is_enough or quoted.cards.any((_, card) => card.ordered < card.approved) {
     expect quoted.plan == fresh or quoted.plan.cost.total < fresh.cost.total
   } else {
     expect quoted.plan == fresh
   }
+}
+
+// Sends the same changes again, without the recounts of the cards that end up with fewer.
+fn expect_fewer_is_no_dearer(order: Order, changes: [Change], quoted: Quote) {
+  others = changes.filter(change => {
+    change is not :recount(Recount { card, .. })
+      or quoted.cards[card].ordered >= order.cards[card].ordered
+  })
+
+  larger = quote(order, others)
+  expect quoted.plan.cost.total <= larger.plan.cost.total and quoted.price <= larger.price
 }
 
 // A plate is blamed if no ink has a use for its image, and a pass if it left wrong marks on a card.
@@ -292,6 +305,7 @@ test "over three rounds of changes, each quote delivers correct cards at its cos
     quoted = quote(order, changes)
     expect_order_filled(order, wanted, racks, quoted)
     expect_no_dearer(order, wanted, racks, quoted)
+    expect_fewer_is_no_dearer(order, changes, quoted)
     expect_traced(order, wanted, quoted)
 
     expect quoted.already_covered == quote(order, []).plan.cost.total
@@ -359,6 +373,23 @@ test "where layouts share cards, no change costs more than keeping to the approv
     quoted = quote(order, [change])
     expect_order_filled(order, wanted, racks, quoted)
     expect_no_dearer(order, wanted, racks, quoted)
+  }
+}
+
+test "where layouts share cards, ordering fewer never raises the price" (seed: u32) {
+  var rng = random.new(seed), order = draw_shared_cards(edit rng), racks = Map<Text, List<Mark>>()
+  if rng.below(2) == 0 { do_some_work(edit rng, edit order) }
+  for name, stack in order.work.stacks { racks[name] = marks(order, stack.layout, stack.printed) }
+  for change in one_line_changes(order) {
+    changes = [change] + order.cards.map((card, found) => {
+      Change.recount(Recount { card, ordered: found.ordered + 5 - rng.below(25) })
+    })
+
+    wanted = wanted_design(order, changes)
+    quoted = quote(order, changes)
+    expect_order_filled(order, wanted, racks, quoted)
+    expect_no_dearer(order, wanted, racks, quoted)
+    expect_fewer_is_no_dearer(order, changes, quoted)
   }
 }
 
