@@ -24,7 +24,7 @@ None.
 - The approved runs are those of the plan for the unchanged order, with the same paper and sheets, less any pass whose plate would now print nothing. They cost what they would now, with any plates that they lack. They're cut down, and replace the fresh plan only if they're then cheaper. Rule 8 holds for them too, so they gain any stack that is now worth starting with.
 - An approved pass doesn't follow its plate into a new ink. So after a whole ink is replaced, the approved runs don't finish the order, and it's planned afresh.
 - Rule 8 compares a plan with a fresh one for the same changed order, and starting with a stack sizes every run anew. It doesn't cover only trimming the other runs, or the approved runs that an order with no stacks would have had.
-- Extra cards that the approved runs already yield are free, by rule 9.
+- Extra cards that the approved runs already yield are free. If they're sent with other changes, they're free as long as the plan for those changes yields them too.
 - Ordering fewer earns no refund, but what it saves is set against the changes that are sent with it.
 - A recount to the approved number is no change. Correct finished cards beyond the new number stay on record, and at 0 a card stays on its layouts and plates.
 - A new card on an existing layout spoils the plate of each ink that it prints. A stack that has had a pass in one of those inks can't give it, and lists it in `spoiled_cards`. Other stacks can, and no other card is spoiled.

@@ -137,16 +137,42 @@ fn plan_revised(order: Order, approved: Plan, revised: Order) -> Plan {
   claim if succeeds { is_no_dearer_than_keeping(revised, approved.runs, result) }
   claim if changes_nothing(order, revised) { succeeds and result == approved }
 
-  plan = replan(order, approved, revised)
-  larger = with_no_fewer(order, revised) else return plan
-  plans.keep_if_cheaper(revised, plan, replan(order, approved, larger).runs)
+  plan = plan_with_free_extras(order, approved, revised)
+  lowered =
+    order.cards.keys().filter(card => revised.cards[card].ordered < order.cards[card].ordered)
+  if lowered.is_empty() { return plan }
+
+  larger = with_approved_numbers(order, revised, lowered)
+  plans.keep_if_cheaper(revised, plan, plan_with_free_extras(order, approved, larger).runs)
 }
 
-// Returns the revised order with each lowered number back as approved, or none if none was lowered.
-fn with_no_fewer(order: Order, revised: Order) -> Order? {
+// Extra cards that the approved runs yield can lead the search to a dearer plan, when another
+// change rules those runs out. So this also tries the plan that the other changes would have by
+// themselves.
+fn plan_with_free_extras(order: Order, approved: Plan, revised: Order) -> Plan {
+  proved require same_prices(order, revised), carries_over(order, revised, revised.work)
+  proved require is_sound(order, approved)
+  claim if succeeds { is_sound(revised, result) }
+  claim if succeeds { is_no_dearer_than_keeping(revised, approved.runs, result) }
+  claim if changes_nothing(order, revised) { succeeds and result == approved }
+
+  plan = replan(order, approved, revised)
+  covered = order.cards.keys().filter(card => {
+    wanted = revised.cards[card].ordered
+    wanted > order.cards[card].ordered
+      and wanted - order.work.finished_count(card) <= cards_from(order, approved.runs, card)
+  })
+
+  if covered.is_empty() { return plan }
+
+  smaller = with_approved_numbers(order, revised, covered)
+  plans.keep_if_cheaper(revised, plan, replan(order, approved, smaller).runs)
+}
+
+fn with_approved_numbers(order: Order, revised: Order, names: [Text]) -> Order {
   var cards = revised.cards
-  for name, card in order.cards { cards[name].ordered = max(cards[name].ordered, card.ordered) }
-  if cards == revised.cards { none } else { Order { ..revised, cards } }
+  for name in names { cards[name].ordered = order.cards[name].ordered }
+  Order { ..revised, cards }
 }
 
 // If no card or number changes, the approved plan stands. So such a change is free without relying

@@ -295,3 +295,21 @@ test "ordering fewer doesn't raise the price, though a fresh plan for fewer is d
 
   expect plans.plan(quoted.revised).cost.total > quoted.plan.cost.total
 }
+
+test "extra cards that the approved runs yield stay free beside a change that has to be planned" {
+  var order = two_layouts()
+  order.cards["invitation"] = card_of(70, [("names", "navy"), ("date", "navy")])
+  order.cards["reply"].ordered = 30
+  order.cards["backing"] = card_of(10, [])
+  order.layouts = Map.of_pairs([
+    ("suite", priced_layout([("invitation", 4), ("reply", 1)], 65, 3)),
+    ("menus", priced_layout([("invitation", 2), ("menu", 1), ("reply", 1)], 65, 3)),
+    ("extras", priced_layout([("invitation", 1), ("menu", 3), ("reply", 3)], 65, 3)),
+    ("backings", priced_layout([("backing", 1)], 65, 1)),
+  ])
+  expect quote(order, []).cards["reply"].planned == 73
+
+  quoted = quote(order, [recount("reply", 70), recount("backing", 20)])
+  expect quoted.price == 10 and quote(order, [recount("backing", 20)]).price == 10
+  expect plans.plan(quoted.revised).cost.total == quoted.plan.cost.total + 40.40
+}

@@ -220,10 +220,11 @@ fn expect_order_filled(order: Order, wanted: Order, racks: Map<Text, List<Mark>>
 }
 
 // Sticks to the approved runs, without the passes that would print nothing, and makes any plates
-// that they lack. If that finishes the order, the quote mustn't cost more. Only then, or if fewer
-// of some card are ordered, may it differ from a fresh plan, and only by being cheaper.
+// that they lack. If that finishes the order, the quote mustn't cost more. It may differ from a
+// fresh plan only by being cheaper, and only then or after a recount that the approved plan covers.
 fn expect_no_dearer(order: Order, wanted: Order, racks: Map<Text, List<Mark>>, quoted: Quote) {
-  var runs = plans.plan(order).runs, plates = List<Plate>()
+  approved = quote(order, [])
+  var runs = approved.plan.runs, plates = List<Plate>()
   for edit run in runs {
     layout = layout_of(order, run)
     run.inks.retain(ink => not image(wanted, layout, ink).is_empty())
@@ -239,7 +240,12 @@ fn expect_no_dearer(order: Order, wanted: Order, racks: Map<Text, List<Mark>>, q
   is_enough =
     quoted.cards.all((name, card) => card.usable + (kept.made.get(name) else 0) >= card.ordered)
   if is_enough { expect quoted.plan.cost.total <= kept.bill }
-  if is_enough or quoted.cards.any((_, card) => card.ordered < card.approved) {
+  has_covered_recount = approved.cards.any((name, was) => {
+    ordered = quoted.cards[name].ordered
+    ordered != was.ordered and ordered <= was.usable + was.planned
+  })
+
+  if is_enough or has_covered_recount {
     expect quoted.plan == fresh or quoted.plan.cost.total < fresh.cost.total
   } else {
     expect quoted.plan == fresh
@@ -390,6 +396,24 @@ test "where layouts share cards, ordering fewer never raises the price" (seed: u
     expect_order_filled(order, wanted, racks, quoted)
     expect_no_dearer(order, wanted, racks, quoted)
     expect_fewer_is_no_dearer(order, changes, quoted)
+  }
+}
+
+test "where layouts share cards, the spare ones are free beside an unrelated change" (seed: u32) {
+  var rng = random.new(seed), order = draw_shared_cards(edit rng)
+  if rng.below(2) == 0 { do_some_work(edit rng, edit order) }
+  order.cards["backing"] = Card { ordered: 0, lines: [] }
+  order.layouts["backings"] = Layout {
+    cards: Map.of_pairs([("backing", 1)]),
+    plate_price: 0,
+    sheet_price: 1,
+  }
+
+  backings = Change.recount(Recount { card: "backing", ordered: 1000 })
+  for card, count in quote(order, []).cards {
+    extras = Change.recount(Recount { card, ordered: count.usable + count.planned })
+    expect quote(order, [extras]).price == 0
+    expect quote(order, [extras, backings]).price <= 1000
   }
 }
 
