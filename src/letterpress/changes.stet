@@ -1,12 +1,12 @@
 // The changes that a couple can ask for, and what they do to the design.
 import json { Json }
-import ./amounts { Count }
-import ./orders { Card, Line, Order }
+import ./amounts { Count, Price }
+import ./orders { Card, Copies, Layout, Line, Order }
 import ./spelling { prints_alike }
 import ./terms { has_one_name_per_ink, lines_of, names_ink, same_prices, same_quantities }
 import ./validation { validate_inks }
 
-pub type Change = reword(Reword) | recolor(Recolor) | recount(Recount)
+pub type Change = reword(Reword) | recolor(Recolor) | recount(Recount) | add(Add)
 
 pub Change is Json { tag = :member("change") }
 
@@ -20,18 +20,44 @@ pub data Recolor { to: Text, from: Text? = none, card: Text? = none, phrase: Tex
 // Sets how many of a card are ordered.
 pub data Recount { card: Text, ordered: Count }
 
+// Adds a card. With both prices it begins a new layout, and with neither it takes spare room on
+// one that exists. `wording` gives new phrases only, and `lines` may also use the order's.
+pub data Add {
+  card: Text,
+  ordered: Count,
+  wording: Map<Text, Text> = Map(),
+  lines: List<Line>,
+  layout: Text,
+  copies: Copies,
+  plate_price: Price? = none,
+  sheet_price: Price? = none,
+}
+
 // Changes are numbered from 1.
 pub type ChangeError =
   | unknown_phrase(number: Int, phrase: Text)
   | unknown_card(number: Int, card: Text)
+  | unknown_layout(number: Int, layout: Text)
   | matches_no_line(number: Int)
+  | phrase_taken(number: Int, phrase: Text)
+  | card_taken(number: Int, card: Text)
+  | layout_taken(number: Int, layout: Text)
+  | only_one_price(number: Int, layout: Text)
 
 pub ChangeError is Shown {
   fn text(self) -> Text {
     match self {
       :unknown_phrase(number, phrase) => "change {number}: '{phrase}' isn't in the wording"
       :unknown_card(number, card) => "change {number}: the approved order has no card '{card}'"
+      :unknown_layout(number, layout) =>
+        "change {number}: there is no layout '{layout}', and a new one needs its prices"
       :matches_no_line(number) => "change {number}: no line of the approved order matches"
+      :phrase_taken(number, phrase) => "change {number}: there is already a phrase '{phrase}'"
+      :card_taken(number, card) => "change {number}: there is already a card '{card}'"
+      :layout_taken(number, layout) =>
+        "change {number}: there is already a layout '{layout}', so it takes no prices"
+      :only_one_price(number, layout) =>
+        "change {number}: give layout '{layout}' both plate_price and sheet_price, or neither"
     }
   }
 }
@@ -41,7 +67,8 @@ pub spec fn is_as_requested(approved: Order, changes: [Change], revised: Order) 
   has_requested_wording(approved, changes, revised.wording)
     and has_requested_inks(approved, changes, revised.cards)
     and has_requested_numbers(approved, changes, revised.cards)
-    and identical(approved.layouts, revised.layouts)
+    and has_requested_new_lines(approved, changes, revised.cards)
+    and has_requested_layouts(approved, changes, revised.layouts)
 }
 
 spec fn has_requested_wording(
@@ -55,7 +82,7 @@ spec fn has_requested_wording(
         and not prints_alike(original, text) {
       wording.get(phrase) == text
     } else {
-      wording.get(phrase) == approved.wording.get(phrase)
+      wording.get(phrase) == (approved.wording.get(phrase) else added_text(changes, phrase))
     }
   }
 }
@@ -65,6 +92,13 @@ spec fn requested_text(changes: [Change], phrase: Text) -> Text? {
   last = try changes.last()
   if last is :reword(reword) and reword.phrase == phrase { return reword.text }
   requested_text(changes[..changes.size - 1], phrase)
+}
+
+// The text that an add gives the phrase, if one does.
+spec fn added_text(changes: [Change], phrase: Text) -> Text? {
+  last = try changes.last()
+  if last is :add(add) and add.wording.get(phrase) is some(text) { return text }
+  added_text(changes[..changes.size - 1], phrase)
 }
 
 spec fn has_requested_inks(approved: Order, changes: [Change], cards: Map<Text, Card>) -> Bool {
@@ -97,11 +131,63 @@ spec fn has_requested_numbers(approved: Order, changes: [Change], cards: Map<Tex
   }
 }
 
-// The number of the card's last recount, or else its approved number.
+// The number of the card's last recount or of its add, or else its approved number.
 spec fn requested_number(approved: Order, changes: [Change], card: Text) -> Count? {
   last = changes.last() else return approved.cards.get(card)?.ordered
   if last is :recount(recount) and recount.card == card { return recount.ordered }
+  if last is :add(add) and add.card == card { return add.ordered }
   requested_number(approved, changes[..changes.size - 1], card)
+}
+
+spec fn has_requested_new_lines(
+  approved: Order,
+  changes: [Change],
+  cards: Map<Text, Card>,
+) -> Bool {
+  every change in changes {
+    if change is :add(add) {
+      not approved.cards.has(add.card) and cards.get(add.card)?.lines == add.lines
+    }
+  }
+}
+
+spec fn has_requested_layouts(
+  approved: Order,
+  changes: [Change],
+  layouts: Map<Text, Layout>,
+) -> Bool {
+  every name: Text {
+    prices_of(layouts, name) == requested_prices(approved, changes, name) and every card: Text {
+      copies_of(layouts, name, card) == requested_copies(approved, changes, name, card)
+    }
+  }
+}
+
+// The plate and sheet prices of the add that begins the layout, or else the approved ones.
+spec fn requested_prices(approved: Order, changes: [Change], layout: Text) -> (Price, Price)? {
+  last = changes.last() else return prices_of(approved.layouts, layout)
+  if last is :add(add) and add.layout == layout and add.plate_price is some(plate_price) {
+    return (plate_price, try add.sheet_price)
+  }
+
+  requested_prices(approved, changes[..changes.size - 1], layout)
+}
+
+// The copies that an add puts on the layout, or else the approved ones.
+spec fn requested_copies(approved: Order, changes: [Change], layout: Text, card: Text) -> Copies? {
+  last = changes.last() else return copies_of(approved.layouts, layout, card)
+  if last is :add(add) and add.layout == layout and add.card == card { return add.copies }
+  requested_copies(approved, changes[..changes.size - 1], layout, card)
+}
+
+spec fn prices_of(layouts: Map<Text, Layout>, name: Text) -> (Price, Price)? {
+  layout = try layouts.get(name)
+  (layout.plate_price, layout.sheet_price)
+}
+
+spec fn copies_of(layouts: Map<Text, Layout>, name: Text, card: Text) -> Copies? {
+  layout = try layouts.get(name)
+  layout.cards.get(card)
 }
 
 // Returns the changed design, with no work completed. Where changes overlap, the last one wins.
@@ -110,11 +196,14 @@ internal fn redesign(approved: Order, changes: [Change]) -> Order {
   claim if succeeds { is_as_requested(approved, changes, result) }
   claim if succeeds { has_one_name_per_ink(approved, result) }
 
-  var wording = approved.wording, cards = approved.cards, inks = approved.named_inks()
+  var wording = approved.wording, cards = approved.cards, layouts = approved.layouts
+  var inks = approved.named_inks()
   for at, change in changes {
     invariant has_requested_wording(approved, changes[..at], wording)
     invariant has_requested_inks(approved, changes[..at], cards)
     invariant has_requested_numbers(approved, changes[..at], cards)
+    invariant has_requested_new_lines(approved, changes[..at], cards)
+    invariant has_requested_layouts(approved, changes[..at], layouts)
     invariant every ink: Text {
       if names_ink(approved, ink) { inks.has(ink) }
     }
@@ -136,16 +225,47 @@ internal fn redesign(approved: Order, changes: [Change]) -> Order {
         if not approved.cards.has(card) { fail ChangeError.unknown_card(at + 1, card) }
         cards[card].ordered = ordered
       }
+      :add(add) => {
+        if cards.has(add.card) { fail ChangeError.card_taken(at + 1, add.card) }
+        add.extend_wording(at + 1, edit wording)
+        add.lay_out(at + 1, edit layouts)
+        cards[add.card] = Card { ordered: add.ordered, lines: add.lines }
+        inks.extend(add.lines.map(line => line.ink))
+      }
     }
   }
 
   validate_inks(inks)
-  Order { wording, cards, layouts: approved.layouts, press: approved.press }
+  Order { wording, cards, layouts, press: approved.press }
 }
 
 // Text that prints the same mustn't spoil a plate.
 fn text_to_print(original: Str, requested: Str) -> Text {
   if prints_alike(original, requested) { original } else { requested }
+}
+
+fn Add.extend_wording(self, number: Int, edit wording: Map<Text, Text>) fails ChangeError {
+  for phrase, text in @wording {
+    if wording.has(phrase) { fail :phrase_taken(number, phrase) }
+    wording[phrase] = text
+  }
+
+  for line in @lines {
+    if not wording.has(line.phrase) { fail :unknown_phrase(number, line.phrase) }
+  }
+}
+
+fn Add.lay_out(self, number: Int, edit layouts: Map<Text, Layout>) fails ChangeError {
+  match (@plate_price, @sheet_price) {
+    (some(plate_price), some(sheet_price)) => {
+      if layouts.has(@layout) { fail :layout_taken(number, @layout) }
+      layouts[@layout] = Layout { cards: Map(), plate_price, sheet_price }
+    }
+    (none, none) => if not layouts.has(@layout) { fail :unknown_layout(number, @layout) }
+    else => fail :only_one_price(number, @layout)
+  }
+
+  layouts[@layout].cards[@card] = @copies
 }
 
 // Returns whether any line matched.

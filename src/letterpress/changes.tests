@@ -1,4 +1,7 @@
-import ./samples { approved, new_venue, recolor_ink, recolor_line, recount, reword }
+import ./samples {
+  approved, card_of, layout_of, new_venue, recolor_ink, recolor_line, recount, reword, thanks_alone,
+  thanks_on,
+}
 import ./validation { OrderError }
 
 // The inks of the invitation's two lines, the reply card's one and the menu's two.
@@ -79,4 +82,77 @@ test "a recount changes one number, and the last one wins" {
 
 test "a recount of an unknown card is refused" {
   expect redesign(approved(), [recount("map", 7)]) fails ChangeError.unknown_card(1, "map")
+}
+
+// Uses the phrase and the layout of `thanks_alone`, and a phrase of the order's.
+fn favor_tags() -> Add {
+  lines = card_of(30, [("thanks", "navy"), ("venue", "gold")]).lines
+  Add { card: "favor tag", ordered: 30, lines, layout: "notes", copies: 6 }
+}
+
+test "new cards, phrases and layouts come last, and an add may use an earlier one's" {
+  var expected = approved()
+  expected.wording["thanks"] = "Thank you"
+  expected.cards["thanks"] = card_of(50, [("thanks", "navy")])
+  expected.cards["favor tag"] = card_of(30, [("thanks", "navy"), ("venue", "gold")])
+  expected.layouts["notes"] = layout_of([("thanks", 1), ("favor tag", 6)])
+  design = redesign(approved(), [:add(thanks_alone()), :add(favor_tags())])
+  expect "{design}" == "{expected}"
+}
+
+test "a rewording reaches a new card wherever it comes, and a recoloring doesn't" {
+  adds: List<Change> = [:add(thanks_alone()), :add(favor_tags())]
+  others = [new_venue(), Change.recolor(Recolor { to: "red" })]
+  changes = each(adds + others, others + adds)
+  expect redesign(approved(), changes).wording["venue"] == "Harbor House"
+  expect inks_after(changes) == "red red red red red navy navy gold"
+}
+
+fn refusal(changes: [Change]) -> Text {
+  _ = redesign(approved(), changes) catch e { return "{e}" }
+  "accepted"
+}
+
+test "a new card, phrase or layout can't take a name that is in use" {
+  notes = thanks_alone()
+  expect refusal([:add(Add { ..notes, card: "menu" })])
+    == "change 1: there is already a card 'menu'"
+  expect refusal([:add(Add { ..notes, wording: approved().wording })])
+    == "change 1: there is already a phrase 'names'"
+  expect refusal([:add(Add { ..notes, layout: "suite" })])
+    == "change 1: there is already a layout 'suite', so it takes no prices"
+
+  expect refusal([:add(notes), :add(notes)]) == "change 2: there is already a card 'thanks'"
+  expect refusal([:add(notes), :add(Add { ..notes, card: "tag" })])
+    == "change 2: there is already a phrase 'thanks'"
+  expect refusal([:add(notes), :add(Add { ..notes, card: "tag", wording: Map() })])
+    == "change 2: there is already a layout 'notes', so it takes no prices"
+}
+
+test "an add can't use an unknown phrase or layout, even if a later add has it" {
+  expect refusal([:add(favor_tags()), :add(thanks_alone())])
+    == "change 1: 'thanks' isn't in the wording"
+  expect refusal([:add(Add { ..favor_tags(), lines: [] }), :add(thanks_alone())])
+    == "change 1: there is no layout 'notes', and a new one needs its prices"
+}
+
+test "an add has both prices or neither" {
+  notes = thanks_on(each("notes", "suite"), "navy")
+  expect refusal([:add(each(Add { ..notes, plate_price: 60 }, Add { ..notes, sheet_price: 2 }))])
+    == "change 1: give layout '{notes.layout}' both plate_price and sheet_price, or neither"
+}
+
+test "a new card's ink has a name, and only one spelling" {
+  expect refusal([:add(thanks_on("suite", " "))]) == "an ink's name is blank"
+  expect refusal([:add(thanks_on("suite", "Navy"))])
+    == "'navy' and 'Navy' are one ink, so spell them alike"
+  expect refusal([:add(thanks_on("suite", "red")), recolor_ink("gold", "Red")])
+    == "'red' and 'Red' are one ink, so spell them alike"
+}
+
+test "a rewording or a recount can't name what an add brings" {
+  expect refusal([:add(thanks_alone()), reword("thanks", "Thanks!")])
+    == "change 2: 'thanks' isn't in the wording"
+  expect refusal([:add(thanks_alone()), recount("thanks", 7)])
+    == "change 2: the approved order has no card 'thanks'"
 }

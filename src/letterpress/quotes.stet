@@ -37,7 +37,7 @@ pub data Quote {
 pub Quote is Json
 
 pub data CardCount {
-  approved: Count,  // how many were ordered before the changes
+  approved: Count,  // how many were ordered before the changes, or 0 for a new card
   ordered: Count,
   usable: Count,     // finished, and still correct
   spoiled: Count,    // finished, and made wrong by the changes
@@ -63,8 +63,15 @@ pub fn quote(order: Order, changes: [Change]) -> Quote {
     counts_every_card(order, result.revised, result.plan, result.cards)
   }
 
-  // Those cards aren't reprinted. No run has a sheet or a pass more than their shortfall calls for,
-  // or one that the other runs make unnecessary.
+  // A new card is never counted from a sheet that lacks any of its words.
+  claim if succeeds {
+    every card, _ in result.revised.cards {
+      order.cards.has(card) or is_printed_afresh(result.revised, result.plan, card)
+    }
+  }
+
+  // Usable cards aren't reprinted. No run has a sheet or a pass more than their shortfall calls
+  // for, or one that the other runs make unnecessary.
   claim if succeeds {
     every run in result.plan.runs { is_all_needed(result.revised, [], run) }
   }
@@ -235,6 +242,19 @@ spec fn makes_no_plate_on_hand(order: Order, revised: Order, plan: Plan) -> Bool
   }
 }
 
+// Every copy that is counted gets each of the card's inks in its own run, from a plate that the
+// plan makes.
+spec fn is_printed_afresh(revised: Order, plan: Plan, card: Text) -> Bool {
+  every ink: Text {
+    if uses_ink(revised, card, ink) {
+      not revised.work.finished.has(card) and every run in plan.runs {
+        run_yield(revised, run, card) == 0
+          or any plate in plan.plates { plate.ink == ink and puts_on_press(revised, run, plate) }
+      }
+    }
+  }
+}
+
 spec fn counts_every_card(
   order: Order,
   revised: Order,
@@ -271,7 +291,7 @@ fn count_cards(order: Order, revised: Order, plan: Plan) -> Map<Text, CardCount>
   for name, card in revised.cards {
     usable = revised.work.finished_count(name)
     counts[name] = CardCount {
-      approved: order.cards[name].ordered,
+      approved: order.cards.get(name)?.ordered else 0,
       ordered: card.ordered,
       usable,
       spoiled: order.work.finished_count(name) - usable,

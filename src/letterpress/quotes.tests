@@ -3,7 +3,7 @@ import ./orders { Layout, Press, Stack }
 import ./runs { Run }
 import ./samples {
   approved, card_of, completed, half_printed, layout_of, new_venue, plate_of, plated, recolor_ink,
-  recolor_line, recount, reword,
+  recolor_line, recount, reword, thanks_alone, thanks_on,
 }
 import ./spoilage { Spoilage }
 
@@ -312,4 +312,13 @@ test "extra cards that the approved runs yield stay free beside a change that ha
   quoted = quote(order, [recount("reply", 70), recount("backing", 20)])
   expect quoted.price == 10 and quote(order, [recount("backing", 20)]).price == 10
   expect plans.plan(quoted.revised).cost.total == quoted.plan.cost.total + 40.40
+}
+
+test "a new card costs its plate, and whatever sheets the approved runs don't give it" {
+  expect quote(approved(), [:add(thanks_on("suite", "navy"))]).price == 0
+  expect quote(half_printed("gold"), [:add(thanks_on("suite", "navy"))]).price == 60
+
+  // A plate, a setup and 55 printed sheets.
+  expect quote(half_printed("gold"), [:add(thanks_on("suite", "gold"))]).price == 237.5
+  expect quote(half_printed("gold"), [:add(thanks_alone())]).price == 237.5
 }

@@ -78,7 +78,7 @@ spec fn keeps_correct_stacks(before: Order, after: Order, stacks: Map<Text, Stac
 }
 
 spec fn is_marked_up(before: Order, was: Stack, after: Order, now: Stack) -> Bool {
-  layout = before.layouts.get(was.layout) else return false
+  layout = after.layouts.get(was.layout) else return false
   now.layout == was.layout
     and now.sheets == was.sheets
     and now.printed == was.printed
@@ -104,7 +104,6 @@ proof fn only_the_design_matters(before: Order, design: Order, after: Order, wor
 }
 
 fn surviving_work(before: Order, after: Order) -> Work {
-  proved require identical(before.layouts, after.layouts)
   claim carries_over(before, after, result)
   claim every plate in result.plates + result.retired_plates {
     names_ink(before, plate.ink) or names_ink(after, plate.ink)
@@ -133,9 +132,7 @@ internal fn ink_served(before: Order, plate: Plate, after: Order) -> Text? {
   claim if result is some(ink) { ink == plate.ink or names_ink(after, ink) }
   claim if plate_serves(before, plate, after, plate.ink) { result == plate.ink }
   claim every ink: Text {
-    if identical(before.layouts, after.layouts)
-        and layout_uses_ink(after, plate.layout, ink)
-        and plate_serves(before, plate, after, ink) {
+    if layout_uses_ink(after, plate.layout, ink) and plate_serves(before, plate, after, ink) {
       result == ink
     }
   } by {
@@ -157,7 +154,7 @@ internal proof fn serves_only_one_ink(
   ink: Text,
   other: Text,
 ) {
-  require identical(before.layouts, after.layouts), layout_uses_ink(after, plate.layout, ink)
+  require layout_uses_ink(after, plate.layout, ink)
   require plate_serves(before, plate, after, ink), plate_serves(before, plate, after, other)
   claim ink == other
 }
@@ -165,7 +162,7 @@ internal proof fn serves_only_one_ink(
 fn has_image(before: Order, plate: Plate, after: Order, ink: Text) -> Bool {
   claim result == plate_serves(before, plate, after, ink)
 
-  before.layouts[plate.layout].cards.all(
+  after.layouts[plate.layout].cards.all(
     (card, _) => is_same_image(before, plate.ink, after, ink, card)
   )
 }
@@ -193,7 +190,7 @@ fn surviving_stacks(before: Order, after: Order) -> Map<Text, Stack> {
 fn mark_up(before: Order, stack: Stack, after: Order) -> Stack {
   claim is_marked_up(before, stack, after, result)
 
-  spoiled_cards = before.layouts[stack.layout].cards.keys().filter(card => {
+  spoiled_cards = after.layouts[stack.layout].cards.keys().filter(card => {
     stack.spoiled_cards.has(card)
       or stack.printed.any(ink => not is_same_image(before, ink, after, ink, card))
   })
@@ -203,6 +200,8 @@ fn mark_up(before: Order, stack: Stack, after: Order) -> Stack {
 
 fn is_same_image(before: Order, ink: Text, after: Order, new_ink: Text, card: Text) -> Bool {
   claim result == same_image(before, ink, after, new_ink, card)
+
+  if not before.cards.has(card) { return not after.card_inks(card).has(new_ink) }
 
   was = before.cards[card].lines
   now = after.cards[card].lines

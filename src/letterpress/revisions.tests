@@ -1,5 +1,7 @@
+import ./changes { Add }
 import ./samples {
   completed, half_printed, new_venue, plate_of, plated, recolor_ink, recolor_line, recount, reword,
+  thanks_alone, thanks_on,
 }
 
 fn retired_by(changes: [Change]) -> List<Plate> { revise(plated(), changes).work.retired_plates }
@@ -61,4 +63,34 @@ test "a recount spoils nothing, and cards beyond the new number stay on record" 
 test "a card that is no longer wanted stays on its plates" {
   expect retired_by([recount("reply", 0), reword("rsvp", "Do reply")])
     == [plate_of("suite", "navy")]
+}
+
+test "a new card spoils nothing on a layout of its own, or in an ink of its own" {
+  order = each(completed(), half_printed("navy"))
+  expect revise(order, [:add(each(thanks_alone(), thanks_on("suite", "red")))]).work == order.work
+}
+
+test "a new card spoils the plate of its ink, and no finished card" {
+  work = revise(completed(), [:add(thanks_on("suite", "navy"))]).work
+  expect work.retired_plates == [plate_of("suite", "navy")]
+  expect work.finished == completed().work.finished
+}
+
+test "a stack can't give a new card if it has had one of its inks" {
+  change = Change.add(thanks_on("suite", "navy"))
+  expect revise(half_printed("navy"), [change]).work.stacks["rack"].spoiled_cards == ["thanks"]
+  expect revise(half_printed("gold"), [change]).work.stacks["rack"].spoiled_cards == []
+}
+
+test "a new card's blank line spoils nothing until it gets words" {
+  blank = Add { ..thanks_on("suite", "navy"), wording: Map.of_pairs([("thanks", " ")]) }
+  order = revise(half_printed("navy"), [:add(blank)])
+  expect order.work == half_printed("navy").work
+  expect revise(order, [reword("thanks", "Thanks")]).work.stacks["rack"].spoiled_cards == ["thanks"]
+}
+
+test "a plate isn't reused in a new ink that a new card prints too" {
+  changes = [recolor_ink("gold", "copper"), Change.add(thanks_on("suite", "copper"))]
+  expect revise(plated(), changes).work.plates
+    == [plate_of("suite", "navy"), plate_of("menus", "copper"), plate_of("menus", "navy")]
 }

@@ -1,5 +1,5 @@
 // One wedding's order at several stages, for the other tests to start from.
-import ./changes { Change, Recolor, Recount, Reword }
+import ./changes { Add, Change, Recolor, Recount, Reword }
 import ./orders { Card, Layout, Line, Order, Plate, Press, Stack }
 import ./spoilage { Spoilage }
 
@@ -24,6 +24,23 @@ pub fn recolor_line(card: Str, phrase: Str, to: Str) -> Change {
 }
 
 pub fn recount(card: Str, ordered: Size) -> Change { :recount(Recount { card, ordered }) }
+
+// Thank-you notes with a phrase of their own, in spare room on a layout.
+pub fn thanks_on(layout: Str, ink: Str) -> Add {
+  Add {
+    card: "thanks",
+    ordered: 50,
+    wording: Map.of_pairs([("thanks", "Thank you")]),
+    lines: [Line { phrase: "thanks", ink }],
+    layout,
+    copies: 1,
+  }
+}
+
+// The same notes in navy, on a new layout.
+pub fn thanks_alone() -> Add {
+  Add { ..thanks_on("notes", "navy"), plate_price: 60, sheet_price: 2 }
+}
 
 pub fn new_venue() -> Change { reword("venue", "Harbor House") }
 

@@ -17,8 +17,11 @@ pub spec fn mark(order: Order, line: Line, ink: Text) -> Text? {
   if line.ink != ink or prints_nothing(text) { none } else { text }
 }
 
-// `new_ink` now puts on the card just what `ink` did, in the same places.
+// `new_ink` now puts on the card just what `ink` did, in the same places. On a new card, that was
+// nothing.
 pub spec fn same_image(before: Order, ink: Text, after: Order, new_ink: Text, card: Text) -> Bool {
+  if not before.cards.has(card) { return not uses_ink(after, card, new_ink) }
+
   was = lines_of(before, card)
   now = lines_of(after, card)
   was.size == now.size
@@ -27,7 +30,7 @@ pub spec fn same_image(before: Order, ink: Text, after: Order, new_ink: Text, ca
 
 // The plate that was made has just the image that its layout now needs in `ink`.
 pub spec fn plate_serves(before: Order, plate: Plate, after: Order, ink: Text) -> Bool {
-  layout = before.layouts.get(plate.layout) else return false
+  layout = after.layouts.get(plate.layout) else return false
   every card, _ in layout.cards { same_image(before, plate.ink, after, ink, card) }
 }
 

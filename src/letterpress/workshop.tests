@@ -90,6 +90,15 @@ fn wanted_design(order: Order, changes: [Change]) -> Order {
     match change {
       :reword(reword) => wanted.wording[reword.phrase] = reword.text
       :recount(recount) => wanted.cards[recount.card].ordered = recount.ordered
+      :add(add) => {
+        for phrase, text in add.wording { wanted.wording[phrase] = text }
+        wanted.cards[add.card] = Card { ordered: add.ordered, lines: add.lines }
+        if (add.plate_price, add.sheet_price) is (some(plate_price), some(sheet_price)) {
+          wanted.layouts[add.layout] = Layout { cards: Map(), plate_price, sheet_price }
+        }
+
+        wanted.layouts[add.layout].cards[add.card] = add.copies
+      }
       :recolor(recolor) => for name, card in order.cards {
         for at, line in card.lines {
           if recolor.card is some(only) and only != name { continue }
