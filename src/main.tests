@@ -121,7 +121,7 @@ test "a damaged order is quoted or refused, and never panics" (position: u16, ne
   expect report.describe(quoted).contains("Price of the changes")
 }
 
-fn expect_report(order: [u8], changes: [Str], expected: Str) {
+fn expect_report(order: [u8], changes: [Text], expected: Str) {
   with_demo(() => {
     write_file("order", order)
     write_file("changes", "[" + changes.join(", ") + "]")
@@ -131,7 +131,7 @@ fn expect_report(order: [u8], changes: [Str], expected: Str) {
 
 test "more cards are quoted after the spare ones are counted" with scenarios {
   order = demo_order.replace("150", "148").replace(`120, "reply": 120`, `126, "reply": 126`)
-  changes = [
+  changes: List<Text> = [
     `{"change": "recount", "card": "menu", "ordered": 150}`,
     `{"change": "recount", "card": "invitation", "ordered": 200}`,
     `{"change": "recount", "card": "reply", "ordered": 120}`,
@@ -165,7 +165,7 @@ test "more cards are quoted after the spare ones are counted" with scenarios {
 }
 
 test "fewer cards earn no refund" with scenarios {
-  changes = [
+  changes: List<Text> = [
     `{"change": "recount", "card": "invitation", "ordered": 100}`,
     `{"change": "recount", "card": "menu", "ordered": 0}`,
   ]
@@ -195,7 +195,7 @@ test "fewer cards earn no refund" with scenarios {
 }
 
 test "numbers are reported after the lines, in the order of the cards" with scenarios {
-  changes = [
+  changes: List<Text> = [
     `{"change": "recount", "card": "menu", "ordered": 90}`,
     `{"change": "reword", "phrase": "venue", "text": "Harbor House"}`,
     `{"change": "recount", "card": "invitation", "ordered": 130}`,
@@ -231,4 +231,149 @@ test "numbers are reported after the lines, in the order of the cards" with scen
     Price of the changes           471.25
     """
   expect_report(demo_order, changes, expected)
+}
+
+test "two new cards share a new layout, and a later rewording reaches them" with scenarios {
+  changes: List<Text> = [
+    `{"change": "add", "card": "thanks", "ordered": 80, "wording": {"thanks": "Thank you"},`
+      + `"lines": [{"phrase": "thanks", "ink": "navy"}],`
+      + `"layout": "notes", "copies": 4, "plate_price": 40, "sheet_price": 1.5}`,
+    `{"change": "add", "card": "favor tag", "ordered": 100, "layout": "notes", "copies": 6,`
+      + `"lines": [{"phrase": "thanks", "ink": "navy"}, {"phrase": "dinner", "ink": "navy"}]}`,
+    `{"change": "reword", "phrase": "dinner", "text": "Lamb"}`,
+  ]
+  expected = """
+    Changes
+      menu, dinner: "Trout, new potatoes, lemon tart" in navy -> "Lamb" in navy
+        spoils the navy plate of menus
+      thanks, thanks: nothing -> "Thank you" in navy
+      favor tag, thanks: nothing -> "Thank you" in navy
+      favor tag, dinner: nothing -> "Lamb" in navy
+      thanks: 0 -> 80 ordered
+      favor tag: 0 -> 100 ordered
+
+    Card        Ordered  Usable  Spoiled  Short  Planned
+    invitation      120     120        0      0        0
+    reply           120     120        0      0        0
+    menu            150       0        0    150      150
+    thanks           80       0        0     80       80
+    favor tag       100       0        0    100      120
+
+    Plates to make
+      navy plate of menus (remake)
+      navy plate of notes (new)
+
+    Layout  Paper   Passes  Sheets  Spoilage  Good
+    menus   rack 1  navy        61        11    50
+    notes   blank   navy        29         9    20
+
+    Plates                          95.00
+    Press setups                    90.00
+    Paper                           43.50
+    Impressions                     31.50
+    Cost to finish                 260.00
+    Already in the approved price   66.35
+    Price of the changes           193.65
+    """
+  expect_report(demo_order, changes, expected)
+}
+
+fn add_table_card(ink: Str) -> Text {
+  `{"change": "add", "card": "table card", "ordered": 15, "wording": {"welcome": "Welcome"},`
+    + `"lines": [{"phrase": "welcome", "ink": `
+    + json.quote(ink)
+    + `}], "layout": "menus", "copies": 1}`
+}
+
+test "a stack gives a new card whose pass is still to come" with scenarios {
+  changes = [add_table_card("navy")]
+  expected = """
+    Changes
+      table card, welcome: nothing -> "Welcome" in navy
+        spoils the navy plate of menus
+      table card: 0 -> 15 ordered
+
+    Card        Ordered  Usable  Spoiled  Short  Planned
+    invitation      120     120        0      0        0
+    reply           120     120        0      0        0
+    menu            150       0        0    150      150
+    table card       15       0        0     15       50
+
+    Plates to make
+      navy plate of menus (remake)
+
+    Layout  Paper   Passes  Sheets  Spoilage  Good
+    menus   rack 1  navy        61        11    50
+
+    Plates                          55.00
+    Press setups                    45.00
+    Paper                            0.00
+    Impressions                     21.35
+    Cost to finish                 121.35
+    Already in the approved price   66.35
+    Price of the changes            55.00
+    """
+  expect_report(demo_order, changes, expected)
+}
+
+test "a stack that has had a new card's pass can't give it" with scenarios {
+  changes = [add_table_card("gold")]
+  expected = """
+    Changes
+      table card, welcome: nothing -> "Welcome" in gold
+        spoils the gold plate of menus
+        spoils the gold pass on rack 1
+      table card: 0 -> 15 ordered
+
+    Card        Ordered  Usable  Spoiled  Short  Planned
+    invitation      120     120        0      0        0
+    reply           120     120        0      0        0
+    menu            150       0        0    150      150
+    table card       15       0        0     15       15
+
+    Plates to make
+      gold plate of menus (remake)
+
+    Layout  Paper   Passes  Sheets  Spoilage  Good
+    menus   rack 1  navy        61        11    50
+    menus   blank   gold        24         9    15
+
+    Plates                          55.00
+    Press setups                    90.00
+    Paper                           45.60
+    Impressions                     29.75
+    Cost to finish                 220.35
+    Already in the approved price   66.35
+    Price of the changes           154.00
+    """
+  expect_report(demo_order, changes, expected)
+}
+
+test "a new card can't be recounted in the same submission" with scenarios {
+  with_demo(() => {
+    recount = `{"change": "recount", "card": "table card", "ordered": 20}`
+    write_file("changes", "[" + add_table_card("navy") + ", {recount}]")
+    expect run_command("order changes")
+      == refusal("change 2: the approved order has no card 'table card'")
+  })
+}
+
+test "a number or a price that an order couldn't hold is refused" with scenarios {
+  with_demo(() => {
+    add = add_table_card("navy")
+    priced = add.replace(`"menus"`, `"tables", "plate_price": 40, "sheet_price": 1.5`)
+    for (change, reason) in [
+      (add.replace("15", "-1"), "ordered"),
+      (add.replace("15", "1.5"), "ordered"),
+      (add.replace("15", "{Int.max_value()}"), "too large"),
+      (add.replace(`"copies": 1`, `"copies": 0`), "copies"),
+      (priced.replace("40", "-40"), "plate_price"),
+      (priced.replace("1.5", "1.505"), "sheet_price"),
+      (`{"change": "recount", "card": "menu", "ordered": -1}`, "ordered"),
+    ] {
+      write_file("changes", "[{change}]")
+      ran = run_command("order changes")
+      expect ran.exit_code == 1 and ran.stdout == "" and ran.stderr.contains(reason)
+    }
+  })
 }

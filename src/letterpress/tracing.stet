@@ -23,22 +23,19 @@ pub data Pass { stack: Text, ink: Text }
 internal fn alterations(before: Order, after: Order) -> List<Alteration> {
   spoiled = Set.of(before.work.plates.filter(plate => ink_served(before, plate, after) is none))
   var found = List<Alteration>()
-  for name, card in before.cards {
-    for at, old_line in card.lines {
-      new_line = after.cards[name].lines[at]
-      if is_same_line(before, old_line, after, new_line) { continue }
-
-      was = print_of(before, old_line)
-      now = print_of(after, new_line)
-      plates = before.work.plates.filter(plate => before.layouts[plate.layout].cards.has(name))
+  for name, card in after.cards {
+    for at, line in card.lines {
+      was = earlier_print(before, after, name, at) else continue
+      now = print_of(after, line)
+      plates = before.work.plates.filter(plate => after.layouts[plate.layout].cards.has(name))
       found.push(Alteration {
         card: name,
-        phrase: old_line.phrase,
+        phrase: line.phrase,
         spoiled_plates: plates.filter(
           plate => spoiled.has(plate) and (was.uses(plate.ink) or now.uses(plate.ink))
         ),
         reinked_plates: plates.filter(plate => not spoiled.has(plate) and was.uses(plate.ink)),
-        spoiled_passes: passes_over(before, name)
+        spoiled_passes: passes_over(before, after, name)
           .filter(pass => was.uses(pass.ink) or now.uses(pass.ink)),
         was,
         now,
@@ -49,6 +46,18 @@ internal fn alterations(before: Order, after: Order) -> List<Alteration> {
   found
 }
 
+// Returns what a card's line printed before, or none if it prints the same now. A new card's lines
+// were blank.
+fn earlier_print(before: Order, after: Order, card: Text, at: Size) -> Print? {
+  line = after.cards[card].lines[at]
+  if before.cards.get(card) is some(approved) {
+    old_line = approved.lines[at]
+    if is_same_line(before, old_line, after, line) { none } else { print_of(before, old_line) }
+  } else {
+    if after.text_in(line, line.ink) is none { none } else { Print { text: "", ink: line.ink } }
+  }
+}
+
 fn print_of(order: Order, line: Line) -> Print {
   Print { text: order.wording[line.phrase], ink: line.ink }
 }
@@ -56,10 +65,10 @@ fn print_of(order: Order, line: Line) -> Print {
 fn Print.uses(self, ink: Str) -> Bool { @ink == ink and not prints_nothing(@text) }
 
 // Returns the passes that the unfinished, unspoiled copies of a card have had.
-fn passes_over(order: Order, card: Text) -> List<Pass> {
+fn passes_over(before: Order, after: Order, card: Text) -> List<Pass> {
   var passes = List<Pass>()
-  for name, stack in order.work.stacks {
-    if not order.layouts[stack.layout].cards.has(card) or stack.spoiled_cards.has(card) { continue }
+  for name, stack in before.work.stacks {
+    if not after.layouts[stack.layout].cards.has(card) or stack.spoiled_cards.has(card) { continue }
     for ink in stack.printed { passes.push_unique(Pass { stack: name, ink }) }
   }
 

@@ -1,7 +1,7 @@
-import ./changes { Change }
+import ./changes { Add, Change }
 import ./revisions { revise }
 import ./samples {
-  approved, half_printed, new_venue, plate_of, plated, recolor_ink, recolor_line, reword,
+  approved, half_printed, new_venue, plate_of, plated, recolor_ink, recolor_line, reword, thanks_on,
 }
 
 fn traced(order: Order, change: Change) -> List<Alteration> {
@@ -47,4 +47,23 @@ test "a line that joins an ink spoils the pass that went without it" {
 test "a pass that an earlier change spoiled isn't blamed on a later one" {
   order = revise(half_printed("navy"), [new_venue()])
   expect traced(order, reword("venue", "The Barn"))[0].spoiled_passes == []
+}
+
+test "a new card's line is traced as one that was nothing" {
+  expect traced(half_printed("navy"), :add(thanks_on("suite", "navy"))) == [
+    Alteration {
+      card: "thanks",
+      phrase: "thanks",
+      was: Print { text: "", ink: "navy" },
+      now: Print { text: "Thank you", ink: "navy" },
+      spoiled_plates: [plate_of("suite", "navy")],
+      reinked_plates: [],
+      spoiled_passes: [Pass { stack: "rack", ink: "navy" }],
+    },
+  ]
+}
+
+test "a new card's blank line isn't an alteration" {
+  blank = Add { ..thanks_on("suite", "navy"), wording: Map.of_pairs([("thanks", "")]) }
+  expect traced(half_printed("navy"), :add(blank)) == []
 }
