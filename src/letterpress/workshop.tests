@@ -2,7 +2,7 @@
 // model shares only data types with the library.
 import random { Rng }
 import ./amounts { Money }
-import ./changes { Change, Recolor, Recount, Reword }
+import ./changes { Add, Change, Recolor, Recount, Reword }
 import ./orders { Card, Copies, Layout, Line, Order, Plate, Press, Stack }
 import ./plans
 import ./quotes { Quote, quote }
@@ -73,7 +73,8 @@ fn draw_change(edit rng: Rng, order: Order) -> Change {
 
   lines = order.cards[card].lines
   if lines.is_empty() or rng.below(2) == 0 {
-    return :reword(Reword { phrase: pick(edit rng, phrases), text: pick(edit rng, texts) })
+    phrase = pick(edit rng, order.wording.keys())
+    return :reword(Reword { phrase, text: pick(edit rng, texts) })
   }
 
   line = lines[rng.below(lines.size)]
@@ -82,6 +83,41 @@ fn draw_change(edit rng: Rng, order: Order) -> Change {
   if rng.below(2) == 0 { recolor.phrase = line.phrase }
   if rng.below(4) > 0 { recolor.from = line.ink }
   :recolor(recolor)
+}
+
+// `design` is the order with any earlier adds, whose phrases and layouts this one may use.
+fn draw_add(edit rng: Rng, design: Order) -> Add {
+  card = "card {design.cards.size}"
+  layout = pick(edit rng, design.layouts.keys())
+  var add = Add { card, ordered: rng.below(20), lines: [], layout, copies: 1 + rng.below(3) }
+  if rng.below(2) == 0 { add.wording[card] = pick(edit rng, texts) }
+  for _ in 0..rng.below(3) {
+    phrase = pick(edit rng, design.wording.keys() + add.wording.keys())
+    add.lines.push(Line { phrase, ink: pick(edit rng, inks) })
+  }
+
+  if rng.below(3) == 0 {
+    add.layout = "layout {design.layouts.size}"
+    add.plate_price = Money.units(rng.below(2000))
+    add.sheet_price = Money.units(rng.below(200))
+  }
+
+  add
+}
+
+fn draw_changes(edit rng: Rng, order: Order) -> List<Change> {
+  var changes = List<Change>()
+  for _ in 0..rng.below(6) {
+    changes.push(
+      if rng.below(4) == 0 {
+        :add(draw_add(edit rng, wanted_design(order, changes)))
+      } else {
+        draw_change(edit rng, order)
+      }
+    )
+  }
+
+  changes
 }
 
 fn wanted_design(order: Order, changes: [Change]) -> Order {
@@ -119,7 +155,8 @@ data Mark { relief: Relief, ink: Text }
 
 fn image(order: Order, layout: Str, ink: Str) -> List<Relief> {
   var reliefs = List<Relief>()
-  for card, _ in order.layouts[layout].cards {
+  found = order.layouts.get(layout) else return reliefs
+  for card, _ in found.cards {
     for at, line in order.cards[card].lines {
       text = order.wording[line.phrase]
       if line.ink == ink and text != "" { reliefs.push(Relief { layout, card, line: at, text }) }
@@ -160,13 +197,13 @@ fn carry_out(
     // No plate is paid for if the workshop has one just like it.
     expect not shelf.has(image(wanted, plate.layout, plate.ink))
     shelf.push(image(wanted, plate.layout, plate.ink))
-    bill += order.layouts[plate.layout].plate_price
+    bill += wanted.layouts[plate.layout].plate_price
   }
 
   for run in runs {
     layout = layout_of(order, run)
     earlier_marks = if run.paper is :stack(name) { copy racks[name] } else { List<Mark>() }
-    if run.paper is :blank(_) { bill += order.layouts[layout].sheet_price * run.sheets }
+    if run.paper is :blank(_) { bill += wanted.layouts[layout].sheet_price * run.sheets }
 
     var sheets = run.sheets
     for ink in run.inks {
@@ -177,7 +214,7 @@ fn carry_out(
     }
 
     sheet = earlier_marks + marks(wanted, layout, run.inks)
-    for card, copies in order.layouts[layout].cards {
+    for card, copies in wanted.layouts[layout].cards {
       is_written_off = run.paper is :stack(name) and stacks[name].spoiled_cards.has(card)
       if reads_right(wanted, layout, sheet, card) and not is_written_off {
         made.get_or_insert(card, 0) += copies * sheets
@@ -215,13 +252,13 @@ fn expect_order_filled(order: Order, wanted: Order, racks: Map<Text, List<Mark>>
   )
   expect quoted.plan.cost.total == bill
   expect quoted.revised.cards == wanted.cards and quoted.revised.layouts == wanted.layouts
-  for layout, found in order.layouts {
+  for layout, found in wanted.layouts {
     for card, _ in found.cards {
       is_correct = reads_right(wanted, layout, marks(order, layout, inks), card)
       usable = if is_correct { order.work.finished.get(card) else 0 } else { 0 }
       printed = made.get(card) else 0
       expect usable + printed >= wanted.cards[card].ordered
-      expect quoted.cards[card].approved == order.cards[card].ordered
+      expect quoted.cards[card].approved == (order.cards.get(card)?.ordered else 0)
       expect quoted.cards[card].usable == usable and quoted.cards[card].planned == printed
       expect is_correct != quoted.alterations.any(altered => altered.card == card)
     }
@@ -291,7 +328,7 @@ fn expect_traced(order: Order, wanted: Order, quoted: Quote) {
     for ink in stack.printed {
       printed = marks(order, stack.layout, [ink])
       needed = marks(wanted, stack.layout, [ink])
-      for card, _ in order.cards {
+      for card, _ in wanted.cards {
         if cut_out(printed, card) != cut_out(needed, card) and not stack.spoiled_cards.has(card) {
           wrong.add((card, Pass { stack: name, ink }))
         }
@@ -302,6 +339,11 @@ fn expect_traced(order: Order, wanted: Order, quoted: Quote) {
   blamed =
     quoted.alterations.flat_map(found => found.spoiled_passes.map(pass => (found.card, pass)))
   expect Set.of(blamed) == wrong
+  for name, stack in order.work.stacks {
+    written_off = blamed.filter(((_, pass)) => pass.stack == name).map(((card, _)) => card)
+    expect Set.of(quoted.revised.work.stacks[name].spoiled_cards)
+      == Set.of(stack.spoiled_cards + written_off)
+  }
 
   ever_made = order.work.plates + order.work.retired_plates
   expect quoted.remade_plates == quoted.plan.plates.filter(plate => ever_made.has(plate))
@@ -315,7 +357,7 @@ test "over three rounds of changes, each quote delivers correct cards at its cos
       if not racks.has(name) { racks[name] = marks(order, stack.layout, stack.printed) }
     }
 
-    changes = List.filled_by(rng.below(5), _ => draw_change(edit rng, order))
+    changes = draw_changes(edit rng, order)
     wanted = wanted_design(order, changes)
     quoted = quote(order, changes)
     expect_order_filled(order, wanted, racks, quoted)
@@ -325,7 +367,7 @@ test "over three rounds of changes, each quote delivers correct cards at its cos
 
     expect quoted.already_covered == quote(order, []).plan.cost.total
     expect quoted.price == max(quoted.plan.cost.total - quoted.already_covered, 0)
-    expect quote(order, changes + changes) == quoted
+    expect quote(order, changes + changes.filter(change => change is not :add(_))) == quoted
     expect quoted.revised.work
       == quote(order, changes.filter(change => change is not :recount(_))).revised.work
     if quoted.alterations.is_empty()
