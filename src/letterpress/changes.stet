@@ -39,6 +39,7 @@ pub type ChangeError =
   | unknown_card(number: Int, card: Text)
   | unknown_layout(number: Int, layout: Text)
   | matches_no_line(number: Int)
+  | unknown_name(number: Int, name: Text)
   | phrase_taken(number: Int, phrase: Text)
   | card_taken(number: Int, card: Text)
   | layout_taken(number: Int, layout: Text)
@@ -52,6 +53,8 @@ pub ChangeError is Shown {
       :unknown_layout(number, layout) =>
         "change {number}: there is no layout '{layout}', and a new one needs its prices"
       :matches_no_line(number) => "change {number}: no line of the approved order matches"
+      :unknown_name(number, name) =>
+        "change {number}: no line of the approved order matches '{name}'"
       :phrase_taken(number, phrase) => "change {number}: there is already a phrase '{phrase}'"
       :card_taken(number, card) => "change {number}: there is already a card '{card}'"
       :layout_taken(number, layout) =>
@@ -218,7 +221,7 @@ internal fn redesign(approved: Order, changes: [Change]) -> Order {
         wording[phrase] = text_to_print(original, text)
       }
       :recolor(recolor) => {
-        if not recolor.apply(approved, edit cards) { fail ChangeError.matches_no_line(at + 1) }
+        if not recolor.apply(approved, edit cards) { fail recolor.refusal(at + 1, approved) }
         inks.push(recolor.to)
       }
       :recount(Recount { card, ordered }) => {
@@ -310,6 +313,17 @@ spec fn is_recolored(
     now[at].phrase == was[at].phrase
       and now[at].ink == if is_taken { recolor.to } else { was[at].ink }
   }
+}
+
+// Says why no line matched. The name at fault may be one that only an add has.
+fn Recolor.refusal(self, number: Int, approved: Order) -> ChangeError {
+  if @card is some(card) and not approved.cards.has(card) { return :unknown_name(number, card) }
+  if @phrase is some(phrase) and not approved.wording.has(phrase) {
+    return :unknown_name(number, phrase)
+  }
+
+  if @from is some(ink) and not approved.named_inks().has(ink) { return :unknown_name(number, ink) }
+  :matches_no_line(number)
 }
 
 fn Recolor.matches(self, card: Str, line: Line) -> Bool {

@@ -47,7 +47,8 @@ test "a change that names nothing in the order is refused" {
     new_venue(),
     reword("venu", "The Barn"),
   ]) fails ChangeError.unknown_phrase(2, "venu")
-  stray = each(recolor_ink("red", "navy"), recolor_line("reply", "names", "red"))
+  expect redesign(approved(), [recolor_ink("red", "navy")]) fails ChangeError.unknown_name(1, "red")
+  stray = recolor_line("reply", "names", "red")
   expect redesign(approved(), [stray]) fails ChangeError.matches_no_line(1)
 }
 
@@ -155,4 +156,14 @@ test "a rewording or a recount can't name what an add brings" {
     == "change 2: 'thanks' isn't in the wording"
   expect refusal([:add(thanks_alone()), recount("thanks", 7)])
     == "change 2: the approved order has no card 'thanks'"
+}
+
+test "a recoloring can't name what an add brings, and is told which name that is" {
+  (name, recolor) = each(
+    ("note", Recolor { card: "note", to: "gold" }),
+    ("thanks", Recolor { phrase: "thanks", to: "gold" }),
+    ("red", Recolor { from: "red", to: "gold" }),
+  )
+  expect refusal([:add(Add { ..thanks_on("suite", "red"), card: "note" }), :recolor(recolor)])
+    == "change 2: no line of the approved order matches '{name}'"
 }
