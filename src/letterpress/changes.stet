@@ -1,4 +1,6 @@
 // The changes that a couple can ask for, and what they do to the design.
+part proofs/changes
+
 import json { Json }
 import ./amounts { Count, Price }
 import ./orders { Card, Copies, Layout, Line, Order }
@@ -92,6 +94,8 @@ spec fn has_requested_wording(
 
 // The text of the phrase's last rewording, if it has one.
 spec fn requested_text(changes: [Change], phrase: Text) -> Text? {
+  claim if result is some(text) { text.size <= Size.max_items() }
+
   last = try changes.last()
   if last is :reword(reword) and reword.phrase == phrase { return reword.text }
   requested_text(changes[..changes.size - 1], phrase)
@@ -129,9 +133,12 @@ spec fn takes_line(recolor: Recolor, card: Text, line: Line) -> Bool {
 }
 
 spec fn has_requested_numbers(approved: Order, changes: [Change], cards: Map<Text, Card>) -> Bool {
-  every name: Text {
+  (every name: Text {
     cards.get(name)?.ordered == requested_number(approved, changes, name)
-  }
+  })
+    and every change in changes {
+      if change is :recount(recount) { approved.cards.has(recount.card) }
+    }
 }
 
 // The number of the card's last recount or of its add, or else its approved number.
@@ -207,6 +214,14 @@ internal fn redesign(approved: Order, changes: [Change]) -> Order {
     invariant has_requested_numbers(approved, changes[..at], cards)
     invariant has_requested_new_lines(approved, changes[..at], cards)
     invariant has_requested_layouts(approved, changes[..at], layouts)
+    invariant every name, _ in approved.layouts {
+      prices_of(layouts, name) == prices_of(approved.layouts, name)
+    }
+
+    invariant every name, card in cards {
+      every line in card.lines { approved.cards.has(name) or inks.has(line.ink) }
+    }
+
     invariant every ink: Text {
       if names_ink(approved, ink) { inks.has(ink) }
     }
@@ -239,7 +254,16 @@ internal fn redesign(approved: Order, changes: [Change]) -> Order {
   }
 
   validate_inks(inks)
-  Order { wording, cards, layouts, press: approved.press }
+  design = Order { wording, cards, layouts, press: approved.press }
+  prove every _, card in design.cards {
+    every line in card.lines { inks.has(line.ink) }
+  }
+
+  prove every ink: Text {
+    if names_ink(design, ink) { inks.has(ink) }
+  }
+
+  design
 }
 
 // Text that prints the same mustn't spoil a plate.
@@ -248,6 +272,13 @@ fn text_to_print(original: Str, requested: Str) -> Text {
 }
 
 fn Add.extend_wording(self, number: Int, edit wording: Map<Text, Text>) fails ChangeError {
+  claim if succeeds {
+    every phrase: Text {
+      wording.get(phrase) == (@wording.get(phrase) else (old wording).get(phrase))
+        and not (@wording.has(phrase) and (old wording).has(phrase))
+    }
+  }
+
   for phrase, text in @wording {
     if wording.has(phrase) { fail :phrase_taken(number, phrase) }
     wording[phrase] = text
@@ -259,6 +290,8 @@ fn Add.extend_wording(self, number: Int, edit wording: Map<Text, Text>) fails Ch
 }
 
 fn Add.lay_out(self, number: Int, edit layouts: Map<Text, Layout>) fails ChangeError {
+  claim if succeeds { is_laid_out(self, old layouts, layouts) }
+
   match (@plate_price, @sheet_price) {
     (some(plate_price), some(sheet_price)) => {
       if layouts.has(@layout) { fail :layout_taken(number, @layout) }
@@ -271,9 +304,35 @@ fn Add.lay_out(self, number: Int, edit layouts: Map<Text, Layout>) fails ChangeE
   layouts[@layout].cards[@card] = @copies
 }
 
+spec fn is_laid_out(add: Add, was: Map<Text, Layout>, now: Map<Text, Layout>) -> Bool {
+  (every name: Text {
+    if name == add.layout and add.plate_price is some(plate_price) {
+      not was.has(name)
+        and add.sheet_price is some(sheet_price)
+        and prices_of(now, name) == (plate_price, sheet_price)
+    } else {
+      prices_of(now, name) == prices_of(was, name)
+    }
+  })
+    and every name: Text {
+      every card: Text {
+        copies_of(now, name, card)
+          == if name == add.layout and card == add.card {
+            add.copies
+          } else {
+            copies_of(was, name, card)
+          }
+      }
+    }
+}
+
 // Returns whether any line matched.
 fn Recolor.apply(self, approved: Order, edit cards: Map<Text, Card>) -> Bool {
   claim same_quantities(old cards, cards)
+  claim every name: Text {
+    approved.cards.has(name) or cards.get(name) == (old cards).get(name)
+  }
+
   claim every name, card in approved.cards {
     (old cards).get(name) is some(was)
       and cards.get(name) is some(now)

@@ -3,7 +3,7 @@ part proofs/quotes
 
 import json { Json }
 import ./amounts { Count, Price }
-import ./changes { Change, is_as_requested }
+import ./changes { Change, is_as_requested, recounts_keep_the_design }
 import ./costs { Plan, both_totals_cover_shared_plates, is_no_dearer_once_cut }
 import ./orders { Order, Plate, Work }
 import ./plans { is_sound }
@@ -12,7 +12,7 @@ import ./runs { Paper, Run, cards_from, runs_are_for_the_shortfall, shortfall }
 import ./terms {
   are_plates_of, charges_missing_plates_once, copies_on, deficit, fills_order, has_had,
   has_one_name_per_ink, is_all_needed, is_in_stock, is_no_dearer_than_keeping, is_priced_exactly,
-  keeps_runs, layout_uses_ink, paper_cents, paper_uses_ink, plate_cents, plate_serves,
+  keeps_runs, layout_uses_ink, lines_of, paper_cents, paper_uses_ink, plate_cents, plate_serves,
   puts_on_press, run_yield, same_card, same_image, same_prices, same_terms, shared_plate_cents,
   uses_ink, wastes_nothing,
 }
@@ -123,6 +123,8 @@ pub fn quote(order: Order, changes: [Change]) -> Quote {
   plan = plan_revised(order, approved, revised)
   proof runs_are_for_the_shortfall(revised, plan.runs)
   proof charged_plates_are_new(order, revised, plan)
+  proof new_cards_are_printed_afresh(order, revised, plan)
+  proof recounts_spoil_nothing(order, changes, revised)
   proof both_totals_cover_shared_plates(order, approved, revised, plan)
   Quote {
     price: price_of_change(approved.cost.total, plan.cost.total),
@@ -135,6 +137,47 @@ pub fn quote(order: Order, changes: [Change]) -> Quote {
   }
 }
 
+// Ordering fewer never costs more than changes that come to the same order, but leave those cards
+// at their approved numbers.
+pub proof fn fewer_never_costs_more(order: Order, changes: [Change], others: [Change]) {
+  claim if quote(order, changes) returns fewer
+      and quote(order, others) returns more
+      and restores_lowered_numbers(order, fewer.revised, more.revised) {
+    fewer.price <= more.price
+  }
+
+  maps_go_by_entries()
+  if quote(order, changes) returns fewer
+      and quote(order, others) returns more
+      and restores_lowered_numbers(order, fewer.revised, more.revised) {
+    is_the_only_larger_order(order, fewer.revised, more.revised)
+  }
+}
+
+// `larger` is the revised order, with each lowered number back as approved.
+spec fn restores_lowered_numbers(order: Order, revised: Order, larger: Order) -> Bool {
+  differ_only_in_numbers(revised, larger) and every card: Text {
+    larger.cards.get(card)?.ordered
+      == if is_lowered(order, revised, card) {
+        order.cards.get(card)?.ordered
+      } else {
+        revised.cards.get(card)?.ordered
+      }
+  }
+}
+
+spec fn is_lowered(order: Order, revised: Order, card: Text) -> Bool {
+  order.cards.get(card) is some(was)
+    and revised.cards.get(card) is some(now)
+    and now.ordered < was.ordered
+}
+
+spec fn differ_only_in_numbers(one: Order, other: Order) -> Bool {
+  identical(other, Order { ..one, cards: other.cards })
+    and other.cards.keys() == one.cards.keys()
+    and every card: Text { other.cards.get(card)?.lines == one.cards.get(card)?.lines }
+}
+
 // A fresh plan for fewer cards can be the dearer one. So if any number is lowered, this also plans
 // for the approved numbers, and cuts that plan down.
 fn plan_revised(order: Order, approved: Plan, revised: Order) -> Plan {
@@ -143,14 +186,35 @@ fn plan_revised(order: Order, approved: Plan, revised: Order) -> Plan {
   claim if succeeds { is_sound(revised, result) }
   claim if succeeds { is_no_dearer_than_keeping(revised, approved.runs, result) }
   claim if changes_nothing(order, revised) { succeeds and result == approved }
+  claim if succeeds and every card: Text { not is_lowered(order, revised, card) } {
+    result == plan_with_free_extras(order, approved, revised)
+  }
+
+  claim if succeeds {
+    any larger: Order {
+      restores_lowered_numbers(order, revised, larger)
+        and carries_over(order, larger, larger.work)
+        and plan_with_free_extras(order, approved, larger) returns uncut
+        and result.cost.total <= uncut.cost.total
+    }
+  }
 
   plan = plan_with_free_extras(order, approved, revised)
-  lowered =
-    order.cards.keys().filter(card => revised.cards[card].ordered < order.cards[card].ordered)
+  lowered = lowered_cards(order, revised)
+  prove if lowered.is_empty() { restores_lowered_numbers(order, revised, revised) }
   if lowered.is_empty() { return plan }
 
   larger = with_approved_numbers(order, revised, lowered)
-  plans.keep_if_cheaper(revised, plan, plan_with_free_extras(order, approved, larger).runs)
+  prove is_lowered(order, revised, lowered[0]) and restores_lowered_numbers(order, revised, larger)
+  for_more = plan_with_free_extras(order, approved, larger)
+  proof plan_for_more_will_do(revised, larger, for_more)
+  plans.keep_if_cheaper(revised, plan, for_more.runs)
+}
+
+fn lowered_cards(order: Order, revised: Order) -> List<Text> {
+  claim every card: Text { result.has(card) == is_lowered(order, revised, card) }
+
+  order.cards.keys().filter(card => revised.cards[card].ordered < order.cards[card].ordered)
 }
 
 // Extra cards that the approved runs yield can lead the search to a dearer plan, when another
@@ -177,8 +241,20 @@ fn plan_with_free_extras(order: Order, approved: Plan, revised: Order) -> Plan {
 }
 
 fn with_approved_numbers(order: Order, revised: Order, names: [Text]) -> Order {
+  proved require carries_over(order, revised, revised.work)
+  claim differ_only_in_numbers(revised, result) and carries_over(order, result, result.work)
+  claim every card: Text {
+    result.cards.get(card)?.ordered
+      == if names.has(card) {
+        order.cards.get(card)?.ordered
+      } else {
+        revised.cards.get(card)?.ordered
+      }
+  }
+
   var cards = revised.cards
   for name in names { cards[name].ordered = order.cards[name].ordered }
+  proof numbers_spoil_nothing(order, revised, Order { ..revised, cards })
   Order { ..revised, cards }
 }
 

@@ -17,6 +17,10 @@ pub fn revise(order: Order, changes: [Change]) -> Order {
     same_prices(order, result) and carries_over(order, result, result.work)
   }
 
+  claim if succeeds {
+    every plate in order.work.plates { order.layouts.has(plate.layout) }
+  }
+
   validate(order)
   design = redesign(order, changes)
   work = surviving_work(order, design)

@@ -44,6 +44,9 @@ spec fn has_every_card_laid_out(order: Order) -> Bool {
 pub fn validate(order: Order) fails OrderError {
   claim if succeeds { has_every_card_laid_out(order) }
   claim if succeeds { has_one_name_per_ink(order, order) }
+  claim if succeeds {
+    every plate in order.work.plates { order.layouts.has(plate.layout) }
+  }
 
   validate_design(order)
   validate_inks(order.named_inks())
@@ -96,6 +99,10 @@ internal fn validate_inks(inks: [Text]) fails OrderError {
 }
 
 fn plates_ever_made(order: Order) -> Set<Plate> fails OrderError {
+  claim if succeeds {
+    every plate in order.work.plates { order.layouts.has(plate.layout) }
+  }
+
   var made = Set<Plate>()
   for plate in order.work.plates + order.work.retired_plates {
     if not order.layouts.has(plate.layout) { fail :unknown_layout(plate.layout) }

@@ -1,4 +1,5 @@
-// Why a plan makes no plate that is on hand, and why it stands if no card changes.
+// Why a plan makes no plate that is on hand, why it stands if no card changes, and why it will
+// do for fewer cards.
 part of quotes
 
 proof fn charged_plates_are_new(order: Order, revised: Order, plan: Plan) {
@@ -90,6 +91,22 @@ proof fn paper_is_as_it_was(before: Order, after: Order) {
     carries_over(before, after, after.work),
     same_images(before, after)
   claim same_paper(before, after)
+
+  prove every name: Text {
+    every card: Text {
+      copies_on(before, :blank(name), card) == copies_on(after, :blank(name), card)
+    }
+  }
+
+  prove every name, was in before.work.stacks {
+    every card: Text {
+      if copies_on(before, :blank(was.layout), card) > 0 {
+        after.work.stacks.get(name) is some(now)
+          and now.layout == was.layout
+          and now.spoiled_cards.has(card) == was.spoiled_cards.has(card)
+      }
+    }
+  }
 }
 
 proof fn plates_are_as_they_were(before: Order, after: Order) {
@@ -140,4 +157,121 @@ proof fn runs_cost_the_same(before: Order, after: Order, plan: Plan) {
   require same_terms(before, after), same_plates(before, after)
   require is_priced_exactly(before, plan), charges_missing_plates_once(after, plan)
   claim is_priced_exactly(after, plan)
+}
+
+proof fn numbers_spoil_nothing(order: Order, revised: Order, other: Order) {
+  require carries_over(order, revised, revised.work), differ_only_in_numbers(revised, other)
+  claim carries_over(order, other, other.work)
+
+  prove every card: Text { lines_of(revised, card) == lines_of(other, card) }
+  prove every card: Text {
+    every ink: Text { uses_ink(revised, card, ink) == uses_ink(other, card, ink) }
+  }
+
+  prove every card: Text {
+    same_card(order, revised, card) == same_card(order, other, card)
+  }
+
+  prove every card: Text {
+    every ink: Text {
+      every new_ink: Text {
+        same_image(order, ink, revised, new_ink, card)
+          == same_image(order, ink, other, new_ink, card)
+      }
+    }
+  }
+
+  prove every plate: Plate {
+    every ink: Text {
+      plate_serves(order, plate, revised, ink) == plate_serves(order, plate, other, ink)
+    }
+  }
+}
+
+proof fn plan_for_more_will_do(revised: Order, larger: Order, plan: Plan) {
+  require differ_only_in_numbers(revised, larger), is_sound(larger, plan)
+  require every name, card in revised.cards {
+    card.ordered <= (larger.cards.get(name)?.ordered else 0)
+  }
+
+  claim fills_order(revised, plan.runs) and is_priced_exactly(revised, plan)
+
+  prove every card: Text { lines_of(revised, card) == lines_of(larger, card) }
+  prove every card: Text {
+    every ink: Text { uses_ink(revised, card, ink) == uses_ink(larger, card, ink) }
+  }
+
+  prove every card: Text {
+    every run: Run {
+      run_yield(revised, run, card) == run_yield(larger, run, card)
+    }
+  }
+
+  prove every card: Text {
+    deficit(revised, plan.runs, card) <= deficit(larger, plan.runs, card)
+  }
+}
+
+proof fn new_cards_are_printed_afresh(order: Order, revised: Order, plan: Plan) {
+  require carries_over(order, revised, revised.work), charges_missing_plates_once(revised, plan)
+  claim every card, _ in revised.cards {
+    order.cards.has(card) or is_printed_afresh(revised, plan, card)
+  }
+
+  prove every card: Text {
+    every ink: Text {
+      every run in plan.runs {
+        if not order.cards.has(card)
+            and uses_ink(revised, card, ink)
+            and run_yield(revised, run, card) != 0 {
+          any plate in plan.plates { plate.ink == ink and puts_on_press(revised, run, plate) }
+        }
+      }
+    }
+  } by {
+    pass_is_from_a_new_plate(order, revised, run, card, ink)
+    prove plan.plates.has(Plate { layout: layout_name(revised, run.paper), ink })
+  }
+}
+
+spec fn layout_name(order: Order, paper: Paper) -> Text {
+  match paper {
+    :blank(layout) => layout
+    :stack(name) => order.work.stacks.get(name)?.layout else ""
+  }
+}
+
+proof fn pass_is_from_a_new_plate(order: Order, revised: Order, run: Run, card: Text, ink: Text) {
+  require carries_over(order, revised, revised.work), not order.cards.has(card)
+  require uses_ink(revised, card, ink), run_yield(revised, run, card) != 0
+  claim puts_on_press(revised, run, Plate { layout: layout_name(revised, run.paper), ink })
+  claim not revised.work.plates.has(Plate { layout: layout_name(revised, run.paper), ink })
+
+  prove copies_on(revised, run.paper, card) > 0
+  prove not same_image(order, ink, revised, ink, card)
+  prove not has_had(revised, run.paper, ink)
+}
+
+proof fn recounts_spoil_nothing(order: Order, changes: [Change], revised: Order) {
+  require is_as_requested(order, changes, revised), same_prices(order, revised)
+  require carries_over(order, revised, revised.work)
+  require every plate in order.work.plates { order.layouts.has(plate.layout) }
+  claim if changes.all(change => change is :recount(_)) { spoils_nothing(order, revised.work) }
+
+  if changes.all(change => change is :recount(_)) {
+    recounts_keep_the_design(order, changes, revised)
+    prove same_images(order, revised)
+  }
+}
+
+proof fn is_the_only_larger_order(order: Order, revised: Order, larger: Order) {
+  require restores_lowered_numbers(order, revised, larger)
+  claim every other: Order {
+    if restores_lowered_numbers(order, revised, other) { identical(other, larger) }
+  } by {
+    prove every card: Text { larger.cards.get(card) == other.cards.get(card) }
+    prove larger.cards.entry_list() == other.cards.entry_list()
+    maps_go_by_entries()
+    prove identical(larger.cards, other.cards)
+  }
 }
