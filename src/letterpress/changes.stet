@@ -222,10 +222,6 @@ internal fn redesign(approved: Order, changes: [Change]) -> Order {
       every line in card.lines { approved.cards.has(name) or inks.has(line.ink) }
     }
 
-    invariant every ink: Text {
-      if names_ink(approved, ink) { inks.has(ink) }
-    }
-
     invariant every name, card in approved.cards {
       every line in card.lines { inks.has(requested_ink(changes[..at], name, line)) }
     }

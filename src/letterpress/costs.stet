@@ -109,8 +109,6 @@ internal proof fn both_totals_cover_shared_plates(
   both = now.plates.filter(plate => was.plates.has(plate))
   fewer_plates_cost_less(before, both, was.plates)
   prove every plate in both { plate_cents(before, plate) <= plate_cents(after, plate) }
-  prove both.sum(plate => plate_cents(before, plate))
-    <= both.sum(plate => plate_cents(after, plate))
   fewer_plates_cost_less(after, both, now.plates)
 }
 

@@ -146,7 +146,6 @@ pub proof fn fewer_never_costs_more(order: Order, changes: [Change], others: [Ch
     fewer.price <= more.price
   }
 
-  maps_go_by_entries()
   if quote(order, changes) returns fewer
       and quote(order, others) returns more
       and restores_lowered_numbers(order, fewer.revised, more.revised) {
@@ -201,7 +200,6 @@ fn plan_revised(order: Order, approved: Plan, revised: Order) -> Plan {
 
   plan = plan_with_free_extras(order, approved, revised)
   lowered = lowered_cards(order, revised)
-  prove if lowered.is_empty() { restores_lowered_numbers(order, revised, revised) }
   if lowered.is_empty() { return plan }
 
   larger = with_approved_numbers(order, revised, lowered)

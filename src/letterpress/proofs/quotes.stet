@@ -163,7 +163,6 @@ proof fn numbers_spoil_nothing(order: Order, revised: Order, other: Order) {
   require carries_over(order, revised, revised.work), differ_only_in_numbers(revised, other)
   claim carries_over(order, other, other.work)
 
-  prove every card: Text { lines_of(revised, card) == lines_of(other, card) }
   prove every card: Text {
     every ink: Text { uses_ink(revised, card, ink) == uses_ink(other, card, ink) }
   }
@@ -270,7 +269,6 @@ proof fn is_the_only_larger_order(order: Order, revised: Order, larger: Order) {
     if restores_lowered_numbers(order, revised, other) { identical(other, larger) }
   } by {
     prove every card: Text { larger.cards.get(card) == other.cards.get(card) }
-    prove larger.cards.entry_list() == other.cards.entry_list()
     maps_go_by_entries()
     prove identical(larger.cards, other.cards)
   }
