@@ -81,7 +81,26 @@ def check_approved_runs(guests):
     assert quote["plan"]["cost"]["total"] == quote["already_covered"] < fresh["already_covered"]
 
 
+def check_guest_list(guests):
+    """Every tenth guest cancels, and a late one takes spare room on each sheet."""
+    changes = []
+    for first in range(0, guests, 10):
+        late = f"late guest {first // 10}"
+        lines = [{"phrase": late, "ink": "navy"}]
+        add = {"card": late, "ordered": 1, "wording": {late: late.title()}, "lines": lines}
+        changes.append({"change": "add", **add, "layout": f"sheet {first // 10}", "copies": 1})
+        changes.append({"change": "recount", "card": f"guest {first}", "ordered": 0})
+
+    quote = run_quote(f"{guests} guests, new list", place_cards(guests, shared_tag=False), changes)
+
+    # The navy pass is still to come, so each sheet needs only its navy plate remade.
+    assert quote["price"] == guests // 10 * 60, quote["price"]
+    assert len(quote["cards"]) == guests + guests // 10
+    assert all(card["planned"] == 1 for card in quote["cards"].values())
+
+
 if __name__ == "__main__":
     check(5000, shared_tag=False)
     check(300, shared_tag=True)
     check_approved_runs(5000)
+    check_guest_list(5000)
