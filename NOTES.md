@@ -1,7 +1,7 @@
 # Notes
 
 ## Open questions
-None.
+- **Does rule 10 also cover leaving just some of the lowered cards at their approved numbers?** We read "those cards" as all of them together. So lowering two cards never costs more than lowering neither, but it can cost more than lowering one: in 28 of 20,000 generated quotes with shared layouts, by up to 60.30. Ruling that out takes a plan for every combination of lowered cards, which doubles the time with each card.
 
 ## Rules that must always hold
 1. We pay for a plate again only if something that it prints has changed.
@@ -22,6 +22,7 @@ None.
 - Saved work earns no refund, and isn't carried forward, so a later change that brings the work back pays for it.
 - Apart from rules 9 and 10, a plan needn't be the cheapest. One run on each paper is enough.
 - The approved runs are those of the plan for the unchanged order, with the same paper and sheets, less any pass whose plate would now print nothing. They cost what they would now, with any plates that they lack. They're cut down, and replace the fresh plan only if they're then cheaper. Rule 8 holds for them too, so they gain any stack that is now worth starting with.
+- If numbers are lowered, the same changes are also planned at the approved numbers. That plan is cut down, and used only if it's then cheaper.
 - An approved pass doesn't follow its plate into a new ink. So after a whole ink is replaced, the approved runs don't finish the order, and it's planned afresh.
 - Rule 8 compares a plan with a fresh one for the same changed order, and starting with a stack sizes every run anew. It doesn't cover only trimming the other runs, or the approved runs that an order with no stacks would have had.
 - Extra cards that the approved runs already yield are free. If they're sent with other changes, they're free as long as the plan for those changes yields them too.
@@ -31,7 +32,7 @@ None.
 - An add may use the phrases and layout of an earlier add in its list. Other changes can name only what the approved order has. A rewording reaches a new card wherever it comes in the list, but a recoloring doesn't.
 - New cards, phrases and layouts come last in the revised order.
 - Under Changes, a new card's lines follow the others, as lines that were `nothing`. Then comes a line for each card whose number changed, in the order of the cards. A new card goes from 0, so one that's added at 0 has no such line.
-- A plate is reused in a new ink, as long as all of its lines move to one ink that gains nothing else. The sheets that it printed are still spoiled.
+- A plate is reused in a new ink, as long as all of its lines move to one ink that gains nothing else. That holds even if a new card prints in its old ink, which then needs another plate. The sheets that it printed are still spoiled.
 - Where changes that are submitted together overlap, the last one wins. A recoloring's `from` always means the approved ink, so two inks can be swapped.
 - A change that names no card, phrase or line of the order is refused, along with the rest of its submission. So is an add with a card, phrase or layout whose name is taken, an unknown phrase, an unknown layout and no prices, or just one price. So is any number, price or ink that an order couldn't hold. Where a name is at fault, the message gives it.
 - New text isn't a change if it differs only in the space around it or at the end of a line, in its line endings, or in how an accent is encoded. Nor do soft hyphens and zero-width spaces count, and a no-break space is a space. So to move a line break, type it.

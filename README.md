@@ -1,6 +1,6 @@
 # Wedding Stationery Second Thoughts
 
-A library that prices changes to an approved letterpress order, and a small command that drives it. It traces each altered word or color to the plates and passes that it spoils, plans the reprint with its spoilage allowance, and quotes the price and each card's shortfall.
+A library that prices changes to an approved letterpress order, and a small command that drives it. It traces each altered word or color to the plates and passes that it spoils, plans the reprint with its spoilage allowance, and quotes the price and each card's shortfall. It also quotes more or fewer cards, and new ones.
 
 ## The command
 
@@ -38,7 +38,7 @@ Price of the changes           460.35
 
 Under Changes, an invisible character in a text is shown as a JSON escape, such as `\u200d` for a joiner.
 
-`--show json` prints the quote as JSON. `--show revised` prints the order as it stands if the couple accepts, which is the ORDER for their next change. The command writes no files. It exits with 1 for input that it refuses, 2 for a wrong option or a file that can't be read, and 3 if output was lost.
+`--show json` prints the quote as JSON, where each card's counts have both the `approved` number and the one now `ordered`. `--show revised` prints the order as it stands if the couple accepts, which is the ORDER for their next change. The command writes no files. It exits with 1 for input that it refuses, 2 for a wrong option or a file that can't be read, and 3 if output was lost.
 
 ## An order
 
@@ -62,6 +62,10 @@ A file of changes is a JSON list of those that are submitted together, such as [
 
 - `{"change": "reword", "phrase": "venue", "text": "Harbor House"}` changes a phrase on every card. Blank text removes it.
 - `{"change": "recolor", "from": "gold", "to": "copper"}` moves lines to another ink. Choose the lines by any of `from`, `card` and `phrase`, or leave those out to take them all.
+- `{"change": "recount", "card": "invitation", "ordered": 140}` sets how many of a card are ordered. It spoils nothing, and ordering fewer earns no refund.
+- `{"change": "add", "card": "thanks", "ordered": 80, "wording": {"thanks": "Thank you"}, "lines": [{"phrase": "thanks", "ink": "navy"}], "layout": "notes", "copies": 4, "plate_price": 40, "sheet_price": 1.5}` adds a card. `wording` is optional, and gives new phrases only. With both prices it begins a new layout. With neither it takes spare room on an existing one, and spoils the plate of each ink that it prints.
+
+An add may use the phrases and layout of an earlier add in its list. Other changes can name only what the approved order has.
 
 ## The library
 
@@ -78,24 +82,27 @@ pub fn price_of_new_venue(order: Order, venue: Str) -> Price {
 }
 ```
 
-`quote` fails with an `OrderError`, a `ChangeError` or `TooLarge`. Its two halves can be called alone: `revisions.revise` finds the work that survives a change, and `plans.plan` makes a fresh plan to finish an order. Only `quote` compares that with the approved runs.
+`quote` fails with an `OrderError`, a `ChangeError` or `TooLarge`. Its two halves can be called alone: `revisions.revise` finds the work that survives a change, and `plans.plan` makes a fresh plan to finish an order. Only `quote` compares that with the approved runs, and with the plan for the approved numbers.
 
 ## What's proved
 
-These hold for every quote that the library returns. The claims are on `quote` in quotes.stet.
+These hold for every quote that the library returns. The claims are on `quote` and `fewer_never_costs_more` in quotes.stet.
 
-- The revised design has the words and colors that the changes ask for, and no other change. Where changes overlap, the last one wins. The quantities, layouts and prices stay as approved.
+- The revised design has the words, colors, numbers, cards and layouts that the changes ask for, and no other change. Where changes overlap, the last one wins. The approved prices stay.
 - No ink has two spellings, among the lines, plates and stacks of the order and of the revised order.
 - A plate isn't charged if its layout has one on hand with the same image, in any ink. Each plate that the plan needs and the studio lacks is charged exactly once.
 - The plan uses no outdated plate.
 - Finished cards count toward the order if, and only if, their words and colors are unchanged. The shortfall is what they leave lacking.
 - A card on a stack is written off if, and only if, a pass that it has had is now wrong for it, or it was written off before.
+- Recounts that are sent by themselves spoil no plate, sheet or card. With other changes, the rules above decide what's spoiled, and they don't look at the numbers.
+- A new card is counted only from runs that print every one of its inks, each from a plate that the plan makes.
 - After spoilage, the planned sheets and the usable cards come to at least the ordered number of every card. No stack is used twice, or for more sheets than it has.
 - The plan has nothing to spare. With one sheet fewer in any run, some card would be short. Each pass is for a card that the usable cards and the other runs leave lacking, and no sheet gets an ink twice.
 - The cost to finish is exactly the plan's plates, setups, paper and impressions, each counted once.
 - The price is the cost to finish, less the cost of the library's plan for the unchanged order, or zero if that would be negative. It never includes a plate that both plans make.
 - If the approved runs still finish the changed order, the cost to finish is no more than they would now cost, with any plates that they lack. Those are the runs of the library's plan for the unchanged order, with the same paper and sheets, less any pass whose plate would now print nothing.
-- Changes that leave every card's words and colors as they were cost nothing.
+- Ordering fewer never costs more than changes that give the same revised order, but with all of the lowered numbers as approved.
+- Changes that add no card, and leave every card's words, colors and number as they were, cost nothing.
 
 ## Where the proofs stop
 
@@ -103,11 +110,13 @@ These are only tested:
 
 - That a valid order and its changes get a quote, and that invalid ones are refused. The proofs say nothing about a call that fails, panics or never ends. That a revised order is valid is also checked at run time, whenever it's planned.
 - Which retyped texts print alike, which print nothing, and which names are of one ink (spelling.stet). The proofs take that judgment as given.
-- That a plan never costs more than a fresh one that ignores the stacks, or than starting it with a stack that it leaves out. That a quote departs from the fresh plan only for a cheaper one. Apart from the approved runs' limit on the cost, nothing about which stacks and layouts are chosen is proved.
+- That a plan never costs more than a fresh one that ignores the stacks, or than starting it with a stack that it leaves out. That a quote departs from the fresh plan only for a cheaper one. Apart from the two limits on the cost above, nothing about which stacks and layouts are chosen is proved.
+- That leaving out the recounts that lower a number gives that same revised order, and so is never cheaper. That extra cards which the approved runs yield stay free beside another change.
+- That new cards, phrases and layouts come last.
 - The tracing, and whether a plate is called new or a remake.
 - The JSON, the report and the command.
 
-Besides examples, a model workshop carries out the quotes for generated orders, reads the cards that come out, and checks the bill and the tracing. It also carries out the approved runs, and compares the two bills. The search is also tried on generated orders in which many layouts compete, and rewordings on generated ways of typing the same text.
+Besides examples, a model workshop carries out the quotes for generated orders, reads the cards that come out, and checks the bill and the tracing. It also carries out the approved runs, and compares the two bills, and quotes the same changes again without the lowered numbers. The search is also tried on generated orders in which many layouts compete, and rewordings on generated ways of typing the same text.
 
 The record of completed work is taken on trust. If the wording or an ink is edited in the order itself, and not by a change, the plates and cards that it spoils still count as correct.
 
@@ -122,6 +131,10 @@ The price is the difference between two such plans, so it can be above or below 
 
 The approved runs are kept only if they finish the whole order. If a change leaves them short of any card, all of it is planned afresh.
 
+Ordering fewer is compared with leaving all of the lowered cards at their approved numbers. Lowering two cards can still cost more than lowering just one of them.
+
+Whether a layout has spare room for a new card is taken on trust.
+
 An order doesn't store its plan. The next quote starts from a fresh plan for the revised order, even if that is dearer than the one that the couple accepted. So a quote that keeps the approved runs may have a cost to finish of 581.40, and the next may count 614.55 as already in the approved price.
 
-An order with 5,000 different place cards takes under two seconds, and twice as many take four times as long. It's slower if many layouts have a card in common, or one layout has many stacks: about a second for 30 such layouts and 7 for 60, or 2 seconds for 80 stacks and 11 for 160.
+An order with 5,000 different place cards takes under two seconds, and twice as many take four times as long. It's slower if many layouts have a card in common, or one layout has many stacks: about a second for 30 such layouts and 7 for 60, or 2 seconds for 80 stacks and 11 for 160. With recounts, the changed order may be planned up to four times, and the 5,000 cards then take up to five seconds.
