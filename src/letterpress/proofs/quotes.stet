@@ -109,12 +109,34 @@ proof fn paper_is_as_it_was(before: Order, after: Order) {
   }
 }
 
+proof fn layouts_use_the_same_inks(before: Order, after: Order) {
+  require before.layouts == after.layouts
+  require every card: Text {
+    every ink: Text { uses_ink(before, card, ink) == uses_ink(after, card, ink) }
+  }
+
+  claim every layout: Text {
+    every ink: Text {
+      layout_uses_ink(before, layout, ink) == layout_uses_ink(after, layout, ink)
+    }
+  }
+
+  // Equal maps may list their entries in different orders, so this goes by their keys.
+  prove every layout: Text {
+    every card: Text {
+      before.layouts.get(layout)?.cards.has(card) == after.layouts.get(layout)?.cards.has(card)
+    }
+  }
+}
+
 proof fn plates_are_as_they_were(before: Order, after: Order) {
   require same_terms(before, after),
     carries_over(before, after, after.work),
     same_images(before, after)
   claim same_plates(before, after)
 
+  // The prover can do without this step, but only by a long search.
+  layouts_use_the_same_inks(before, after)
   prove every made in before.work.plates {
     every ink: Text {
       if layout_uses_ink(before, made.layout, ink) and plate_serves(before, made, after, ink) {
