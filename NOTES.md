@@ -1,7 +1,7 @@
 # Notes
 
 ## Open questions
-- **Does rule 10 also cover leaving just some of the lowered cards at their approved numbers?** We read "those cards" as all of them together. So lowering two cards never costs more than lowering neither, but it can cost more than lowering one: in 28 of 20,000 generated quotes with shared layouts, by up to 60.30. Ruling that out takes a plan for every combination of lowered cards, which doubles the time with each card.
+- **Should a submission that only orders fewer pay the handling fee?** It takes time at the desk, but rule 10 says that it can't cost more than leaving the numbers alone, which rule 6 makes free. The ticket names neither rule, so both stand: there's no fee for only ordering fewer, or for changes that leave every card and its number as they were. Charging it would take an exception to rule 10.
 
 ## Rules that must always hold
 1. We pay for a plate again only if something that it prints has changed.
@@ -12,21 +12,25 @@
 6. Changes that leave every card and its number as they were cost nothing, and no price is below zero.
 7. We're quoted for the changes that we asked for, and no others.
 8. A plan has no sheet or pass that it could do without, and never costs more than ignoring the stacks would. It leaves a stack out only if starting with that stack would save nothing.
-9. If the approved runs still finish our changed order, we never pay more than sticking to them would cost. Such a plan still gives us every card, with no sheet or pass to spare.
-10. Ordering fewer never costs us more than the same changes would with those cards left at their approved numbers.
+9. If the approved runs still finish our changed order, we never pay more for press work than sticking to them would cost. The handling fee comes on top. Such a plan still gives us every card, with no sheet or pass to spare.
+10. Ordering fewer never costs us more than the same changes would with those cards left at their approved numbers. That means all of them together, so lowering two cards can cost more than lowering one.
 11. Numbers and layouts change only as we ask, and a recount spoils no plate, sheet or card.
 12. A new card is never counted from a sheet that lacks any of its words.
+13. We never pay the handling fee more than once for changes that we send together.
+14. The fee never changes which plates are made or which sheets are printed.
 
 ## Other rules
 - Unfinished work is already paid for. A change costs what it takes to finish the changed order, less what it would have taken to finish the approved one.
+- The order's handling fee is added to that, so saved work isn't set against it. It's no part of the cost to finish, or of what's already in the approved price, and the revised order keeps it.
+- The fee is charged if a card's words or colors change, a number is raised or a card is added, even at 0. Otherwise rules 6 and 10 leave it out.
 - Saved work earns no refund, and isn't carried forward, so a later change that brings the work back pays for it.
 - Apart from rules 9 and 10, a plan needn't be the cheapest. One run on each paper is enough.
 - The approved runs are those of the plan for the unchanged order, with the same paper and sheets, less any pass whose plate would now print nothing. They cost what they would now, with any plates that they lack. They're cut down, and replace the fresh plan only if they're then cheaper. Rule 8 holds for them too, so they gain any stack that is now worth starting with.
 - If numbers are lowered, the same changes are also planned at the approved numbers. That plan is cut down, and used only if it's then cheaper.
 - An approved pass doesn't follow its plate into a new ink. So after a whole ink is replaced, the approved runs don't finish the order, and it's planned afresh.
 - Rule 8 compares a plan with a fresh one for the same changed order, and starting with a stack sizes every run anew. It doesn't cover only trimming the other runs, or the approved runs that an order with no stacks would have had.
-- Extra cards that the approved runs already yield are free. If they're sent with other changes, they're free as long as the plan for those changes yields them too.
-- Ordering fewer earns no refund, but what it saves is set against the changes that are sent with it.
+- Extra cards that the approved runs already yield cost only the handling fee. If they're sent with other changes, they add nothing as long as the plan for those changes yields them too.
+- Ordering fewer earns no refund, but what it saves is set against the press work of the changes that are sent with it.
 - A recount to the approved number is no change. Correct finished cards beyond the new number stay on record, and at 0 a card stays on its layouts and plates.
 - A new card on an existing layout spoils the plate of each ink that it prints. A stack that has had a pass in one of those inks can't give it, and lists it in `spoiled_cards`. Other stacks can, and no other card is spoiled.
 - An add may use the phrases and layout of an earlier add in its list. Other changes can name only what the approved order has. A rewording reaches a new card wherever it comes in the list, but a recoloring doesn't.
