@@ -377,3 +377,28 @@ test "a number or a price that an order couldn't hold is refused" with scenarios
     }
   })
 }
+
+// Adds a handling fee to an order's JSON, as it would be typed.
+fn with_fee(order: [u8], fee: Str) -> List<u8> {
+  order.replace(`"press"`, "\"handling_fee\": {fee}, \"press\"")
+}
+
+test "a handling fee is refused as any other price is" with scenarios {
+  with_demo(() => {
+    for bad in ["-25", "25.005", `"free"`, "null", "1e30"] {
+      write_file("bad", demo_order.replace("45.00", bad))
+      expected = run_command("bad venue").stderr.replace("press.setup_price", "handling_fee")
+      write_file("bad", with_fee(demo_order, bad))
+      expect run_command("bad venue") == CommandResult { exit_code: 1, stderr: expected }
+      expect expected.contains("handling_fee")
+    }
+  })
+}
+
+test "the revised order keeps the handling fee, which is 0 if it's left out" with scenarios {
+  with_demo(() => {
+    write_file("fee", with_fee(demo_order, each("37.5", `"37.50"`)))
+    expect json.decode<Order>(run_command("fee venue --show revised").stdout).handling_fee == 37.5
+    expect json.decode<Order>(run_command("order venue --show revised").stdout).handling_fee == 0
+  })
+}

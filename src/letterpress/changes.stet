@@ -250,7 +250,14 @@ internal fn redesign(approved: Order, changes: [Change]) -> Order {
   }
 
   validate_inks(inks)
-  design = Order { wording, cards, layouts, press: approved.press }
+  design = Order {
+    wording,
+    cards,
+    layouts,
+    press: approved.press,
+    handling_fee: approved.handling_fee,
+  }
+
   prove every _, card in design.cards {
     every line in card.lines { inks.has(line.ink) }
   }

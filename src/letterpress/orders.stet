@@ -13,6 +13,8 @@ pub data Order {
   layouts: Map<Text, Layout>,
   press: Press,
   work: Work = Work {},
+  // A flat fee for the desk work of one submission of changes.
+  handling_fee: Price = 0,
 }
 
 pub Order is Json
