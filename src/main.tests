@@ -402,3 +402,195 @@ test "the revised order keeps the handling fee, which is 0 if it's left out" wit
     expect json.decode<Order>(run_command("order venue --show revised").stdout).handling_fee == 0
   })
 }
+
+test "the handling fee has a row just above the price, which includes it" with scenarios {
+  rows = "Handling fee                    25.00\nPrice of the changes           485.35"
+  stdout = new_venue_report.utf8_lossy().replace("Price of the changes           460.35", rows)
+  with_demo(() => {
+    write_file("fee", with_fee(demo_order, "25"))
+    expect run_command("fee venue") == CommandResult { stdout }
+  })
+}
+
+test "the JSON gives the handling fee that is charged, even if that's 0" with scenarios {
+  with_demo(() => {
+    write_file("fee", with_fee(demo_order, "25"))
+    write_file("nothing", "[]")
+    for (files, price, fee) in [
+      ("fee venue", "485.35", "25.00"),
+      ("fee nothing", "0.00", "0.00"),
+      ("order venue", "460.35", "0.00"),
+    ] {
+      printed = run_command("{files} --show json").stdout
+      expect printed.starts_with("\{\n  \"price\": {price},\n  \"handling_fee\": {fee},\n")
+    }
+  })
+}
+
+test "three changes that are sent together pay one handling fee" with scenarios {
+  changes: List<Text> = [
+    `{"change": "reword", "phrase": "dinner", "text": "Lamb, greens, plum tart"}`,
+    `{"change": "recount", "card": "invitation", "ordered": 140}`,
+    `{"change": "add", "card": "thanks", "ordered": 80, "wording": {"thanks": "Thank you"},`
+      + `"lines": [{"phrase": "thanks", "ink": "navy"}],`
+      + `"layout": "notes", "copies": 4, "plate_price": 40, "sheet_price": 1.5}`,
+  ]
+  expected = """
+    Changes
+      menu, dinner: "Trout, new potatoes, lemon tart" in navy -> "Lamb, greens, plum tart" in navy
+        spoils the navy plate of menus
+      thanks, thanks: nothing -> "Thank you" in navy
+      invitation: 120 -> 140 ordered
+      thanks: 0 -> 80 ordered
+
+    Card        Ordered  Usable  Spoiled  Short  Planned
+    invitation      140     120        0     20       20
+    reply           120     120        0      0       20
+    menu            150       0        0    150      150
+    thanks           80       0        0     80       80
+
+    Plates to make
+      navy plate of menus (remake)
+      navy plate of notes (new)
+
+    Layout  Paper   Passes      Sheets  Spoilage  Good
+    menus   rack 1  navy            61        11    50
+    suite   blank   gold, navy      28        18    10
+    notes   blank   navy            29         9    20
+
+    Plates                          95.00
+    Press setups                   180.00
+    Paper                          110.70
+    Impressions                     47.95
+    Cost to finish                 433.65
+    Already in the approved price   66.35
+    Handling fee                    37.50
+    Price of the changes           404.80
+    """
+  expect_report(with_fee(demo_order, "37.5"), changes, expected)
+}
+
+// Nothing has been made yet, and the approved run yields three spare cards.
+fn one_card_order(fee: Str) -> List<u8> {
+  order = `{"wording": {"names": "Ana & Lee", "venue": "The Old Mill"},`
+    + `"cards": {"invitation": {"ordered": 97,`
+    + `"lines": [{"phrase": "names", "ink": "navy"}, {"phrase": "venue", "ink": "navy"}]}},`
+    + `"layouts": {"suite": {"cards": {"invitation": 4}, "plate_price": 60, "sheet_price": 2}},`
+    + `"press": {"setup_price": 40, "impression_price": 0.5,`
+    + `"spoilage": {"setup_sheets": 5, "percent": 0}}}`
+  with_fee(order, fee)
+}
+
+test "a rewording before any plate is made costs the handling fee" with scenarios {
+  changes: List<Text> = [`{"change": "reword", "phrase": "venue", "text": "Harbor House"}`]
+  expected = """
+    Changes
+      invitation, venue: "The Old Mill" in navy -> "Harbor House" in navy
+
+    Card        Ordered  Usable  Spoiled  Short  Planned
+    invitation       97       0        0     97      100
+
+    Plates to make
+      navy plate of suite (new)
+
+    Layout  Paper  Passes  Sheets  Spoilage  Good
+    suite   blank  navy        30         5    25
+
+    Plates                          60.00
+    Press setups                    40.00
+    Paper                           60.00
+    Impressions                     15.00
+    Cost to finish                 175.00
+    Already in the approved price  175.00
+    Handling fee                    25.00
+    Price of the changes            25.00
+    """
+  expect_report(one_card_order("25"), changes, expected)
+}
+
+test "extra cards that the approved run yields cost the handling fee" with scenarios {
+  changes: List<Text> = [`{"change": "recount", "card": "invitation", "ordered": 100}`]
+  expected = """
+    Changes
+      invitation: 97 -> 100 ordered
+
+    Card        Ordered  Usable  Spoiled  Short  Planned
+    invitation      100       0        0    100      100
+
+    Plates to make
+      navy plate of suite (new)
+
+    Layout  Paper  Passes  Sheets  Spoilage  Good
+    suite   blank  navy        30         5    25
+
+    Plates                          60.00
+    Press setups                    40.00
+    Paper                           60.00
+    Impressions                     15.00
+    Cost to finish                 175.00
+    Already in the approved price  175.00
+    Handling fee                    25.00
+    Price of the changes            25.00
+    """
+  expect_report(one_card_order("25"), changes, expected)
+}
+
+test "fewer cards in a new color save work, and still cost the handling fee" with scenarios {
+  changes: List<Text> = [
+    `{"change": "recount", "card": "invitation", "ordered": 40}`,
+    `{"change": "recolor", "from": "navy", "to": "sage"}`,
+  ]
+  expected = """
+    Changes
+      invitation, names: "Ana & Lee" in navy -> "Ana & Lee" in sage
+      invitation, venue: "The Old Mill" in navy -> "The Old Mill" in sage
+      invitation: 97 -> 40 ordered
+
+    Card        Ordered  Usable  Spoiled  Short  Planned
+    invitation       40       0        0     40       40
+
+    Plates to make
+      sage plate of suite (new)
+
+    Layout  Paper  Passes  Sheets  Spoilage  Good
+    suite   blank  sage        15         5    10
+
+    Plates                          60.00
+    Press setups                    40.00
+    Paper                           30.00
+    Impressions                      7.50
+    Cost to finish                 137.50
+    Already in the approved price  175.00
+    Handling fee                    25.00
+    Price of the changes            25.00
+    """
+  expect_report(one_card_order("25"), changes, expected)
+}
+
+test "a handling fee of 0 has no row" with scenarios {
+  work = `"work": {"plates": [{"layout": "suite", "ink": "navy"}]}, "press"`
+  changes: List<Text> = [`{"change": "reword", "phrase": "venue", "text": "Harbor House"}`]
+  expected = """
+    Changes
+      invitation, venue: "The Old Mill" in navy -> "Harbor House" in navy
+        spoils the navy plate of suite
+
+    Card        Ordered  Usable  Spoiled  Short  Planned
+    invitation       97       0        0     97      100
+
+    Plates to make
+      navy plate of suite (remake)
+
+    Layout  Paper  Passes  Sheets  Spoilage  Good
+    suite   blank  navy        30         5    25
+
+    Plates                          60.00
+    Press setups                    40.00
+    Paper                           60.00
+    Impressions                     15.00
+    Cost to finish                 175.00
+    Already in the approved price  115.00
+    Price of the changes            60.00
+    """
+  expect_report(one_card_order("0").replace(`"press"`, work), changes, expected)
+}

@@ -106,15 +106,16 @@ fn paper_name(paper: Paper) -> Text {
 
 fn price_table(quote: Quote) -> Text {
   cost = quote.plan.cost
-  rows = [
+  var rows: List<List<Text>> = [
     price_row("Plates", cost.plates),
     price_row("Press setups", cost.setups),
     price_row("Paper", cost.paper),
     price_row("Impressions", cost.impressions),
     price_row("Cost to finish", cost.total),
     price_row("Already in the approved price", quote.already_covered),
-    price_row("Price of the changes", quote.price),
   ]
+  if quote.handling_fee > 0 { rows.push(price_row("Handling fee", quote.handling_fee)) }
+  rows.push(price_row("Price of the changes", quote.price))
   format_table(rows, [:left, :right])
 }
 

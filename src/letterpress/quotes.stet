@@ -2,7 +2,7 @@
 part proofs/quotes
 
 import json { Json }
-import ./amounts { Count, Price }
+import ./amounts { Count, Price, add }
 import ./changes { Change, is_as_requested, recounts_keep_the_design }
 import ./costs { Plan, both_totals_cover_shared_plates, is_no_dearer_once_cut }
 import ./orders { Order, Plate, Work }
@@ -20,8 +20,10 @@ import ./tracing { Alteration, alterations }
 import ./validation { OrderError }
 
 pub data Quote {
-  // What the couple pays on top of the approved price.
+  // What the couple pays on top of the approved price, including the handling fee.
   price: Price,
+  // The fee that is charged for this submission, which may be 0 though the order has one.
+  handling_fee: Price,
   // What it would have cost to finish the order unchanged, which the approved price includes.
   already_covered: Price,
   alterations: List<Alteration>,
@@ -90,22 +92,35 @@ pub fn quote(order: Order, changes: [Change]) -> Quote {
   claim if succeeds { same_prices(order, result.revised) }
   claim if succeeds { is_priced_exactly(result.revised, result.plan) }
 
-  // The price is what the changes add to the cost of finishing the approved order.
+  // The price is what the changes add to the cost of finishing the approved order, and then the
+  // handling fee.
   claim if succeeds { result.already_covered == plans.plan(order).cost.total }
   claim if succeeds {
-    result.price.units == max(result.plan.cost.total.units - result.already_covered.units, 0)
+    press_cents(result) == max(result.plan.cost.total.units - result.already_covered.units, 0)
   }
 
-  // The couple never pays for more than the work that is left, or for a plate that the approved
-  // price covers.
-  claim if succeeds { 0 <= result.price <= result.plan.cost.total }
+  claim if succeeds {
+    result.handling_fee
+      == if calls_for_the_fee(order, result.revised) { order.handling_fee } else { 0 }
+  }
+
+  // However many changes are sent together, the couple pays the fee at most once.
   claim if succeeds {
     result.price.units
+      <= max(result.plan.cost.total.units - result.already_covered.units, 0)
+        + order.handling_fee.units
+  }
+
+  // Apart from the fee, the couple never pays for more than the work that is left, or for a plate
+  // that the approved price covers.
+  claim if succeeds { 0 <= press_cents(result) <= result.plan.cost.total.units }
+  claim if succeeds {
+    press_cents(result)
       <= result.plan.cost.total.units - shared_plate_cents(order, plans.plan(order), result.plan)
   }
 
-  // If the approved runs still finish the changed order, the couple never pays more than sticking
-  // to them would cost.
+  // If the approved runs still finish the changed order, the press work never costs more than
+  // sticking to them would.
   claim if succeeds {
     is_no_dearer_than_keeping(result.revised, plans.plan(order).runs, result.plan)
   }
@@ -126,8 +141,10 @@ pub fn quote(order: Order, changes: [Change]) -> Quote {
   proof new_cards_are_printed_afresh(order, revised, plan)
   proof recounts_spoil_nothing(order, changes, revised)
   proof both_totals_cover_shared_plates(order, approved, revised, plan)
+  handling_fee = fee_for(order, revised)
   Quote {
-    price: price_of_change(approved.cost.total, plan.cost.total),
+    price: add(price_of_change(approved.cost.total, plan.cost.total), handling_fee),
+    handling_fee,
     already_covered: approved.cost.total,
     alterations: alterations(order, revised),
     cards: count_cards(order, revised, plan),
@@ -291,6 +308,29 @@ fn is_unchanged(order: Order, revised: Order) -> Bool {
 fn price_of_change(cost_before: Price, cost_after: Price) -> Price {
   if cost_after > cost_before { cost_after - cost_before } else { 0 }
 }
+
+// Leaving every card as it was is free, and ordering fewer can't cost more than that would. So
+// neither pays the fee.
+fn fee_for(order: Order, revised: Order) -> Price {
+  is_charged = revised.cards.any((name, card) => {
+    was = order.cards.get(name) else return true
+    card.ordered > was.ordered or not is_same_card(order, revised, name)
+  })
+
+  if is_charged { order.handling_fee } else { 0 }
+}
+
+// Some card is new, is ordered in a greater number, or shows other words or colors.
+spec fn calls_for_the_fee(order: Order, revised: Order) -> Bool {
+  any name, card in revised.cards {
+    not order.cards.has(name)
+      or card.ordered > (order.cards.get(name)?.ordered else 0)
+      or not same_card(order, revised, name)
+  }
+}
+
+// The part of the price that is for press work.
+spec fn press_cents(quoted: Quote) -> Int { quoted.price.units - quoted.handling_fee.units }
 
 spec fn changes_nothing(order: Order, revised: Order) -> Bool {
   same_terms(order, revised) and every card, _ in order.cards { same_card(order, revised, card) }

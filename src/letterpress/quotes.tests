@@ -1,3 +1,5 @@
+import ./amounts { Money, TooLarge }
+import ./changes { Add }
 import ./costs { Cost }
 import ./orders { Layout, Press, Stack }
 import ./runs { Run }
@@ -321,4 +323,52 @@ test "a new card costs its plate, and whatever sheets the approved runs don't gi
   // A plate, a setup and 55 printed sheets.
   expect quote(half_printed("gold"), [:add(thanks_on("suite", "gold"))]).price == 237.5
   expect quote(half_printed("gold"), [:add(thanks_alone())]).price == 237.5
+}
+
+fn with_fee(order: Order) -> Order { Order { ..order, handling_fee: 25 } }
+
+test "each submission pays the handling fee once" {
+  first = quote(with_fee(plated()), [new_venue(), reword("rsvp", "Do reply"), new_venue()])
+  expect first.handling_fee == 25 and first.price == 85
+  expect quote(first.revised, [reword("rsvp", "Please reply")]).price == 25
+}
+
+test "saved work isn't set against the handling fee" {
+  expect quote(with_fee(approved()), [recolor_ink("gold", "navy")]).price == 25
+  expect quote(with_fee(plated()), [new_venue(), recount("menu", 80)]).price == 55
+  expect quote(with_fee(plated()), [recount("reply", 101), recount("menu", 0)]).price == 25
+}
+
+test "changes that leave every card and its number as they were pay no handling fee" {
+  var order = with_fee(half_printed("gold"))
+  order.wording["spare"] = "Carriages at midnight"
+  unchanged: List<List<Change>> = [
+    [],
+    [reword("venue", " The Old Mill\u{200b}")],
+    [new_venue(), reword("venue", "The Old Mill")],
+    [reword("spare", "Carriages at one")],
+    [recolor_ink("gold", "gold")],
+    [recount("reply", 100)],
+  ]
+  for changes in unchanged {
+    quoted = quote(order, changes)
+    expect quoted.price == 0 and quoted.handling_fee == 0 and quoted.revised.handling_fee == 25
+  }
+}
+
+test "only ordering fewer pays no handling fee, since leaving the numbers alone would be free" {
+  order = with_fee(half_printed("gold"))
+  expect quote(order, [recount("reply", each(0, 99))]).price == 0
+  expect quote(order, [recount("reply", 200), recount("reply", 50), recount("menu", 1)]).price == 0
+  expect quote(order, [recount("reply", 50), reword("venue", "The Old Mill")]).price == 0
+}
+
+test "a new card pays the handling fee, even if none are ordered yet" {
+  expect quote(with_fee(approved()), [:add(Add { ..thanks_alone(), ordered: 0 })]).price == 25
+}
+
+test "a handling fee that takes the price past 64 bits is refused" {
+  order = Order { ..plated(), handling_fee: Money.units(Int.max_value()) }
+  expect quote(order, [new_venue()]) fails TooLarge {}
+  expect quote(order, []).price == 0
 }
