@@ -22,7 +22,7 @@
 ## Other rules
 - Unfinished work is already paid for. A change costs what it takes to finish the changed order, less what it would have taken to finish the approved one.
 - The order's handling fee is added to that, so saved work isn't set against it. It's no part of the cost to finish, or of what's already in the approved price, and the revised order keeps it.
-- The fee is charged if a card's words or colors change, a number is raised or a card is added, even at 0. Otherwise rules 6 and 10 leave it out.
+- The fee is charged if a card's words or colors change, or a number is raised. Otherwise rules 6 and 10 leave it out. A new card counts as one that was blank and at 0, so it pays the fee unless it still is.
 - Saved work earns no refund, and isn't carried forward, so a later change that brings the work back pays for it.
 - Apart from rules 9 and 10, a plan needn't be the cheapest. One run on each paper is enough.
 - The approved runs are those of the plan for the unchanged order, with the same paper and sheets, less any pass whose plate would now print nothing. They cost what they would now, with any plates that they lack. They're cut down, and replace the fresh plan only if they're then cheaper. Rule 8 holds for them too, so they gain any stack that is now worth starting with.

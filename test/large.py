@@ -91,10 +91,12 @@ def check_guest_list(guests):
         changes.append({"change": "add", **add, "layout": f"sheet {first // 10}", "copies": 1})
         changes.append({"change": "recount", "card": f"guest {first}", "ordered": 0})
 
-    quote = run_quote(f"{guests} guests, new list", place_cards(guests, shared_tag=False), changes)
+    order = {**place_cards(guests, shared_tag=False), "handling_fee": 25}
+    quote = run_quote(f"{guests} guests, new list", order, changes)
 
     # The navy pass is still to come, so each sheet needs only its navy plate remade.
-    assert quote["price"] == guests // 10 * 60, quote["price"]
+    assert quote["handling_fee"] == 25, quote["handling_fee"]
+    assert quote["price"] == guests // 10 * 60 + 25, quote["price"]
     assert len(quote["cards"]) == guests + guests // 10
     assert all(card["planned"] == 1 for card in quote["cards"].values())
 

@@ -313,19 +313,24 @@ fn price_of_change(cost_before: Price, cost_after: Price) -> Price {
 // neither pays the fee.
 fn fee_for(order: Order, revised: Order) -> Price {
   is_charged = revised.cards.any((name, card) => {
-    was = order.cards.get(name) else return true
+    was = order.cards.get(name)
+      else return card.ordered > 0 or not revised.card_inks(name).is_empty()
+
     card.ordered > was.ordered or not is_same_card(order, revised, name)
   })
 
   if is_charged { order.handling_fee } else { 0 }
 }
 
-// Some card is new, is ordered in a greater number, or shows other words or colors.
+// Some card is ordered in a greater number, or shows other words or colors. A new card was blank,
+// and none were ordered.
 spec fn calls_for_the_fee(order: Order, revised: Order) -> Bool {
   any name, card in revised.cards {
-    not order.cards.has(name)
-      or card.ordered > (order.cards.get(name)?.ordered else 0)
-      or not same_card(order, revised, name)
+    if order.cards.get(name) is some(was) {
+      card.ordered > was.ordered or not same_card(order, revised, name)
+    } else {
+      card.ordered > 0 or any ink: Text { uses_ink(revised, name, ink) }
+    }
   }
 }
 

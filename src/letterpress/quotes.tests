@@ -363,8 +363,11 @@ test "only ordering fewer pays no handling fee, since leaving the numbers alone 
   expect quote(order, [recount("reply", 50), reword("venue", "The Old Mill")]).price == 0
 }
 
-test "a new card pays the handling fee, even if none are ordered yet" {
-  expect quote(with_fee(approved()), [:add(Add { ..thanks_alone(), ordered: 0 })]).price == 25
+test "a new card pays the handling fee, unless it has no words and none are ordered" {
+  order = with_fee(approved())
+  expect quote(order, [:add(Add { ..thanks_alone(), ordered: 0 })]).price == 25
+  expect quote(order, [:add(Add { ..thanks_alone(), lines: [] })]).handling_fee == 25
+  expect quote(order, [:add(Add { ..thanks_alone(), ordered: 0, lines: [] })]).price == 0
 }
 
 test "a handling fee that takes the price past 64 bits is refused" {

@@ -16,6 +16,10 @@ const inks: List<Text> = ["gold", "navy", "red"]
 
 fn pick(edit rng: Rng, names: [Text]) -> Text { names[rng.below(names.size)] }
 
+fn draw_fee(edit rng: Rng) -> Money {
+  if rng.below(3) == 0 { 0 } else { Money.units(rng.below(5000)) }
+}
+
 fn draw_design(edit rng: Rng) -> Order {
   spoilage = Spoilage { setup_sheets: rng.below(3), percent: Hundredths.units(rng.below(2500)) }
   press = Press { setup_price: Money.units(rng.below(900)), impression_price: 0.25, spoilage }
@@ -309,6 +313,25 @@ fn expect_fewer_is_no_dearer(order: Order, changes: [Change], quoted: Quote) {
   expect quoted.plan.cost.total <= larger.plan.cost.total and quoted.price <= larger.price
 }
 
+// Sends the same changes for the order without its fee. The fee comes once on top of that price,
+// unless every card reads as it did and no more are wanted. Nothing else differs.
+fn expect_one_fee(order: Order, wanted: Order, changes: [Change], quoted: Quote) {
+  is_free = wanted.layouts.all((layout, found) => found.cards.all((card, _) => {
+    wanted.cards[card].ordered <= (order.cards.get(card)?.ordered else 0)
+      and reads_right(wanted, layout, marks(order, layout, inks), card)
+  }))
+
+  handling_fee: Money = if is_free { 0 } else { order.handling_fee }
+  plain = quote(Order { ..order, handling_fee: 0 }, changes)
+  expect plain.price == max(plain.plan.cost.total - plain.already_covered, 0)
+  expect quoted == Quote {
+    ..plain,
+    price: plain.price + handling_fee,
+    handling_fee,
+    revised: Order { ..plain.revised, handling_fee: order.handling_fee },
+  }
+}
+
 // A plate is blamed if no ink has a use for its image, and a pass if it left wrong marks on a card.
 fn expect_traced(order: Order, wanted: Order, quoted: Quote) {
   useless = order.work.plates.filter(plate => {
@@ -351,6 +374,7 @@ fn expect_traced(order: Order, wanted: Order, quoted: Quote) {
 
 test "over three rounds of changes, each quote delivers correct cards at its cost" (seed: u32) {
   var rng = random.new(seed), order = draw_design(edit rng), racks = Map<Text, List<Mark>>()
+  order.handling_fee = draw_fee(edit rng)
   for _ in 0..3 {
     do_some_work(edit rng, edit order)
     for name, stack in order.work.stacks {
@@ -363,10 +387,10 @@ test "over three rounds of changes, each quote delivers correct cards at its cos
     expect_order_filled(order, wanted, racks, quoted)
     expect_no_dearer(order, wanted, racks, quoted)
     expect_fewer_is_no_dearer(order, changes, quoted)
+    expect_one_fee(order, wanted, changes, quoted)
     expect_traced(order, wanted, quoted)
 
     expect quoted.already_covered == quote(order, []).plan.cost.total
-    expect quoted.price == max(quoted.plan.cost.total - quoted.already_covered, 0)
     expect quote(order, changes + changes.filter(change => change is not :add(_))) == quoted
     expect quoted.revised.work
       == quote(order, changes.filter(change => change is not :recount(_))).revised.work
@@ -437,6 +461,7 @@ test "where layouts share cards, ordering fewer never raises the price" (seed: u
   var rng = random.new(seed), order = draw_shared_cards(edit rng), racks = Map<Text, List<Mark>>()
   if rng.below(2) == 0 { do_some_work(edit rng, edit order) }
   for name, stack in order.work.stacks { racks[name] = marks(order, stack.layout, stack.printed) }
+  order.handling_fee = draw_fee(edit rng)
   for change in one_line_changes(order) {
     changes = [change] + order.cards.map((card, found) => {
       Change.recount(Recount { card, ordered: found.ordered + 5 - rng.below(25) })
@@ -447,6 +472,7 @@ test "where layouts share cards, ordering fewer never raises the price" (seed: u
     expect_order_filled(order, wanted, racks, quoted)
     expect_no_dearer(order, wanted, racks, quoted)
     expect_fewer_is_no_dearer(order, changes, quoted)
+    expect_one_fee(order, wanted, changes, quoted)
   }
 }
 
