@@ -200,7 +200,8 @@ spec fn copies_of(layouts: Map<Text, Layout>, name: Text, card: Text) -> Copies?
   layout.cards.get(card)
 }
 
-// Returns the changed design, with no work completed. Where changes overlap, the last one wins.
+// Returns the changed design, with no work completed and no fee. Where changes overlap, the last
+// one wins.
 internal fn redesign(approved: Order, changes: [Change]) -> Order {
   claim if succeeds { same_prices(approved, result) }
   claim if succeeds { is_as_requested(approved, changes, result) }
@@ -250,14 +251,7 @@ internal fn redesign(approved: Order, changes: [Change]) -> Order {
   }
 
   validate_inks(inks)
-  design = Order {
-    wording,
-    cards,
-    layouts,
-    press: approved.press,
-    handling_fee: approved.handling_fee,
-  }
-
+  design = Order { wording, cards, layouts, press: approved.press }
   prove every _, card in design.cards {
     every line in card.lines { inks.has(line.ink) }
   }

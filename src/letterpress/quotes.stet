@@ -5,7 +5,7 @@ import json { Json }
 import ./amounts { Count, Price, add }
 import ./changes { Change, is_as_requested, recounts_keep_the_design }
 import ./costs { Plan, both_totals_cover_shared_plates, is_no_dearer_once_cut }
-import ./orders { Order, Plate, Work }
+import ./orders { Card, Order, Plate, Work }
 import ./plans { is_sound }
 import ./revisions { carries_over, is_same_card, revise, serves_only_one_ink }
 import ./runs { Paper, Run, cards_from, runs_are_for_the_shortfall, shortfall }
@@ -104,6 +104,9 @@ pub fn quote(order: Order, changes: [Change]) -> Quote {
       == if calls_for_the_fee(order, result.revised) { order.handling_fee } else { 0 }
   }
 
+  // The next submission is charged in its turn.
+  claim if succeeds { result.revised.handling_fee == order.handling_fee }
+
   // However many changes are sent together, the couple pays the fee at most once.
   claim if succeeds {
     result.price.units
@@ -167,6 +170,28 @@ pub proof fn fewer_never_costs_more(order: Order, changes: [Change], others: [Ch
       and quote(order, others) returns more
       and restores_lowered_numbers(order, fewer.revised, more.revised) {
     is_the_only_larger_order(order, fewer.revised, more.revised)
+    fewer_adds_no_fee(order, fewer.revised, more.revised)
+    prove fewer.handling_fee == more.handling_fee
+    prove fewer.already_covered == more.already_covered
+    prove every card: Text { not is_lowered(order, more.revised, card) }
+    prove more.plan == plan_with_free_extras(order, plans.plan(order), more.revised)
+    prove fewer.plan == plan_revised(order, plans.plan(order), fewer.revised)
+    prove fewer.plan.cost.total <= more.plan.cost.total
+  }
+}
+
+// The fee never changes which plates are made or which sheets are printed, or what they cost.
+pub proof fn fee_never_changes_the_plan(order: Order, changes: [Change], handling_fee: Price) {
+  claim if quote(order, changes) returns one
+      and quote(Order { ..order, handling_fee }, changes) returns other {
+    one.plan == other.plan and one.already_covered == other.already_covered
+  }
+
+  with_fee = Order { ..order, handling_fee }
+  if quote(order, changes) returns one and quote(with_fee, changes) returns other {
+    prove plans.plan(order) == plans.plan(with_fee)
+    prove differ_only_in_fee(one.revised, other.revised)
+    plan_ignores_the_fee(order, one.revised, with_fee, other.revised, plans.plan(order))
   }
 }
 
@@ -243,16 +268,20 @@ fn plan_with_free_extras(order: Order, approved: Plan, revised: Order) -> Plan {
   claim if changes_nothing(order, revised) { succeeds and result == approved }
 
   plan = replan(order, approved, revised)
-  covered = order.cards.keys().filter(card => {
-    wanted = revised.cards[card].ordered
-    wanted > order.cards[card].ordered
-      and wanted - order.work.finished_count(card) <= cards_from(order, approved.runs, card)
-  })
-
+  covered = covered_cards(order, approved, revised)
   if covered.is_empty() { return plan }
 
   smaller = with_approved_numbers(order, revised, covered)
   plans.keep_if_cheaper(revised, plan, replan(order, approved, smaller).runs)
+}
+
+// Returns the cards whose numbers are raised, but no further than the approved runs yield.
+fn covered_cards(order: Order, approved: Plan, revised: Order) -> List<Text> {
+  order.cards.keys().filter(card => {
+    wanted = revised.cards[card].ordered
+    wanted > order.cards[card].ordered
+      and wanted - order.work.finished_count(card) <= cards_from(order, approved.runs, card)
+  })
 }
 
 fn with_approved_numbers(order: Order, revised: Order, names: [Text]) -> Order {
@@ -267,10 +296,14 @@ fn with_approved_numbers(order: Order, revised: Order, names: [Text]) -> Order {
       }
   }
 
-  var cards = revised.cards
-  for name in names { cards[name].ordered = order.cards[name].ordered }
+  cards = restore_numbers(order, revised.cards, names)
   proof numbers_spoil_nothing(order, revised, Order { ..revised, cards })
   Order { ..revised, cards }
+}
+
+fn restore_numbers(order: Order, take cards: Map<Text, Card>, names: [Text]) -> Map<Text, Card> {
+  for name in names { cards[name].ordered = order.cards[name].ordered }
+  cards
 }
 
 // If no card or number changes, the approved plan stands. So such a change is free without relying
@@ -312,6 +345,8 @@ fn price_of_change(cost_before: Price, cost_after: Price) -> Price {
 // Leaving every card as it was is free, and ordering fewer can't cost more than that would. So
 // neither pays the fee.
 fn fee_for(order: Order, revised: Order) -> Price {
+  claim result == if calls_for_the_fee(order, revised) { order.handling_fee } else { 0 }
+
   is_charged = revised.cards.any((name, card) => {
     was = order.cards.get(name)
       else return card.ordered > 0 or not revised.card_inks(name).is_empty()

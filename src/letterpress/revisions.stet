@@ -17,6 +17,7 @@ pub fn revise(order: Order, changes: [Change]) -> Order {
     same_prices(order, result) and carries_over(order, result, result.work)
   }
 
+  claim if succeeds { result.handling_fee == order.handling_fee }
   claim if succeeds {
     every plate in order.work.plates { order.layouts.has(plate.layout) }
   }
@@ -24,10 +25,11 @@ pub fn revise(order: Order, changes: [Change]) -> Order {
   validate(order)
   design = redesign(order, changes)
   work = surviving_work(order, design)
+  handling_fee = order.handling_fee
 
   // The prover can do without this step, but only by a long search.
-  proof only_the_design_matters(order, design, Order { ..design, work }, work)
-  Order { ..design, work }
+  proof only_the_design_matters(order, design, Order { ..design, work, handling_fee }, work)
+  Order { ..design, work, handling_fee }
 }
 
 // `work` keeps all of the earlier work that is right for the new design, and nothing else.
@@ -93,7 +95,8 @@ spec fn is_marked_up(before: Order, was: Stack, after: Order, now: Stack) -> Boo
 }
 
 proof fn only_the_design_matters(before: Order, design: Order, after: Order, work: Work) {
-  require identical(after, Order { ..design, work }), carries_over(before, design, work)
+  require identical(after, Order { ..design, work, handling_fee: before.handling_fee })
+  require carries_over(before, design, work)
   claim keeps_unchanged_plates(before, after, work.plates)
   claim reuses_plates_in_any_ink(before, after, before.work.plates, work.plates)
   claim has_no_outdated_plate(before, after, work.plates)

@@ -290,15 +290,13 @@ pub spec fn paper_uses_ink(order: Order, paper: Paper, ink: Text) -> Bool {
   }
 }
 
-// The approved prices, fee and spoilage allowance still hold.
+// The approved prices and spoilage allowance still hold.
 pub spec fn same_prices(before: Order, after: Order) -> Bool {
-  before.press == after.press
-    and before.handling_fee == after.handling_fee
-    and every name, was in before.layouts {
-      after.layouts.get(name) is some(now)
-        and now.plate_price == was.plate_price
-        and now.sheet_price == was.sheet_price
-    }
+  before.press == after.press and every name, was in before.layouts {
+    after.layouts.get(name) is some(now)
+      and now.plate_price == was.plate_price
+      and now.sheet_price == was.sheet_price
+  }
 }
 
 // The quantities, the layouts, the prices and the spoilage allowance are as they were approved.
