@@ -214,6 +214,8 @@ internal fn redesign(approved: Order, changes: [Change]) -> Order {
     invariant has_requested_inks(approved, changes[..at], cards)
     invariant has_requested_numbers(approved, changes[..at], cards)
     invariant has_requested_new_lines(approved, changes[..at], cards)
+
+    // Only an add changes the layouts, and it leaves the approved prices alone.
     invariant has_requested_layouts(approved, changes[..at], layouts)
     invariant every name, _ in approved.layouts {
       prices_of(layouts, name) == prices_of(approved.layouts, name)

@@ -171,8 +171,6 @@ pub proof fn fewer_never_costs_more(order: Order, changes: [Change], others: [Ch
       and restores_lowered_numbers(order, fewer.revised, more.revised) {
     is_the_only_larger_order(order, fewer.revised, more.revised)
     fewer_adds_no_fee(order, fewer.revised, more.revised)
-    prove fewer.handling_fee == more.handling_fee
-    prove fewer.already_covered == more.already_covered
     prove every card: Text { not is_lowered(order, more.revised, card) }
     prove more.plan == plan_with_free_extras(order, plans.plan(order), more.revised)
     prove fewer.plan == plan_revised(order, plans.plan(order), fewer.revised)

@@ -300,7 +300,6 @@ proof fn fewer_adds_no_fee(order: Order, revised: Order, larger: Order) {
   require restores_lowered_numbers(order, revised, larger)
   claim calls_for_the_fee(order, revised) == calls_for_the_fee(order, larger)
 
-  prove every card: Text { lines_of(revised, card) == lines_of(larger, card) }
   prove every card: Text {
     every ink: Text { uses_ink(revised, card, ink) == uses_ink(larger, card, ink) }
   }
