@@ -38,7 +38,9 @@ Price of the changes           460.35
 
 Under Changes, an invisible character in a text is shown as a JSON escape, such as `\u200d` for a joiner.
 
-`--show json` prints the quote as JSON, where each card's counts have both the `approved` number and the one now `ordered`. `--show revised` prints the order as it stands if the couple accepts, which is the ORDER for their next change. The command writes no files. It exits with 1 for input that it refuses, 2 for a wrong option or a file that can't be read, and 3 if output was lost.
+If a handling fee is charged, a row `Handling fee` comes just above the price, which includes it.
+
+`--show json` prints the quote as JSON, where each card's counts have both the `approved` number and the one now `ordered`, and `handling_fee` is the amount charged, even if that's 0. `--show revised` prints the order as it stands if the couple accepts, which is the ORDER for their next change. The command writes no files. It exits with 1 for input that it refuses, 2 for a wrong option or a file that can't be read, and 3 if output was lost.
 
 ## An order
 
@@ -50,6 +52,7 @@ Under Changes, an invisible character in a text is shown as a JSON escape, such 
 | `cards` | How many of each are `ordered`, and its `lines`, each a `phrase` in an `ink`. |
 | `layouts` | The copies of each card on a sheet, and the prices of a plate and a sheet. A card may be on several layouts. |
 | `press` | The price of setting up a plate, the price of one pass of one sheet, and the `spoilage`. Each pass wastes `setup_sheets`, and then `percent` of the rest, rounded up. |
+| `handling_fee` | A flat fee for each submission of changes, or 0 if it's left out. It's added after the press work is priced. A submission that changes no card, or only orders fewer, doesn't pay it. |
 | `work.plates` | The plates that have been made. |
 | `work.stacks` | Uncut sheets, with the inks that have been `printed` on them. |
 | `work.finished` | How many of each card are printed and cut. Don't also count these in a stack. |
@@ -86,9 +89,9 @@ pub fn price_of_new_venue(order: Order, venue: Str) -> Price {
 
 ## What's proved
 
-These hold for every quote that the library returns. The claims are on `quote` and `fewer_never_costs_more` in quotes.stet.
+These hold for every quote that the library returns. The claims are on `quote`, `fewer_never_costs_more` and `fee_never_changes_the_plan` in quotes.stet.
 
-- The revised design has the words, colors, numbers, cards and layouts that the changes ask for, and no other change. Where changes overlap, the last one wins. The approved prices stay.
+- The revised design has the words, colors, numbers, cards and layouts that the changes ask for, and no other change. Where changes overlap, the last one wins. The approved prices and the handling fee stay.
 - No ink has two spellings, among the lines, plates and stacks of the order and of the revised order.
 - A plate isn't charged if its layout has one on hand with the same image, in any ink. Each plate that the plan needs and the studio lacks is charged exactly once.
 - The plan uses no outdated plate.
@@ -99,10 +102,12 @@ These hold for every quote that the library returns. The claims are on `quote` a
 - After spoilage, the planned sheets and the usable cards come to at least the ordered number of every card. No stack is used twice, or for more sheets than it has.
 - The plan has nothing to spare. With one sheet fewer in any run, some card would be short. Each pass is for a card that the usable cards and the other runs leave lacking, and no sheet gets an ink twice.
 - The cost to finish is exactly the plan's plates, setups, paper and impressions, each counted once.
-- The price is the cost to finish, less the cost of the library's plan for the unchanged order, or zero if that would be negative. It never includes a plate that both plans make.
+- The price before the handling fee is the cost to finish, less the cost of the library's plan for the unchanged order, or zero if that would be negative. It never includes a plate that both plans make.
+- The handling fee is added to that once, however many changes are sent. It's charged if, and only if, some card's words or colors change or its number is raised. A new card counts as one that was blank and at 0.
+- Two quotes that differ only in the order's fee have the same plates, runs and cost to finish, and the same amount already in the approved price.
 - If the approved runs still finish the changed order, the cost to finish is no more than they would now cost, with any plates that they lack. Those are the runs of the library's plan for the unchanged order, with the same paper and sheets, less any pass whose plate would now print nothing.
-- Ordering fewer never costs more than changes that give the same revised order, but with all of the lowered numbers as approved.
-- Changes that add no card, and leave every card's words, colors and number as they were, cost nothing.
+- Ordering fewer never costs more, with the fee, than changes that give the same revised order, but with all of the lowered numbers as approved.
+- Changes that add no card, and leave every card's words, colors and number as they were, cost nothing, not even the fee.
 
 ## Where the proofs stop
 
@@ -116,7 +121,7 @@ These are only tested:
 - The tracing, and whether a plate is called new or a remake.
 - The JSON, the report and the command.
 
-Besides examples, a model workshop carries out the quotes for generated orders, reads the cards that come out, and checks the bill and the tracing. It also carries out the approved runs, and compares the two bills, and quotes the same changes again without the lowered numbers. The search is also tried on generated orders in which many layouts compete, and rewordings on generated ways of typing the same text.
+Besides examples, a model workshop carries out the quotes for generated orders, reads the cards that come out, and checks the bill and the tracing. It also carries out the approved runs, and compares the two bills, and quotes the same changes again without the lowered numbers, and without the fee. The search is also tried on generated orders in which many layouts compete, and rewordings on generated ways of typing the same text.
 
 The record of completed work is taken on trust. If the wording or an ink is edited in the order itself, and not by a change, the plates and cards that it spoils still count as correct.
 
