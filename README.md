@@ -91,22 +91,24 @@ pub fn price_of_new_venue(order: Order, venue: Str) -> Price {
 
 These hold for every quote that the library returns. The claims are on `quote`, `fewer_never_costs_more` and `fee_never_changes_the_plan` in quotes.stet.
 
+They rely on the library's judgment of whether two texts print alike, whether a text is blank, and whether two names are of one ink. That judgment (spelling.stet) is only tested, and [REVIEWS.md](REVIEWS.md) has cases where it's wrong, so that correct cards are reprinted.
+
 - The revised design has the words, colors, numbers, cards and layouts that the changes ask for, and no other change. Where changes overlap, the last one wins. The approved prices and the handling fee stay.
-- No ink has two spellings, among the lines, plates and stacks of the order and of the revised order.
+- Names that are judged to be of one ink are spelled alike, throughout the order and the revised order.
 - A plate isn't charged if its layout has one on hand with the same image, in any ink. Each plate that the plan needs and the studio lacks is charged exactly once.
 - The plan uses no outdated plate.
 - Finished cards count toward the order if, and only if, their words and colors are unchanged. The shortfall is what they leave lacking.
 - A card on a stack is written off if, and only if, a pass that it has had is now wrong for it, or it was written off before.
-- Recounts that are sent by themselves spoil no plate, sheet or card. With other changes, the rules above decide what's spoiled, and they don't look at the numbers.
+- Recounts that are sent by themselves spoil no plate, sheet or card. Beside other changes, what's spoiled still doesn't depend on the numbers.
 - A new card is counted only from runs that print every one of its inks, each from a plate that the plan makes.
 - After spoilage, the planned sheets and the usable cards come to at least the ordered number of every card. No stack is used twice, or for more sheets than it has.
 - The plan has nothing to spare. With one sheet fewer in any run, some card would be short. Each pass is for a card that the usable cards and the other runs leave lacking, and no sheet gets an ink twice.
-- The cost to finish is exactly the plan's plates, setups, paper and impressions, each counted once.
-- The price before the handling fee is the cost to finish, less the cost of the library's plan for the unchanged order, or zero if that would be negative. It never includes a plate that both plans make.
+- The cost to finish is exactly the plan's plates, setups, paper and impressions, each counted once. A plate has one setup however many runs use it, and a stack's paper isn't charged again.
+- The price before the handling fee is the cost to finish, less the cost of the approved plan, and is never below zero. It never includes a plate that both plans make. The approved plan is the one that the library makes for the unchanged order, which may not be the one that the couple last accepted.
 - The handling fee is added to that once, however many changes are sent. It's charged if, and only if, some card's words or colors change or its number is raised. A new card counts as one that was blank and at 0.
 - Two quotes that differ only in the order's fee have the same plates, runs and cost to finish, and the same amount already in the approved price.
-- If the approved runs still finish the changed order, the cost to finish is no more than they would now cost, with any plates that they lack. Those are the runs of the library's plan for the unchanged order, with the same paper and sheets, less any pass whose plate would now print nothing.
-- Ordering fewer never costs more, with the fee, than changes that give the same revised order, but with all of the lowered numbers as approved.
+- If the approved plan's runs still finish the changed order, the cost to finish is no more than they would now cost, with any plates that they lack. They keep their paper, sheets and inks, and only drop a pass that would now print nothing. So this doesn't cover replacing an ink that they have yet to print.
+- Ordering fewer never costs more, fee included, than the same revised order would with all of the lowered cards back at their approved numbers.
 - Changes that add no card, and leave every card's words, colors and number as they were, cost nothing, not even the fee.
 
 ## Where the proofs stop
@@ -114,9 +116,9 @@ These hold for every quote that the library returns. The claims are on `quote`, 
 These are only tested:
 
 - That a valid order and its changes get a quote, and that invalid ones are refused. The proofs say nothing about a call that fails, panics or never ends. That a revised order is valid is also checked at run time, whenever it's planned.
-- Which retyped texts print alike, which print nothing, and which names are of one ink (spelling.stet). The proofs take that judgment as given.
 - That a plan never costs more than a fresh one that ignores the stacks, or than starting it with a stack that it leaves out. That a quote departs from the fresh plan only for a cheaper one. Apart from the two limits on the cost above, nothing about which stacks and layouts are chosen is proved.
-- That leaving out the recounts that lower a number gives that same revised order, and so is never cheaper. That extra cards which the approved runs yield stay free beside another change.
+- That leaving out the recounts that lower a number changes nothing else in the revised order, and so is never cheaper.
+- That extra cards which the approved runs yield stay free beside another change. REVIEWS.md has a case where they don't.
 - That new cards, phrases and layouts come last.
 - The tracing, and whether a plate is called new or a remake.
 - The JSON, the report and the command.
