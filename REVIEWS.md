@@ -65,3 +65,38 @@ README.md or NOTES.md names each of these gaps, so they aren't counted as bugs. 
 - **Should an order that was edited by hand be caught?** If the demo's venue is changed in the order itself, the new venue is quoted at 0.00, and 120 invitations with the old one count as correct.
 - **Should a layout say how much room it has?** Adding 500 copies of a card to each sheet of `menus` is accepted, and plans 25,000 cards for 55.00.
 - The open question in NOTES.md, on the fee for only ordering fewer, still stands.
+
+## 2027-01-08, second review, of 6188e64
+
+The code is the same as in the review above, so its three bugs still stand.
+
+### What was tried
+- Real changes of text that might pass for no change, the reverse of bug 2. That gave bug 4.
+- 10,000 generated orders, each through five rounds of changes, new cards included, with plates made and sheets printed between rounds. A separate script checked each plate and pass that the tracing names. None was wrong, and no revised order was refused.
+- 80,000 small orders. No plan left out a stack that was worth starting with, and spare cards stayed free beside a lowered number. 34,340 of the plans were also compared with every ranking of their papers, and 509 could have been cheaper. See the first two questions below.
+- Repeated names, nulls, a byte-order mark, text that isn't UTF-8, control characters in the report, a link, a folder, a full disk, and README.md's library example from another module. Nothing was wrong.
+- Up to 400 guests on 100 layouts that share a card, with up to two stacks each for 300 guests. The slowest took 25 seconds.
+
+### Bugs
+
+**4. A name corrected to another form of its kanji is dropped without warning, and the old cards count as correct.** In demo/order.json, set `names` to `"\u795e\u7530 & Sam"`, which is the surname Kanda. The family writes its first character in the traditional form, with 示 on the left in place of 礻:
+
+```json
+[{"change": "reword", "phrase": "names", "text": "\ufa19\u7530 & Sam"}]
+```
+
+- Right answer: 667.35, with both gold plates remade, and 120 invitations and rack 1 spoiled. The program quotes just that when the same form is typed with a variation selector, as `"\u795e\ufe00\u7530 & Sam"`. Unicode calls U+795E and U+FA19 equivalent, but Japanese fonts draw them differently, and the difference is none of those that NOTES.md ignores. So rules 5 and 7 apply.
+- The program says `Changes: none`, quotes 0.00 and counts the 120 invitations as usable. The revised order keeps the old character. Sent with the new venue, the correction vanishes from a quote of 460.35, which reprints the invitations with the wrong name again.
+- It's the same for U+585A to U+FA10 and back, U+7965 to U+FA1A, U+798F to U+FA1B, U+9686 to U+F9DC, and U+90FD to U+FA26, all of which are used in names.
+
+### For the owner to decide
+README.md or NOTES.md names each of these gaps, and the review above doesn't list them. Each was tried.
+
+- **Should correct cards on uncut sheets always be used before any are printed?** On the demo, put all of the invitation's lines in gold, and add two stacks of 30 `suite` sheets, one printed in gold and one in navy. Going to 140 invitations costs 0.00, and so does going to 140 replies, since they only need cutting. Together they cost 51.65, for a navy pass on the gold stack, while 60 correct replies sit unused.
+- **Should a small order get the cheapest plan?** Take 80 invitations and 150 replies, all in navy, with no work done. Layout A has 1 invitation and 2 replies, B has 4 and 1, and C has 4 replies. A plate is 60, a sheet 3, a setup 10 and an impression 1, and spoilage is 5 sheets and 4%. Moving the replies to gold costs 195.00. It costs 217.00 if the file lists A last, and 20.00 if A is left out.
+- **Should a recoloring reach a new card that's sent with it?** On the demo, a gold thank-you card that's added beside `{"change": "recolor", "to": "copper"}` is planned in gold, while every other card turns copper.
+- **Should an indent on a text's first line count?** Rewording `"The Old Mill\n    Bath"` to `"    The Old Mill\n    Bath"` lines the two up, but is dropped as no change. An indent on the second line does count.
+- **Is a narrow no-break space a space?** NOTES.md says that a no-break space is, but only U+00A0 is taken so. With the demo's `date` as `"June 12, 4:00 PM"`, pasting it back with U+202F before the PM, as some calendars write it, costs 405.35 and spoils 120 invitations.
+- **Should a change that's taken back before any work is done restore the old work?** On the demo, accept the new venue for 460.35, and then go back to the old one. The plan still remakes two plates and reprints 120 invitations, just like those that the studio has.
+- **Should a spoiled plate still print the cards that it's right for?** On the demo, 0 replies and 140 invitations cost 173.65. Rewording the canceled reply as well adds a plate, at 65.00, though no reply is printed.
+- **Should a new card on its own layout unsettle the rest of the plan?** Take the three cards that `check_approved_runs` in test/large.py adds, by themselves. Taking the date off costs 0.00, and a thank-you card on a new layout costs 142.50. Together they cost 192.50.
