@@ -594,3 +594,48 @@ test "a handling fee of 0 has no row" with scenarios {
     """
   expect_report(one_card_order("0").replace(`"press"`, work), changes, expected)
 }
+
+test "a name that is corrected to another form of its kanji is reprinted" with scenarios {
+  order = demo_order.replace("Zoé", `\u795e\u7530`)
+  changes: List<Text> = [`{"change": "reword", "phrase": "names", "text": "\ufa19\u7530 & Sam"}`]
+  expected = """
+    Changes
+      invitation, names: "\u{795e}\u{7530} & Sam" in gold -> "\u{fa19}\u{7530} & Sam" in gold
+        spoils the gold plate of suite
+      menu, names: "\u{795e}\u{7530} & Sam" in gold -> "\u{fa19}\u{7530} & Sam" in gold
+        spoils the gold plate of menus
+        spoils the gold pass on rack 1
+
+    Card        Ordered  Usable  Spoiled  Short  Planned
+    invitation      120       0      120    120      120
+    reply           120     120        0      0      120
+    menu            150       0        0    150      150
+
+    Plates to make
+      gold plate of suite (remake)
+      gold plate of menus (remake)
+
+    Layout  Paper  Passes      Sheets  Spoilage  Good
+    suite   blank  gold, navy      82        22    60
+    menus   blank  gold, navy      72        22    50
+
+    Plates                         120.00
+    Press setups                   180.00
+    Paper                          333.60
+    Impressions                    100.10
+    Cost to finish                 733.70
+    Already in the approved price   66.35
+    Price of the changes           667.35
+    """
+  expect_report(order, changes, expected)
+}
+
+test "the revised order keeps a corrected kanji as it was typed" with scenarios {
+  (was, now) = each(("\u{795e}", "\u{fa19}"), ("\u{fa19}", "\u{795e}"))
+  with_demo(() => {
+    write_file("order", demo_order.replace("The Old Mill", was))
+    write_file("venue", new_venue.replace("Harbor House", now))
+    expect json.decode<Order>(run_command("order venue --show revised").stdout).wording["venue"]
+      == now
+  })
+}
