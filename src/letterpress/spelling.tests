@@ -4,7 +4,10 @@ import ./quotes { quote }
 import ./samples { completed, plate_of, recolor_ink, reword }
 import ./validation { OrderError }
 
-const words: List<Text> = ["Mill", "mill", "Zoé", "Zoe", "12", "Old-Mill"]
+const words: List<Text> = ["Mill", "mill", "Zoé", "Zoe", "12", "Old-Mill", "が", "か", "한"]
+
+// No kanji, and then two in their usual forms, each followed by its compatibility ideographs.
+const kanji: List<Text> = ["", "\u{795e}", "\u{fa19}", "\u{585a}", "\u{fa10}", "\u{fa7c}"]
 
 // Hints on where a line may break, and marks that say that text runs from left to right.
 const unprinted: List<Text> = [
@@ -33,6 +36,19 @@ fn draw_shown(edit rng: Rng) -> Text {
   shown
 }
 
+// Returns the same words, or other ones, or the same ones with one kanji corrected.
+fn draw_texts(edit rng: Rng) -> (Text, Text) {
+  was = draw_shown(edit rng)
+  match rng.below(3) {
+    0 => (was, was)
+    1 => (was, draw_shown(edit rng))
+    else => {
+      rest = draw_shown(edit rng)
+      (was + pick(edit rng, kanji) + rest, was + pick(edit rng, kanji) + rest)
+    }
+  }
+}
+
 fn draw_typing(edit rng: Rng, shown: Str) -> Text {
   margins: List<Text> = ["", "", " ", "\n", "\t", "\u{a0}", "\u{3000}"]
   var typed = pick(edit rng, margins)
@@ -41,6 +57,8 @@ fn draw_typing(edit rng: Rng, shown: Str) -> Text {
       ' ' => pick(edit rng, [" ", "\u{a0}"])
       '\n' => pick(edit rng, ["\n", "\r\n", " \n"])
       'é' => pick(edit rng, ["é", "e\u{301}"])
+      'が' => pick(edit rng, ["が", "か\u{3099}"])
+      '한' => pick(edit rng, ["한", "하\u{11ab}", "\u{1112}\u{1161}\u{11ab}"])
       else => "{char}"
     })
   }
@@ -57,8 +75,7 @@ fn draw_typing(edit rng: Rng, shown: Str) -> Text {
 test "a rewording is charged by what the card shows, however either text was typed" (seed: u32) {
   var rng = random.new(seed), order = completed()
   for _ in 0..10 {
-    was = draw_shown(edit rng)
-    now = if rng.below(2) == 0 { was } else { draw_shown(edit rng) }
+    (was, now) = draw_texts(edit rng)
     order.wording["dinner"] = draw_typing(edit rng, was)
     order.work.plates = completed().work.plates
     if was == "" {
@@ -69,6 +86,30 @@ test "a rewording is charged by what the card shows, however either text was typ
     expect (quoted.price == 0) == (now == was)
     expect quoted.cards["menu"].usable == if now == was { 120 } else { 0 }
     expect quoted.plan.plates.is_empty() == (now == was or now == "")
+  }
+}
+
+fn chars_with(property: Str) -> List<Char> {
+  ranges = unicode.property_ranges(property) else panic("it's a property")
+  var chars = List<Char>()
+  for range in ranges.chunks(2) {
+    for code in range[0]..=range[1] {
+      chars.push(Char.of(u32(code)) else panic("it's a character"))
+    }
+  }
+
+  chars
+}
+
+test "no two kanji print alike" {
+  var seen = Set<Text>()
+  for char in chars_with("Han") { expect seen.add(as_printed("{char}")) }
+}
+
+test "a letter prints as its parts do, even between two compatibility ideographs" {
+  for char in ["Latin", "Greek", "Hebrew", "Hiragana", "Katakana", "Hangul"].flat_map(chars_with) {
+    parts = unicode.nfd("{char}")
+    expect prints_alike("\u{fa19}{char}\u{2f800}", "\u{fa19}{parts}\u{2f800}")
   }
 }
 
