@@ -28,7 +28,23 @@ fn as_printed(text: Str) -> Text {
   )
 
   spaced = Text.from_chars(kept).replace("\u{a0}", " ")
-  unicode.nfc(unicode.trim(spaced).lines().map(line => line.trim_end()).join("\n"))
+  compose_letters(unicode.trim(spaced).lines().map(line => line.trim_end()).join("\n"))
+}
+
+// Gives each accent, kana mark and Hangul syllable one encoding. That's NFC, except that NFC would
+// also replace a compatibility ideograph by its usual form, which is a different letter in a name.
+fn compose_letters(text: Str) -> Text {
+  var composed = ""
+  for chars in text.char_list().chunks_by(is_compatibility_ideograph) {
+    piece = Text.from_chars(chars)
+    composed.add(if is_compatibility_ideograph(chars[0]) { piece } else { unicode.nfc(piece) })
+  }
+
+  composed
+}
+
+fn is_compatibility_ideograph(char: Char) -> Bool {
+  char is '\u{f900}'..='\u{faff}' | '\u{2f800}'..='\u{2fa1f}'
 }
 
 // A soft hyphen or a zero-width space, which only says whether a line may break there.
