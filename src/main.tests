@@ -639,3 +639,55 @@ test "the revised order keeps a corrected kanji as it was typed" with scenarios 
       == now
   })
 }
+
+fn rewording(phrase: Str, json_text: Str) -> Text {
+  `{"change": "reword", "phrase": "` + phrase + `", "text": "` + json_text + `"}`
+}
+
+const unchanged_demo_report = """
+  Changes: none
+
+  Card        Ordered  Usable  Spoiled  Short  Planned
+  invitation      120     120        0      0        0
+  reply           120     120        0      0        0
+  menu            150       0        0    150      150
+
+  Plates to make: none
+
+  Layout  Paper   Passes  Sheets  Spoilage  Good
+  menus   rack 1  navy        61        11    50
+
+  Plates                          0.00
+  Press setups                   45.00
+  Paper                           0.00
+  Impressions                    21.35
+  Cost to finish                 66.35
+  Already in the approved price  66.35
+  Price of the changes            0.00
+  """
+
+test "a pasted space at the end of a line is no change" with scenarios {
+  order = demo_order.replace("The Old Mill", `The Old Mill\nKyoto`)
+  expect_report(order, [rewording("venue", `The Old Mill\u3000\nKyoto`)], unchanged_demo_report)
+}
+
+test "other line endings and a narrow no-break space are no change" with scenarios {
+  order = demo_order
+    .replace("Zoé", `\u304c\u304f`)
+    .replace("Saturday, the twelfth of June", "June 12, 4:00 PM")
+    .replace("Trout, new potatoes, lemon tart", `Trout\nNew potatoes\nLemon tart\nCoffee`)
+  changes = [
+    rewording("date", `June 12, 4:00\u202fPM`),
+    rewording("dinner", `Trout\rNew potatoes\u2009\u2028Lemon tart\u000bCoffee`),
+    rewording("names", `\u304b\u3099\u304f & Sam`),
+  ]
+  expect_report(order, changes, unchanged_demo_report)
+}
+
+test "a new line break is a change" with scenarios {
+  with_demo(() => {
+    write_file("order", demo_order.replace("The Old Mill", "The Old Mill Kyoto"))
+    write_file("break", new_venue.replace("Harbor House", `The Old Mill\rKyoto`))
+    expect run_command("order break") == venue_report("The Old Mill Kyoto", `The Old Mill\rKyoto`)
+  })
+}
