@@ -24,6 +24,35 @@ const unprinted: List<Text> = [
   "\u{2069}",
 ]
 
+const line_breaks: List<Text> = [
+  "\n",
+  "\r",
+  "\r\n",
+  "\u{b}",
+  "\u{c}",
+  "\u{85}",
+  "\u{2028}",
+  "\u{2029}",
+]
+
+const word_spaces: List<Text> = [" ", "\u{a0}", "\u{202f}"]
+
+fn chars_with(property: Str) -> List<Char> {
+  ranges = unicode.property_ranges(property) else panic("it's a property")
+  var chars = List<Char>()
+  for range in ranges.chunks(2) {
+    for code in range[0]..=range[1] {
+      chars.push(Char.of(u32(code)) else panic("it's a character"))
+    }
+  }
+
+  chars
+}
+
+fn all_spaces() -> List<Text> {
+  chars_with("White_Space").map(char => "{char}").filter(space => not line_breaks.has(space))
+}
+
 fn pick(edit rng: Rng, choices: [Text]) -> Text { choices[rng.below(choices.size)] }
 
 fn draw_shown(edit rng: Rng) -> Text {
@@ -54,8 +83,8 @@ fn draw_typing(edit rng: Rng, shown: Str) -> Text {
   var typed = pick(edit rng, margins)
   for char in shown.chars {
     typed.add(match char {
-      ' ' => pick(edit rng, [" ", "\u{a0}"])
-      '\n' => pick(edit rng, ["\n", "\r\n", " \n"])
+      ' ' => pick(edit rng, word_spaces)
+      '\n' => pick(edit rng, all_spaces()).repeat(rng.below(3)) + pick(edit rng, line_breaks)
       'é' => pick(edit rng, ["é", "e\u{301}"])
       'が' => pick(edit rng, ["が", "か\u{3099}"])
       '한' => pick(edit rng, ["한", "하\u{11ab}", "\u{1112}\u{1161}\u{11ab}"])
@@ -89,16 +118,28 @@ test "a rewording is charged by what the card shows, however either text was typ
   }
 }
 
-fn chars_with(property: Str) -> List<Char> {
-  ranges = unicode.property_ranges(property) else panic("it's a property")
-  var chars = List<Char>()
-  for range in ranges.chunks(2) {
-    for code in range[0]..=range[1] {
-      chars.push(Char.of(u32(code)) else panic("it's a character"))
+test "no space counts at the end of a line, whatever the line break is" {
+  for end in line_breaks {
+    for space in all_spaces() + [""] {
+      expect prints_alike("Mill\nBath", "Mill{space}{end}Bath{space}")
+      expect prints_alike("Mill\n\nBath", "Mill{end}{space}{end}Bath")
     }
   }
+}
 
-  chars
+test "a line break counts, as do an empty line and an indent" {
+  for end in line_breaks {
+    for other in ["MillBath", "Mill Bath", "Mill\n\nBath", "Mill\n Bath"] {
+      expect not prints_alike("Mill{end}Bath", other)
+    }
+  }
+}
+
+// README.md gives this limit.
+test "within a line, only the no-break spaces pass for a space" {
+  for space in all_spaces() {
+    expect prints_alike("4:00 PM", "4:00{space}PM") == word_spaces.has(space)
+  }
 }
 
 test "no two kanji print alike" {
