@@ -18,7 +18,7 @@
 12. A new card is never counted from a sheet that lacks any of its words.
 13. We never pay the handling fee more than once for changes that we send together.
 14. The fee never changes which plates are made or which sheets are printed.
-15. A corrected letter is never dropped.
+15. A corrected letter is never dropped, and text that differs only in the spaces that end its lines, in which line breaks it uses, or by a no-break space for a space costs nothing.
 
 ## Other rules
 - Unfinished work is already paid for. A change costs what it takes to finish the changed order, less what it would have taken to finish the approved one.
@@ -40,7 +40,8 @@
 - A plate is reused in a new ink, as long as all of its lines move to one ink that gains nothing else. That holds even if a new card prints in its old ink, which then needs another plate. The sheets that it printed are still spoiled.
 - Where changes that are submitted together overlap, the last one wins. A recoloring's `from` always means the approved ink, so two inks can be swapped.
 - A change that names no card, phrase or line of the order is refused, along with the rest of its submission. So is an add with a card, phrase or layout whose name is taken, an unknown phrase, an unknown layout and no prices, or just one price. So is any number, price or ink that an order couldn't hold. Where a name is at fault, the message gives it.
-- New text isn't a change if it differs only in the space around it or at the end of a line, in its line endings, or in how an accent, a kana mark or a Hangul syllable is encoded. Nor do soft hyphens and zero-width spaces count, and a no-break space is a space. So to move a line break, type it.
+- New text isn't a change if it differs only in spaces of any kind around it or at the end of a line, in which line breaks it uses, or in how an accent, a kana mark or a Hangul syllable is encoded. Nor do soft hyphens and zero-width spaces count. So to move a line break, type it.
+- LF, CR, CR LF, U+000B, U+000C, U+0085, U+2028 and U+2029 are all the same line break. A new break is a change.
 - A CJK compatibility ideograph is a different letter from its usual form. The report and the revised order keep it as typed.
 - Direction marks count only in a text that has something right-to-left. Joiners and variation selectors always count, since they can reshape a letter.
 - In the old and new texts that the report quotes, every invisible character (Unicode's default ignorable ones) is a JSON escape in lower case, such as `\u200d`, or a surrogate pair beyond U+FFFF. `--show json` and `--show revised` keep the characters themselves.

@@ -140,6 +140,8 @@ The approved runs are kept only if they finish the whole order. If a change leav
 
 Ordering fewer is compared with leaving all of the lowered cards at their approved numbers. Lowering two cards can still cost more than lowering just one of them.
 
+Within a line, only the no-break spaces U+00A0 and U+202F pass for a space. Any other, such as a thin space, a tab or U+3000, has its own width, so pasting it in place of a space remakes the plate.
+
 Whether a layout has spare room for a new card is taken on trust.
 
 An order doesn't store its plan. The next quote starts from a fresh plan for the revised order, even if that is dearer than the one that the couple accepted. So a quote that keeps the approved runs may have a cost to finish of 581.40, and the next may count 614.55 as already in the approved price.

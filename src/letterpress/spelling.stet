@@ -27,8 +27,17 @@ fn as_printed(text: Str) -> Text {
     char => not is_break_hint(char) and (has_two_directions or not is_direction_mark(char))
   )
 
-  spaced = Text.from_chars(kept).replace("\u{a0}", " ")
-  compose_letters(unicode.trim(spaced).lines().map(line => line.trim_end()).join("\n"))
+  spaced = Text.from_chars(kept).replace("\u{a0}", " ").replace("\u{202f}", " ")
+  lines = unicode.split_where(unicode.trim(spaced).replace("\r\n", "\n"), is_line_break)
+  compose_letters(lines.map(line => without_end_spaces(line)).join("\n"))
+}
+
+fn is_line_break(char: Char) -> Bool {
+  char is '\n' | '\r' | '\u{b}' | '\u{c}' | '\u{85}' | '\u{2028}' | '\u{2029}'
+}
+
+fn without_end_spaces(line: Str) -> Str {
+  unicode.split_suffix_where(line, char => char.is_space()).0
 }
 
 // Gives each accent, kana mark and Hangul syllable one encoding. That's NFC, except that NFC would
