@@ -691,3 +691,15 @@ test "a new line break is a change" with scenarios {
     expect run_command("order break") == venue_report("The Old Mill Kyoto", `The Old Mill\rKyoto`)
   })
 }
+
+test "an ink's name with a space left out is refused as a second spelling" with scenarios {
+  expected = refusal("'PMS 871' and 'PMS871' are one ink, so spell them alike")
+  with_demo(() => {
+    write_file("order", demo_order.replace("gold", "PMS 871"))
+    write_file("recolor", `[{"change": "recolor", "from": "PMS 871", "to": "PMS871"}]`)
+    expect run_command("order recolor") == expected
+
+    write_file("both", demo_order.replace("gold", "PMS 871").replace("navy", "PMS871"))
+    expect run_command("both venue") == expected
+  })
+}
