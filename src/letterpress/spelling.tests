@@ -180,3 +180,31 @@ test "no case, spacing or invisible character makes a new ink" (seed: u32) {
     name,
   )
 }
+
+fn draw_spacing(edit rng: Rng, name: Str) -> Text {
+  spaces = all_spaces() + line_breaks
+  var chars = name.chars.map(char => "{char}")
+  for _ in 0..rng.below(4) {
+    chars.insert(rng.below(chars.size + 1), pick(edit rng, spaces))
+  }
+
+  chars.join("")
+}
+
+test "two inks are told apart by their letters, wherever their names have spaces" (seed: u32) {
+  var rng = random.new(seed)
+  names: List<Text> = ["PMS871", "PMS871U", "PMS872", "rosegold"]
+  one = pick(edit rng, names)
+  was = draw_spacing(edit rng, one)
+  order = quote(completed(), [recolor_ink("navy", was)]).revised
+  for other in names {
+    now = draw_spacing(edit rng, other)
+    if one == other and was != now {
+      expect quote(order, [recolor_ink("gold", now)]) fails OrderError.ink_spelled_two_ways(
+        was, now,
+      )
+    } else {
+      expect quote(order, [recolor_ink("gold", now)]) succeeds
+    }
+  }
+}
