@@ -46,7 +46,7 @@
 - Direction marks count only in a text that has something right-to-left. Joiners and variation selectors always count, since they can reshape a letter.
 - In the old and new texts that the report quotes, every invisible character (Unicode's default ignorable ones) is a JSON escape in lower case, such as `\u200d`, or a surrogate pair beyond U+FFFF. `--show json` and `--show revised` keep the characters themselves.
 - Text that has only spaces and invisible characters is blank.
-- Two spellings of one ink, such as "Navy" and "navy", are refused, even if they differ only in spacing or by an invisible character. That includes an ink that only a retired plate or a stack still names.
+- Two spellings of one ink, such as "Navy" and "navy", are refused. Spaces in a name don't count at all, so "PMS 871" and "PMS871" are two spellings. Nor do invisible characters, or which form a kanji takes, since the name isn't printed. That includes an ink that only a retired plate or a stack still names.
 - Printed or finished work is refused unless its plates are listed, as on hand or as retired.
 - A layout has one plate for each ink, and never borrows another layout's. So a plate that gains or loses a line is spoiled, and so is a card on a stack if its line joins a pass that has already been run. Nothing is overprinted.
 - A spoiled plate is never used again, even for the cards that it's still right for, and is remade only if the plan needs it.

@@ -5,7 +5,7 @@ internal fn prints_alike(one: Str, other: Str) -> Bool { as_printed(one) == as_p
 
 pub fn prints_nothing(text: Str) -> Bool {
   for char in text.chars {
-    if not char.is_space() and not unicode.is_default_ignorable(char) { return false }
+    if is_visible(char) { return false }
   }
 
   true
@@ -14,8 +14,11 @@ pub fn prints_nothing(text: Str) -> Bool {
 // Two names are of the same ink if they have the same key. A name isn't printed, so neither its
 // spacing nor any invisible character counts.
 internal fn ink_key(name: Str) -> Text {
-  visible = Text.from_chars(name.chars.filter(char => not unicode.is_default_ignorable(char)))
-  unicode.name_key(unicode.words(visible).join(" "))
+  unicode.name_key(Text.from_chars(name.chars.filter(is_visible)))
+}
+
+fn is_visible(char: Char) -> Bool {
+  not char.is_space() and not unicode.is_default_ignorable(char)
 }
 
 // Drops what pasting brings along and the press doesn't print. Other invisible characters stay,
