@@ -703,3 +703,61 @@ test "an ink's name with a space left out is refused as a second spelling" with 
     expect run_command("both venue") == expected
   })
 }
+
+const three_layouts_order =
+  `{"wording": {"invitation": "Invitation", "reply": "Reply", "menu": "Menu"},`
+    + `"cards": {`
+    + `"invitation": {"ordered": 150, "lines": [{"phrase": "invitation", "ink": "navy"}]},`
+    + `"reply": {"ordered": 60, "lines": [{"phrase": "reply", "ink": "gold"}]},`
+    + `"menu": {"ordered": 40, "lines": [{"phrase": "menu", "ink": "navy"}]}},`
+    + `"layouts": {`
+    + `"A": {"cards": {"menu": 2, "invitation": 1, "reply": 4}, "plate_price": 60, "sheet_price": 2},`
+    + `"B": {"cards": {"invitation": 1, "reply": 3, "menu": 3}, "plate_price": 60, "sheet_price": 3},`
+    + `"C": {"cards": {"reply": 1, "invitation": 4}, "plate_price": 40, "sheet_price": 1}},`
+    + `"press": {"setup_price": 10, "impression_price": 1,`
+    + `"spoilage": {"setup_sheets": 0, "percent": 0}},`
+    + `"work": {"plates": [{"layout": "A", "ink": "gold"}, {"layout": "A", "ink": "navy"},`
+    + `{"layout": "B", "ink": "gold"}, {"layout": "B", "ink": "navy"},`
+    + `{"layout": "C", "ink": "gold"}, {"layout": "C", "ink": "navy"}],`
+    + `"stacks": {"s0": {"layout": "B", "sheets": 20, "printed": ["gold"]},`
+    + `"s1": {"layout": "A", "sheets": 40, "printed": ["gold", "navy"]}}}}`
+
+test "spare cards that both plans yield are free beside another raised number" with scenarios {
+  changes: List<Text> = [
+    `{"change": "recolor", "to": "red", "phrase": "menu"}`,
+    `{"change": "recount", "card": "menu", "ordered": 76}`,
+    `{"change": "recount", "card": "reply", "ordered": 152}`,
+  ]
+  expected = """
+    Changes
+      menu, menu: "Menu" in navy -> "Menu" in red
+        spoils the navy plate of A
+        spoils the navy plate of B
+        spoils the navy pass on s1
+      reply: 60 -> 152 ordered
+      menu: 40 -> 76 ordered
+
+    Card        Ordered  Usable  Spoiled  Short  Planned
+    invitation      150       0        0    150      150
+    reply           152       0        0    152      212
+    menu             76       0        0     76       78
+
+    Plates to make
+      red plate of B (new)
+
+    Layout  Paper  Passes    Sheets  Spoilage  Good
+    A       s1     cut only      38         0    38
+    B       s0     red           20         0    20
+    B       blank  red            6         0     6
+    C       blank  navy          28         0    28
+
+    Plates                          60.00
+    Press setups                    20.00
+    Paper                           46.00
+    Impressions                     54.00
+    Cost to finish                 180.00
+    Already in the approved price   66.00
+    Price of the changes           114.00
+    """
+  expect_report(three_layouts_order, changes, expected)
+}
