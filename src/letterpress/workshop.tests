@@ -405,11 +405,11 @@ test "over three rounds of changes, each quote delivers correct cards at its cos
 }
 
 // Each card has a phrase of its own for each line, and most cards are on several layouts.
-fn draw_shared_cards(edit rng: Rng) -> Order {
+fn draw_shared_cards(edit rng: Rng, count: Size = 3) -> Order {
   spoilage = Spoilage { setup_sheets: rng.below(9), percent: 4 }
   press = Press { setup_price: Money.units(rng.below(3000)), impression_price: 0.35, spoilage }
   var order = Order { wording: Map(), cards: Map(), layouts: Map(), press }
-  for card in 0..3 {
+  for card in 0..count {
     lines =
       List.filled_by(2, line => Line { phrase: "{card}.{line}", ink: pick(edit rng, inks[..2]) })
     for line in lines { order.wording[line.phrase] = line.phrase }
@@ -418,8 +418,8 @@ fn draw_shared_cards(edit rng: Rng) -> Order {
 
   for number in 0..3 {
     var cards = Map<Text, Copies>()
-    for card in 0..3 {
-      if card == number or rng.below(2) == 0 { cards["card {card}"] = 1 + rng.below(4) }
+    for card in 0..count {
+      if card % 3 == number or rng.below(2) == 0 { cards["card {card}"] = 1 + rng.below(4) }
     }
 
     order.layouts["layout {number}"] = Layout {
@@ -492,6 +492,50 @@ test "where layouts share cards, the spare ones are free beside an unrelated cha
     expect quote(order, [extras]).price == 0
     expect quote(order, [extras, backings]).price <= 1000
   }
+}
+
+// Raises up to four cards within what the approved runs yield. A fifth is left, lowered or raised
+// past that.
+fn draw_recounts(edit rng: Rng, order: Order) -> (List<Recount>, List<Change>) {
+  var extras = List<Recount>(), others = List<Change>()
+  for card, count in quote(order, []).cards {
+    spare = count.usable + count.planned - count.ordered
+    if spare > 0 and extras.size < 4 {
+      extras.push(Recount { card, ordered: count.ordered + 1 + rng.below(spare) })
+    } else if rng.below(3) > 0 {
+      ordered = if rng.below(3) > 0 { rng.below(count.ordered) } else { count.ordered + spare + 9 }
+      others.push(:recount(Recount { card, ordered }))
+    }
+  }
+
+  (extras, others)
+}
+
+// Quotes the other changes with each choice of the extras. Where one choice's plan yields the cards
+// of a larger choice, the larger one mustn't cost more.
+fn expect_free_extras(order: Order, others: [Change], extras: [Recount]) {
+  var choices: List<List<Recount>> = [[]]
+  for extra in extras { choices.append(choices.map(chosen => chosen + [extra])) }
+  quotes = choices.map(chosen => quote(order, others + chosen.map(extra => Change.recount(extra))))
+  for at, fewer in quotes {
+    for other_at, more in quotes {
+      if choices[at].all(extra => choices[other_at].has(extra))
+          and fewer.cards.all(
+            (name, card) => card.usable + card.planned >= more.cards[name].ordered
+          ) {
+        expect more.plan.cost.total <= fewer.plan.cost.total
+        expect more.price - more.handling_fee <= fewer.price - fewer.handling_fee
+      }
+    }
+  }
+}
+
+test "spare cards that both plans yield are free, whichever are sent together" (seed: u32) {
+  var rng = random.new(seed), order = draw_shared_cards(edit rng, 5)
+  if rng.below(2) == 0 { do_some_work(edit rng, edit order) }
+  (extras, others) = draw_recounts(edit rng, order)
+  changes = one_line_changes(order)
+  expect_free_extras(order, others + [changes[rng.below(changes.size)]], extras)
 }
 
 fn cost_without_stacks(take order: Order) -> Money {
