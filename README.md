@@ -118,7 +118,7 @@ These are only tested:
 - That a valid order and its changes get a quote, and that invalid ones are refused. The proofs say nothing about a call that fails, panics or never ends. That a revised order is valid is also checked at run time, whenever it's planned.
 - That a plan never costs more than a fresh one that ignores the stacks, or than starting it with a stack that it leaves out. That a quote departs from the fresh plan only for a cheaper one. Apart from the two limits on the cost above, nothing about which stacks and layouts are chosen is proved.
 - That leaving out the recounts that lower a number changes nothing else in the revised order, and so is never cheaper.
-- That extra cards which the approved runs yield stay free beside another change. REVIEWS.md has a case where they don't.
+- That extra cards which the approved runs yield stay free beside other changes, within the limit below.
 - That new cards, phrases and layouts come last.
 - The tracing, and whether a plate is called new or a remake.
 - The JSON, the report and the command.
@@ -137,6 +137,8 @@ A plan has nothing to spare, but it isn't always the cheapest possible, for two 
 The price is the difference between two such plans, so it can be above or below the difference between the two cheapest.
 
 The approved runs are kept only if they finish the whole order. If a change leaves them short of any card, all of it is planned afresh.
+
+Extra cards that the approved runs yield add nothing to the press work, if the plan for the other changes yields them too. That holds for any choice of them, as long as a submission raises at most four cards within what the approved runs yield. If it raises more, they're only compared with leaving all of them out, so one of them can still add to the price.
 
 Ordering fewer is compared with leaving all of the lowered cards at their approved numbers. Lowering two cards can still cost more than lowering just one of them.
 

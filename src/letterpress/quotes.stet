@@ -138,7 +138,7 @@ pub fn quote(order: Order, changes: [Change]) -> Quote {
 
   revised = revise(order, changes)
   approved = plans.plan(order)
-  plan = plan_revised(order, approved, revised)
+  plan = plan_revised(order, approved, without_fee(revised))
   proof runs_are_for_the_shortfall(revised, plan.runs)
   proof charged_plates_are_new(order, revised, plan)
   proof new_cards_are_printed_afresh(order, revised, plan)
@@ -169,11 +169,11 @@ pub proof fn fewer_never_costs_more(order: Order, changes: [Change], others: [Ch
   if quote(order, changes) returns fewer
       and quote(order, others) returns more
       and restores_lowered_numbers(order, fewer.revised, more.revised) {
-    is_the_only_larger_order(order, fewer.revised, more.revised)
+    is_the_only_larger_order(order, without_fee(fewer.revised), without_fee(more.revised))
     fewer_adds_no_fee(order, fewer.revised, more.revised)
     prove every card: Text { not is_lowered(order, more.revised, card) }
-    prove more.plan == plan_with_free_extras(order, plans.plan(order), more.revised)
-    prove fewer.plan == plan_revised(order, plans.plan(order), fewer.revised)
+    prove more.plan == plan_revised(order, plans.plan(order), without_fee(more.revised))
+    prove fewer.plan == plan_revised(order, plans.plan(order), without_fee(fewer.revised))
     prove fewer.plan.cost.total <= more.plan.cost.total
   }
 }
@@ -188,8 +188,7 @@ pub proof fn fee_never_changes_the_plan(order: Order, changes: [Change], handlin
   with_fee = Order { ..order, handling_fee }
   if quote(order, changes) returns one and quote(with_fee, changes) returns other {
     prove plans.plan(order) == plans.plan(with_fee)
-    prove differ_only_in_fee(one.revised, other.revised)
-    plan_ignores_the_fee(order, one.revised, with_fee, other.revised, plans.plan(order))
+    prove identical(without_fee(one.revised), without_fee(other.revised))
   }
 }
 
@@ -217,6 +216,17 @@ spec fn differ_only_in_numbers(one: Order, other: Order) -> Bool {
     and every card: Text { other.cards.get(card)?.lines == one.cards.get(card)?.lines }
 }
 
+// The planning is given no fee, so that it can't depend on one.
+fn without_fee(order: Order) -> Order { Order { ..order, handling_fee: 0 } }
+
+// Raised cards that a plan leaves at their approved numbers, in the order of the cards.
+type LeftOut = List<Text>
+
+const no_cards: LeftOut = []
+
+// Each card that is left out by itself doubles the planning.
+const max_separate_extras = 4
+
 // A fresh plan for fewer cards can be the dearer one. So if any number is lowered, this also plans
 // for the approved numbers, and cuts that plan down.
 fn plan_revised(order: Order, approved: Plan, revised: Order) -> Plan {
@@ -224,29 +234,31 @@ fn plan_revised(order: Order, approved: Plan, revised: Order) -> Plan {
   proved require is_sound(order, approved)
   claim if succeeds { is_sound(revised, result) }
   claim if succeeds { is_no_dearer_than_keeping(revised, approved.runs, result) }
-  claim if changes_nothing(order, revised) { succeeds and result == approved }
+  claim if succeeds and changes_nothing(order, revised) { result == approved }
   claim if succeeds and every card: Text { not is_lowered(order, revised, card) } {
-    result == plan_with_free_extras(order, approved, revised)
+    plans_with_free_extras(order, approved, revised, Map()).get(no_cards) == result
   }
 
   claim if succeeds {
     any larger: Order {
       restores_lowered_numbers(order, revised, larger)
         and carries_over(order, larger, larger.work)
-        and plan_with_free_extras(order, approved, larger) returns uncut
+        and plans_with_free_extras(order, approved, larger, Map()) returns for_more
+        and for_more.get(no_cards) is some(uncut)
         and result.cost.total <= uncut.cost.total
     }
   }
 
-  plan = plan_with_free_extras(order, approved, revised)
   lowered = lowered_cards(order, revised)
-  if lowered.is_empty() { return plan }
+  if lowered.is_empty() {
+    return plans_with_free_extras(order, approved, revised, Map())[no_cards]
+  }
 
   larger = with_approved_numbers(order, revised, lowered)
   prove is_lowered(order, revised, lowered[0]) and restores_lowered_numbers(order, revised, larger)
-  for_more = plan_with_free_extras(order, approved, larger)
-  proof plan_for_more_will_do(revised, larger, for_more)
-  plans.keep_if_cheaper(revised, plan, for_more.runs)
+  for_more = plans_with_free_extras(order, approved, larger, Map())
+  proof plan_for_more_will_do(revised, larger, for_more[no_cards])
+  plans_with_free_extras(order, approved, revised, for_more)[no_cards]
 }
 
 fn lowered_cards(order: Order, revised: Order) -> List<Text> {
@@ -256,21 +268,49 @@ fn lowered_cards(order: Order, revised: Order) -> List<Text> {
 }
 
 // Extra cards that the approved runs yield can lead the search to a dearer plan, when another
-// change rules those runs out. So this also tries the plan that the other changes would have by
-// themselves.
-fn plan_with_free_extras(order: Order, approved: Plan, revised: Order) -> Plan {
+// change rules those runs out. So this finds the plan that would be quoted for each way of leaving
+// some of them out, and each of those tries the plans that leave out more. `for_more` has the same
+// plans without the lowered numbers, if there are any.
+fn plans_with_free_extras(
+  order: Order,
+  approved: Plan,
+  revised: Order,
+  for_more: Map<LeftOut, Plan>,
+) -> Map<LeftOut, Plan> {
   proved require same_prices(order, revised), carries_over(order, revised, revised.work)
   proved require is_sound(order, approved)
-  claim if succeeds { is_sound(revised, result) }
-  claim if succeeds { is_no_dearer_than_keeping(revised, approved.runs, result) }
-  claim if changes_nothing(order, revised) { succeeds and result == approved }
 
-  plan = replan(order, approved, revised)
-  covered = covered_cards(order, approved, revised)
-  if covered.is_empty() { return plan }
+  var planned = Map<LeftOut, Plan>(), without_extras = List<Run>()
+  for at, left_out in ways_to_leave_out(covered_cards(order, approved, revised)) {
+    wanted = with_approved_numbers(order, revised, left_out)
+    var best = replan(order, approved, wanted)
 
-  smaller = with_approved_numbers(order, revised, covered)
-  plans.keep_if_cheaper(revised, plan, replan(order, approved, smaller).runs)
+    // These runs may yield the extras, though a plan cut down from `for_more` then replaces them.
+    if at == 0 { without_extras = best.runs }
+    best = plans.keep_if_cheaper(wanted, best, without_extras)
+    if for_more.get(left_out) is some(uncut) {
+      best = plans.keep_if_cheaper(wanted, best, uncut.runs)
+    }
+
+    for also_left_out, other in planned {
+      if other.cost.total < best.cost.total and left_out.all(card => also_left_out.has(card)) {
+        best = plans.keep_if_cheaper(wanted, best, other.runs)
+      }
+    }
+
+    planned[left_out] = best
+  }
+
+  planned
+}
+
+// Goes from all of the cards to none. Each choice comes after those that include it.
+fn ways_to_leave_out(extras: [Text]) -> List<LeftOut> {
+  if extras.size > max_separate_extras { return [extras, no_cards] }
+
+  var ways: List<LeftOut> = [no_cards]
+  for card in extras { ways = ways.map(way => way + [card]) + ways }
+  ways
 }
 
 // Returns the cards whose numbers are raised, but no further than the approved runs yield.

@@ -298,7 +298,8 @@ test "ordering fewer doesn't raise the price, though a fresh plan for fewer is d
   expect plans.plan(quoted.revised).cost.total > quoted.plan.cost.total
 }
 
-test "extra cards that the approved runs yield stay free beside a change that has to be planned" {
+// The approved runs yield 73 replies, but a fresh plan for 70 is dearer.
+fn spare_replies() -> Order {
   var order = two_layouts()
   order.cards["invitation"] = card_of(70, [("names", "navy"), ("date", "navy")])
   order.cards["reply"].ordered = 30
@@ -309,11 +310,35 @@ test "extra cards that the approved runs yield stay free beside a change that ha
     ("extras", priced_layout([("invitation", 1), ("menu", 3), ("reply", 3)], 65, 3)),
     ("backings", priced_layout([("backing", 1)], 65, 1)),
   ])
+  order
+}
+
+test "extra cards that the approved runs yield stay free beside a change that has to be planned" {
+  order = spare_replies()
   expect quote(order, []).cards["reply"].planned == 73
 
   quoted = quote(order, [recount("reply", 70), recount("backing", 20)])
   expect quoted.price == 10 and quote(order, [recount("backing", 20)]).price == 10
   expect plans.plan(quoted.revised).cost.total == quoted.plan.cost.total + 40.40
+}
+
+test "any number of spare cards are free if the plan without them yields them all" {
+  var order = spare_replies()
+  var changes: List<Change> = [recount("reply", 70), recount("backing", 20)]
+  for number in 0..each(3, 4, 40) {
+    order.cards["tag {number}"] = card_of(1, [])
+    order.layouts["tags {number}"] = layout_of([("tag {number}", 2)])
+    changes.push(recount("tag {number}", 2))
+  }
+
+  expect quote(order, changes).price == 10
+}
+
+// README.md gives this limit.
+test "up to four spare cards are left out in every way, and more only all together" {
+  cards: List<Text> = ["a", "b", "c", "d", "e"]
+  expect Set.of(ways_to_leave_out(cards[..4])).size == 16
+  expect ways_to_leave_out(cards) == [cards, no_cards]
 }
 
 test "a new card costs its plate, and whatever sheets the approved runs don't give it" {

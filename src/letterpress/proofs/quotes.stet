@@ -1,5 +1,5 @@
-// Why a plan makes no plate that is on hand, why it stands if no card changes, why it will do
-// for fewer cards, and why the handling fee has no bearing on it.
+// Why a plan makes no plate that is on hand, why it stands if no card changes, and why it will do
+// for fewer cards.
 part of quotes
 
 proof fn charged_plates_are_new(order: Order, revised: Order, plan: Plan) {
@@ -306,106 +306,5 @@ proof fn fewer_adds_no_fee(order: Order, revised: Order, larger: Order) {
 
   prove every card: Text {
     same_card(order, revised, card) == same_card(order, larger, card)
-  }
-}
-
-spec fn differ_only_in_fee(one: Order, other: Order) -> Bool {
-  identical(other, Order { ..one, handling_fee: other.handling_fee })
-}
-
-spec fn can_replan(order: Order, approved: Plan, revised: Order) -> Bool {
-  same_prices(order, revised)
-    and carries_over(order, revised, revised.work)
-    and is_sound(order, approved)
-}
-
-// The search never reads the fee, but the orders that it's given are copied with it. So these
-// lemmas follow two orders through each step of `plan_revised`.
-proof fn keeping_ignores_the_fee(order: Order, other: Order, rival: Plan, runs: [Run]) {
-  require differ_only_in_fee(order, other), is_sound(order, rival), is_sound(other, rival)
-  claim if plans.keep_if_cheaper(order, rival, runs) returns one
-      and plans.keep_if_cheaper(other, rival, runs) returns two {
-    one == two
-  }
-}
-
-proof fn replan_ignores_the_fee(
-  order: Order,
-  revised: Order,
-  other: Order,
-  other_revised: Order,
-  approved: Plan,
-) {
-  require differ_only_in_fee(order, other), differ_only_in_fee(revised, other_revised)
-  require can_replan(order, approved, revised), can_replan(other, approved, other_revised)
-  claim if replan(order, approved, revised) returns one
-      and replan(other, approved, other_revised) returns two {
-    one == two
-  }
-}
-
-proof fn extras_ignore_the_fee(
-  order: Order,
-  revised: Order,
-  other: Order,
-  other_revised: Order,
-  approved: Plan,
-) {
-  require differ_only_in_fee(order, other), differ_only_in_fee(revised, other_revised)
-  require can_replan(order, approved, revised), can_replan(other, approved, other_revised)
-  claim if plan_with_free_extras(order, approved, revised) returns one
-      and plan_with_free_extras(other, approved, other_revised) returns two {
-    one == two
-  }
-
-  if plan_with_free_extras(order, approved, revised) returns _
-      and plan_with_free_extras(other, approved, other_revised) returns _ {
-    replan_ignores_the_fee(order, revised, other, other_revised, approved)
-    covered = covered_cards(order, approved, revised)
-    prove covered == covered_cards(other, approved, other_revised)
-    if not covered.is_empty() {
-      smaller = with_approved_numbers(order, revised, covered)
-      other_smaller = with_approved_numbers(other, other_revised, covered)
-      replan_ignores_the_fee(order, smaller, other, other_smaller, approved)
-      keeping_ignores_the_fee(
-        revised,
-        other_revised,
-        replan(order, approved, revised),
-        replan(order, approved, smaller).runs,
-      )
-    }
-  }
-}
-
-proof fn plan_ignores_the_fee(
-  order: Order,
-  revised: Order,
-  other: Order,
-  other_revised: Order,
-  approved: Plan,
-) {
-  require differ_only_in_fee(order, other), differ_only_in_fee(revised, other_revised)
-  require can_replan(order, approved, revised), can_replan(other, approved, other_revised)
-  claim if plan_revised(order, approved, revised) returns one
-      and plan_revised(other, approved, other_revised) returns two {
-    one == two
-  }
-
-  if plan_revised(order, approved, revised) returns _
-      and plan_revised(other, approved, other_revised) returns _ {
-    extras_ignore_the_fee(order, revised, other, other_revised, approved)
-    lowered = lowered_cards(order, revised)
-    prove lowered == lowered_cards(other, other_revised)
-    if not lowered.is_empty() {
-      larger = with_approved_numbers(order, revised, lowered)
-      other_larger = with_approved_numbers(other, other_revised, lowered)
-      extras_ignore_the_fee(order, larger, other, other_larger, approved)
-      keeping_ignores_the_fee(
-        revised,
-        other_revised,
-        plan_with_free_extras(order, approved, revised),
-        plan_with_free_extras(order, approved, larger).runs,
-      )
-    }
   }
 }
