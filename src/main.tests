@@ -1,5 +1,6 @@
 // These tests run the real main on a simulated machine.
 import server/scenarios { CommandResult, run_command, start_command, write_file }
+import ./letterpress/orders { Stack }
 
 const demo_order: [u8] = embed "../demo/order.json"
 const new_venue: [u8] = embed "../demo/new-venue.json"
@@ -760,4 +761,85 @@ test "spare cards that both plans yield are free beside another raised number" w
     Price of the changes           114.00
     """
   expect_report(three_layouts_order, changes, expected)
+}
+
+test "more cards that are correct on two stacks only need cutting" with scenarios {
+  var order = json.decode<Order>(demo_order)
+  for edit line in order.cards["invitation"].lines { line.ink = "gold" }
+  order.work.finished["menu"] = 150
+  order.work.stacks = Map.of_pairs([
+    ("rack 1", Stack { layout: "suite", sheets: 30, printed: ["gold"] }),
+    ("rack 2", Stack { layout: "suite", sheets: 30, printed: ["navy"] }),
+  ])
+  changes: List<Text> = [
+    `{"change": "recount", "card": "invitation", "ordered": 140}`,
+    `{"change": "recount", "card": "reply", "ordered": 140}`,
+  ]
+  expected = """
+    Changes
+      invitation: 120 -> 140 ordered
+      reply: 120 -> 140 ordered
+
+    Card        Ordered  Usable  Spoiled  Short  Planned
+    invitation      140     120        0     20       20
+    reply           140     120        0     20       20
+    menu            150     150        0      0        0
+
+    Plates to make: none
+
+    Layout  Paper   Passes    Sheets  Spoilage  Good
+    suite   rack 1  cut only      10         0    10
+    suite   rack 2  cut only      10         0    10
+
+    Plates                         0.00
+    Press setups                   0.00
+    Paper                          0.00
+    Impressions                    0.00
+    Cost to finish                 0.00
+    Already in the approved price  0.00
+    Price of the changes           0.00
+    """
+  expect_report(json.encode(order), changes, expected)
+}
+
+const two_racks_order =
+  `{"wording": {"names": "Zoe & Sam", "rsvp": "Kindly reply", "dinner": "Trout"},`
+    + `"cards": {"invitation": {"ordered": 60, "lines": [{"phrase": "names", "ink": "gold"}]},`
+    + `"reply": {"ordered": 150, "lines": [{"phrase": "rsvp", "ink": "navy"}]},`
+    + `"menu": {"ordered": 60, "lines": [{"phrase": "dinner", "ink": "gold"}]}},`
+    + `"layouts": {"suite": {"cards": {"invitation": 4, "reply": 1, "menu": 2},`
+    + `"plate_price": 65, "sheet_price": 3},`
+    + `"extras": {"cards": {"invitation": 1, "reply": 3, "menu": 1},`
+    + `"plate_price": 55, "sheet_price": 1}},`
+    + `"press": {"setup_price": 30, "impression_price": 0.35,`
+    + `"spoilage": {"setup_sheets": 8, "percent": 4}},`
+    + `"work": {"plates": [{"layout": "suite", "ink": "gold"},`
+    + `{"layout": "extras", "ink": "gold"}, {"layout": "extras", "ink": "navy"}],`
+    + `"stacks": {"rack 1": {"layout": "suite", "sheets": 95, "printed": ["gold"]},`
+    + `"rack 2": {"layout": "extras", "sheets": 52, "printed": ["navy"]}}}}`
+
+test "the approved plan prints nothing if cutting its stacks will do" with scenarios {
+  expected = """
+    Changes: none
+
+    Card        Ordered  Usable  Spoiled  Short  Planned
+    invitation       60       0        0     60      120
+    reply           150       0        0    150      150
+    menu             60       0        0     60       60
+
+    Plates to make: none
+
+    Layout  Paper   Passes    Sheets  Spoilage  Good
+    suite   rack 1  cut only      30         0    30
+    extras  rack 2  cut only      50         0    50
+
+    Plates                         0.00
+    Press setups                   0.00
+    Paper                          0.00
+    Impressions                    0.00
+    Cost to finish                 0.00
+    Already in the approved price  0.00
+    Price of the changes           0.00
+    """
+  expect_report(two_racks_order, [], expected)
 }
