@@ -6,7 +6,8 @@ import ./costs { Plan, is_no_dearer_once_cut, price_runs }
 import ./orders { Order }
 import ./runs { Paper, Run, allot, cut_down, finishes, ranks_every_blank, without_empty_passes }
 import ./terms {
-  fills_order, is_no_dearer_than, is_no_dearer_than_keeping, is_priced_exactly, wastes_nothing,
+  fills_order, is_no_dearer_than, is_no_dearer_than_cutting, is_no_dearer_than_keeping,
+  is_priced_exactly, wastes_nothing,
 }
 import ./validation { validate }
 
@@ -15,6 +16,7 @@ pub fn plan(order: Order) -> Plan {
   claim if succeeds { fills_order(order, result.runs) }
   claim if succeeds { wastes_nothing(order, result.runs) }
   claim if succeeds { is_priced_exactly(order, result) }
+  claim if succeeds { is_no_dearer_than_cutting(order, result) }
 
   validate(order)
   var preferred = List<Paper>()

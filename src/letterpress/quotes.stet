@@ -11,10 +11,10 @@ import ./revisions { carries_over, is_same_card, revise, serves_only_one_ink }
 import ./runs { Paper, Run, cards_from, runs_are_for_the_shortfall, shortfall }
 import ./terms {
   are_plates_of, charges_missing_plates_once, copies_on, deficit, fills_order, has_had,
-  has_one_name_per_ink, is_all_needed, is_in_stock, is_no_dearer_than_keeping, is_priced_exactly,
-  keeps_runs, layout_uses_ink, lines_of, paper_cents, paper_uses_ink, plate_cents, plate_serves,
-  puts_on_press, run_yield, same_card, same_image, same_prices, same_terms, shared_plate_cents,
-  uses_ink, wastes_nothing,
+  has_one_name_per_ink, is_all_needed, is_in_stock, is_no_dearer_than_cutting,
+  is_no_dearer_than_keeping, is_priced_exactly, keeps_runs, layout_uses_ink, lines_of, paper_cents,
+  paper_uses_ink, plate_cents, plate_serves, puts_on_press, run_yield, same_card, same_image,
+  same_prices, same_terms, shared_plate_cents, uses_ink, wastes_nothing,
 }
 import ./tracing { Alteration, alterations }
 import ./validation { OrderError }
@@ -127,6 +127,10 @@ pub fn quote(order: Order, changes: [Change]) -> Quote {
   claim if succeeds {
     is_no_dearer_than_keeping(result.revised, plans.plan(order).runs, result.plan)
   }
+
+  // Neither plan pays for a layout's runs when cutting the stacks would do instead.
+  claim if succeeds { is_no_dearer_than_cutting(result.revised, result.plan) }
+  claim if succeeds { is_no_dearer_than_cutting(order, plans.plan(order)) }
 
   // Changes that leave every card and its number as they were cost nothing.
   claim if succeeds and changes_nothing(order, result.revised) { result.price == 0 }

@@ -290,6 +290,35 @@ pub spec fn paper_uses_ink(order: Order, paper: Paper, ink: Text) -> Bool {
   }
 }
 
+// If cutting stacks would finish the order in place of one layout's runs, the plan costs no more.
+pub spec fn is_no_dearer_than_cutting(order: Order, plan: Plan) -> Bool {
+  every layout: Text {
+    every other: Plan {
+      if cuts_instead(order, plan.runs, layout, other.runs)
+          and fills_order(order, other.runs)
+          and is_priced_exactly(order, other) {
+        plan.cost.total <= other.cost.total
+      }
+    }
+  }
+}
+
+// `other` leaves out the runs on the layout, and prints what the rest do. It may cut any stacks.
+pub spec fn cuts_instead(order: Order, runs: [Run], layout: Text, other: [Run]) -> Bool {
+  every run: Run {
+    only_cuts(run) or other.has(run) == (runs.has(run) and not is_on_layout(order, run, layout))
+  }
+}
+
+pub spec fn only_cuts(run: Run) -> Bool { run.paper is :stack(_) and run.inks.size == 0 }
+
+pub spec fn is_on_layout(order: Order, run: Run, layout: Text) -> Bool {
+  match run.paper {
+    :blank(name) => name == layout
+    :stack(name) => order.work.stacks.get(name) is some(stack) and stack.layout == layout
+  }
+}
+
 // The approved prices and spoilage allowance still hold.
 pub spec fn same_prices(before: Order, after: Order) -> Bool {
   before.press == after.press and every name, was in before.layouts {

@@ -302,6 +302,30 @@ fn expect_no_dearer(order: Order, wanted: Order, racks: Map<Text, List<Mark>>, q
   }
 }
 
+// Leaves out each layout's runs in turn, and cuts every stack that then has no pass. If that
+// finishes the order, the quote mustn't cost more.
+fn expect_cutting_is_no_cheaper(
+  order: Order,
+  wanted: Order,
+  racks: Map<Text, List<Mark>>,
+  quoted: Quote,
+) {
+  for layout, _ in wanted.layouts {
+    var runs = quoted.plan.runs.filter(run => layout_of(order, run) != layout)
+    for name, stack in order.work.stacks {
+      if runs.any(run => run.paper == :stack(name) and not run.inks.is_empty()) { continue }
+      runs.retain(run => run.paper != :stack(name))
+      runs.push(Run { paper: :stack(name), inks: [], sheets: stack.sheets })
+    }
+
+    plates = quoted.plan.plates.filter(plate => plate.layout != layout)
+    cut = carry_out(order, wanted, racks, quoted.revised.work.stacks, plates, runs)
+    if quoted.cards.all((name, card) => card.usable + (cut.made.get(name) else 0) >= card.ordered) {
+      expect quoted.plan.cost.total <= cut.bill
+    }
+  }
+}
+
 // Sends the same changes again, without the recounts of the cards that end up with fewer.
 fn expect_fewer_is_no_dearer(order: Order, changes: [Change], quoted: Quote) {
   others = changes.filter(change => {
@@ -387,6 +411,7 @@ test "over three rounds of changes, each quote delivers correct cards at its cos
     expect_order_filled(order, wanted, racks, quoted)
     expect_no_dearer(order, wanted, racks, quoted)
     expect_fewer_is_no_dearer(order, changes, quoted)
+    expect_cutting_is_no_cheaper(order, wanted, racks, quoted)
     expect_one_fee(order, wanted, changes, quoted)
     expect_traced(order, wanted, quoted)
 
@@ -536,6 +561,36 @@ test "spare cards that both plans yield are free, whichever are sent together" (
   (extras, others) = draw_recounts(edit rng, order)
   changes = one_line_changes(order)
   expect_free_extras(order, others + [changes[rng.below(changes.size)]], extras)
+}
+
+// Each card is in one ink, and each stack has had one pass. So some of its cards only need cutting.
+fn draw_half_printed(edit rng: Rng) -> Order {
+  var order = draw_shared_cards(edit rng)
+  for name in order.cards.keys() { order.cards[name].lines.truncate(1) }
+  for layout in order.layouts.keys() {
+    for ink in inks.filter(ink => not image(order, layout, ink).is_empty()) {
+      order.work.plates.push(Plate { layout, ink })
+      if rng.below(3) == 0 { continue }
+      order.work.stacks["{ink} {layout}"] = Stack { layout, sheets: rng.below(90), printed: [ink] }
+    }
+  }
+
+  order
+}
+
+test "no layout's runs are paid for when cutting the stacks would do" (seed: u32) {
+  var rng = random.new(seed), order = draw_half_printed(edit rng), racks = Map<Text, List<Mark>>()
+  for name, stack in order.work.stacks { racks[name] = marks(order, stack.layout, stack.printed) }
+  expect_cutting_is_no_cheaper(order, order, racks, quote(order, []))
+  for _ in 0..3 {
+    card = pick(edit rng, order.cards.keys())
+    changes = [draw_change(edit rng, order), :recount(Recount { card, ordered: rng.below(200) })]
+    wanted = wanted_design(order, changes)
+    quoted = quote(order, changes)
+    expect_order_filled(order, wanted, racks, quoted)
+    expect_no_dearer(order, wanted, racks, quoted)
+    expect_cutting_is_no_cheaper(order, wanted, racks, quoted)
+  }
 }
 
 fn cost_without_stacks(take order: Order) -> Money {
