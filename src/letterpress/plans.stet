@@ -4,7 +4,10 @@ import graph
 import ./amounts { Price }
 import ./costs { Plan, is_no_dearer_once_cut, price_runs }
 import ./orders { Order }
-import ./runs { Paper, Run, allot, cut_down, finishes, ranks_every_blank, without_empty_passes }
+import ./runs {
+  Paper, Run, allot, cut_down, cut_other_stacks, finishes, paid_runs_off, ranks_every_blank,
+  shortfall, without_empty_passes,
+}
 import ./terms {
   fills_order, is_no_dearer_than, is_no_dearer_than_cutting, is_no_dearer_than_keeping,
   is_priced_exactly, wastes_nothing,
@@ -17,6 +20,13 @@ pub fn plan(order: Order) -> Plan {
   claim if succeeds { wastes_nothing(order, result.runs) }
   claim if succeeds { is_priced_exactly(order, result) }
   claim if succeeds { is_no_dearer_than_cutting(order, result) }
+
+  cut_before_printing(order, search(order))
+}
+
+// Finds a plan, which may still print cards that only need cutting.
+internal fn search(order: Order) -> Plan {
+  claim if succeeds { is_sound(order, result) }
 
   validate(order)
   var preferred = List<Paper>()
@@ -39,7 +49,7 @@ internal fn plan_changed(order: Order, approved: [Run]) -> Plan {
   claim if succeeds { is_sound(order, result) }
   claim if succeeds { is_no_dearer_than_keeping(order, approved, result) }
 
-  keep_if_cheaper(order, plan(order), without_empty_passes(order, approved))
+  keep_if_cheaper(order, search(order), without_empty_passes(order, approved))
 }
 
 // Returns the `rival` plan, unless the runs finish the order for less once they're cut down.
@@ -53,6 +63,36 @@ internal fn keep_if_cheaper(order: Order, rival: Plan, runs: [Run]) -> Plan {
 
   kept = cheaper_plan(order, rival, runs) else return rival
   use_more_stacks(order, kept)
+}
+
+// Returns the plan as it is, unless one of the rivals or cutting stacks finishes the order for
+// less.
+internal fn mend(order: Order, found: Plan, rivals: [Plan]) -> Plan {
+  proved require is_sound(order, found)
+  claim if succeeds {
+    is_sound(order, result) and result.cost.total <= found.cost.total
+  }
+
+  claim if succeeds { is_no_dearer_than_cutting(order, result) }
+  claim if succeeds {
+    every rival in rivals {
+      if fills_order(order, rival.runs) and is_priced_exactly(order, rival) {
+        result.cost.total <= rival.cost.total
+      }
+    }
+  }
+
+  var best = found
+  for rival in rivals {
+    if rival.cost.total < best.cost.total { best = keep_if_cheaper(order, best, rival.runs) }
+  }
+
+  mended = cut_before_printing(order, best)
+  if mended == found { return found }
+
+  // The plan was chosen over a fresh one that hadn't been mended either.
+  fresh = plan(order)
+  if fresh.cost.total <= mended.cost.total { fresh } else { mended }
 }
 
 internal spec fn is_sound(order: Order, plan: Plan) -> Bool {
@@ -80,6 +120,60 @@ fn cheaper_plan(order: Order, rival: Plan, runs: [Run]) -> Plan? {
   if found.cost.total < rival.cost.total { found } else { none }
 }
 
+// The search gives a stack every pass that a lacking card needs, so it can miss that the cards are
+// correct on stacks that only need cutting. This cuts them wherever that saves a layout's runs.
+fn cut_before_printing(order: Order, start: Plan) -> Plan {
+  proved require is_sound(order, start)
+  claim if succeeds {
+    is_sound(order, result) and result.cost.total <= start.cost.total
+  }
+
+  claim if succeeds { is_no_dearer_than_cutting(order, result) }
+
+  var best = start
+  loop {
+    needless = order.layouts.keys().filter(layout => is_needless(order, best, layout))
+    if needless.is_empty() { return best }
+    cheaper = cut_instead(order, best, needless) else panic("cutting finishes the order for less")
+    best = use_more_stacks(order, cheaper)
+  }
+}
+
+// Returns whether cutting the stacks in place of the layout's runs would finish the order for less.
+fn is_needless(order: Order, planned: Plan, layout: Text) -> Bool {
+  if planned.runs.all(run => run.is_free() or run.paper.layout(order) != layout) { return false }
+
+  kept = paid_runs_off(order, planned.runs, layout)
+  runs = kept + cut_other_stacks(order, kept)
+  order.layouts[layout].cards.all((card, _) => shortfall(order, runs, card) == 0)
+    and price_runs(order, kept).cost.total < planned.cost.total
+}
+
+// Leaves out just one layout of each group, since the others may then be needed. Runs are cut down
+// in turn, so the paid ones go first, and the stacks that are listed first are drawn on first.
+fn cut_instead(order: Order, planned: Plan, needless: [Text]) -> Plan? {
+  proved require is_sound(order, planned)
+  claim if succeeds and result is some(found) {
+    is_sound(order, found) and found.cost.total < planned.cost.total
+  }
+
+  runs = layout_groups(order).flat_map(group => {
+    own = runs_on(order, planned.runs, group)
+    layout = group.first_where(layout => needless.has(layout)) else return own
+    kept = paid_runs_off(order, own, layout)
+    kept + runs_on(order, cut_other_stacks(order, kept), group).reversed()
+  })
+
+  trimmed = try cheaper_plan(order, planned, runs)
+  cheaper_plan(order, planned, stacks_as_listed(order, trimmed.runs))
+}
+
+// Puts the runs on stacks in the order's own order, ahead of those on blank paper.
+fn stacks_as_listed(order: Order, runs: [Run]) -> List<Run> {
+  stacks = stacks_of(order, order.layouts.keys())
+  runs.sorted_by(run => stacks.find(run.paper) else stacks.size)
+}
+
 // Starts a plan with a stack that it leaves out, for as long as that saves money. The search tries
 // that too, but with every other paper ranked behind, and one of those can hide the saving.
 fn use_more_stacks(order: Order, start: Plan) -> Plan {
@@ -99,7 +193,7 @@ fn use_more_stacks(order: Order, start: Plan) -> Plan {
 
 // Returns the plan's runs on these layouts, or cheaper ones that start with a stack it leaves out.
 fn runs_with_a_stack_first(order: Order, planned: Plan, layouts: [Text]) -> List<Run> {
-  runs = planned.runs.filter(run => layouts.has(run.paper.layout(order)))
+  runs = runs_on(order, planned.runs, layouts)
   cost = price_runs(order, runs).cost.total
   for stack in stacks_of(order, layouts) {
     if runs.any(run => run.paper == stack) { continue }
@@ -108,6 +202,10 @@ fn runs_with_a_stack_first(order: Order, planned: Plan, layouts: [Text]) -> List
   }
 
   runs
+}
+
+fn runs_on(order: Order, runs: [Run], layouts: [Text]) -> List<Run> {
+  runs.filter(run => layouts.has(run.paper.layout(order)))
 }
 
 fn stacks_of(order: Order, layouts: [Text]) -> List<Paper> {

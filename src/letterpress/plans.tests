@@ -4,7 +4,9 @@ import ./amounts { Money }
 import ./orders { Stack }
 import ./revisions { revise }
 import ./runs { Run, shortfall }
-import ./samples { approved, card_of, completed, half_printed, layout_of, plate_of, reword }
+import ./samples {
+  approved, card_of, completed, cut_run, half_printed, layout_of, plate_of, reword,
+}
 
 const demo_order: [u8] = embed "../../demo/order.json"
 
@@ -183,6 +185,47 @@ test "starting with a stack sizes every run anew, even where trimming them would
   expect plan(order).cost.total == 257.50
   expect finishes(order, runs_on_both_stacks())
   expect price_runs(order, runs_on_both_stacks()).cost.total == 227.50
+}
+
+// Adds two cards in different inks, and two stacks on which one or the other only needs cutting.
+fn add_pair(edit order: Order, name: Str) {
+  order.layouts[name] = layout_of([("gold {name}", 2), ("navy {name}", 2)])
+  for ink in ["gold", "navy"] {
+    order.cards["{ink} {name}"] = card_of(20, [("names", ink)])
+    order.work.plates.push(plate_of(name, ink))
+    order.work.stacks["{ink} {name}"] = Stack { layout: name, sheets: 30, printed: [ink] }
+  }
+}
+
+test "stacks that are cut in place of a run are used and given as the order lists them" {
+  var order = half_printed("gold")
+  add_pair(edit order, "tags")
+  add_pair(edit order, "notes")
+  order.work.stacks["gold tags"].sheets = 8
+  order.work.stacks["more tags"] = Stack { layout: "tags", sheets: 9, printed: ["gold"] }
+  expect plan(order).runs == [
+    Run { paper: :stack("rack"), inks: ["navy"], sheets: 55 },
+    cut_run("gold tags", 8),
+    cut_run("navy tags", 10),
+    cut_run("gold notes", 10),
+    cut_run("navy notes", 10),
+    cut_run("more tags", 2),
+  ]
+}
+
+test "a run that costs nothing isn't replaced by cutting" {
+  var order = completed()
+  add_pair(edit order, "tags")
+  order.press.setup_price = 0
+  order.press.impression_price = 0
+  expect plan(order).runs == [Run { paper: :stack("gold tags"), inks: ["navy"], sheets: 15 }]
+}
+
+test "a stack can be cut though all of it would yield more cards than an Int holds" {
+  var order = completed()
+  add_pair(edit order, "tags")
+  order.work.stacks["gold tags"].sheets = Int.max_value()
+  expect plan(order).runs == [cut_run("gold tags", 10), cut_run("navy tags", 10)]
 }
 
 // Every card is on the last layout, and some are on others too. Each layout has a stack.

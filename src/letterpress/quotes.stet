@@ -231,38 +231,44 @@ const no_cards: LeftOut = []
 // Each card that is left out by itself doubles the planning.
 const max_separate_extras = 4
 
+// `found` is the cheapest plan that the searches lead to. `quoted` is the same plan, unless that
+// breaks a rule on ordering fewer, on extra cards or on cutting stacks.
+data Outcome { found: Plan, quoted: Plan }
+
 // A fresh plan for fewer cards can be the dearer one. So if any number is lowered, this also plans
 // for the approved numbers, and cuts that plan down.
 fn plan_revised(order: Order, approved: Plan, revised: Order) -> Plan {
   proved require same_prices(order, revised), carries_over(order, revised, revised.work)
-  proved require is_sound(order, approved)
+  proved require is_sound(order, approved), is_no_dearer_than_cutting(order, approved)
   claim if succeeds { is_sound(revised, result) }
   claim if succeeds { is_no_dearer_than_keeping(revised, approved.runs, result) }
-  claim if succeeds and changes_nothing(order, revised) { result == approved }
+  claim if succeeds { is_no_dearer_than_cutting(revised, result) }
+  claim if changes_nothing(order, revised) { succeeds and result == approved }
   claim if succeeds and every card: Text { not is_lowered(order, revised, card) } {
-    plans_with_free_extras(order, approved, revised, Map()).get(no_cards) == result
+    plan_each_way(order, approved, revised, Map())[no_cards].quoted.cost.total <= result.cost.total
   }
 
   claim if succeeds {
     any larger: Order {
       restores_lowered_numbers(order, revised, larger)
         and carries_over(order, larger, larger.work)
-        and plans_with_free_extras(order, approved, larger, Map()) returns for_more
+        and plan_each_way(order, approved, larger, Map()) returns for_more
         and for_more.get(no_cards) is some(uncut)
-        and result.cost.total <= uncut.cost.total
+        and result.cost.total <= uncut.quoted.cost.total
     }
   }
 
+  if is_unchanged(order, revised) { return approved }
   lowered = lowered_cards(order, revised)
   if lowered.is_empty() {
-    return plans_with_free_extras(order, approved, revised, Map())[no_cards]
+    return plan_each_way(order, approved, revised, Map())[no_cards].quoted
   }
 
   larger = with_approved_numbers(order, revised, lowered)
   prove is_lowered(order, revised, lowered[0]) and restores_lowered_numbers(order, revised, larger)
-  for_more = plans_with_free_extras(order, approved, larger, Map())
-  proof plan_for_more_will_do(revised, larger, for_more[no_cards])
-  plans_with_free_extras(order, approved, revised, for_more)[no_cards]
+  for_more = plan_each_way(order, approved, larger, Map())
+  proof plan_for_more_will_do(revised, larger, for_more[no_cards].quoted)
+  plan_each_way(order, approved, revised, for_more)[no_cards].quoted
 }
 
 fn lowered_cards(order: Order, revised: Order) -> List<Text> {
@@ -273,39 +279,37 @@ fn lowered_cards(order: Order, revised: Order) -> List<Text> {
 
 // Extra cards that the approved runs yield can lead the search to a dearer plan, when another
 // change rules those runs out. So this finds the plan that would be quoted for each way of leaving
-// some of them out, and each of those tries the plans that leave out more. `for_more` has the same
-// plans without the lowered numbers, if there are any.
-fn plans_with_free_extras(
+// some of them out, and holds each against those that leave out more. If numbers are lowered,
+// `for_more` has the same plans without that.
+fn plan_each_way(
   order: Order,
   approved: Plan,
   revised: Order,
-  for_more: Map<LeftOut, Plan>,
-) -> Map<LeftOut, Plan> {
+  for_more: Map<LeftOut, Outcome>,
+) -> Map<LeftOut, Outcome> {
   proved require same_prices(order, revised), carries_over(order, revised, revised.work)
   proved require is_sound(order, approved)
 
-  var planned = Map<LeftOut, Plan>(), without_extras = List<Run>()
+  var outcomes = Map<LeftOut, Outcome>(), without_extras = List<Run>()
   for at, left_out in ways_to_leave_out(covered_cards(order, approved, revised)) {
     wanted = with_approved_numbers(order, revised, left_out)
-    var best = replan(order, approved, wanted)
+    var found = replan(order, approved, wanted)
+    if at == 0 { without_extras = found.runs }
+    found = plans.keep_if_cheaper(wanted, found, without_extras)
 
-    // These runs may yield the extras, though a plan cut down from `for_more` then replaces them.
-    if at == 0 { without_extras = best.runs }
-    best = plans.keep_if_cheaper(wanted, best, without_extras)
+    var rivals = outcomes.filter_map((others, outcome) => {
+      if left_out.all(card => others.has(card)) { outcome.quoted } else { none }
+    })
+
     if for_more.get(left_out) is some(uncut) {
-      best = plans.keep_if_cheaper(wanted, best, uncut.runs)
+      found = plans.keep_if_cheaper(wanted, found, uncut.found.runs)
+      rivals.push(uncut.quoted)
     }
 
-    for also_left_out, other in planned {
-      if other.cost.total < best.cost.total and left_out.all(card => also_left_out.has(card)) {
-        best = plans.keep_if_cheaper(wanted, best, other.runs)
-      }
-    }
-
-    planned[left_out] = best
+    outcomes[left_out] = Outcome { found, quoted: plans.mend(wanted, found, rivals) }
   }
 
-  planned
+  outcomes
 }
 
 // Goes from all of the cards to none. Each choice comes after those that include it.

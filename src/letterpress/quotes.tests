@@ -4,8 +4,8 @@ import ./costs { Cost }
 import ./orders { Layout, Press, Stack }
 import ./runs { Run }
 import ./samples {
-  approved, card_of, completed, half_printed, layout_of, new_venue, plate_of, plated, recolor_ink,
-  recolor_line, recount, reword, thanks_alone, thanks_on,
+  approved, card_of, completed, cut_run, half_printed, layout_of, new_venue, plate_of, plated,
+  recolor_ink, recolor_line, recount, reword, thanks_alone, thanks_on,
 }
 import ./spoilage { Spoilage }
 
@@ -339,6 +339,53 @@ test "up to four spare cards are left out in every way, and more only all togeth
   cards: List<Text> = ["a", "b", "c", "d", "e"]
   expect Set.of(ways_to_leave_out(cards[..4])).size == 16
   expect ways_to_leave_out(cards) == [cards, no_cards]
+}
+
+test "a plan that keeps the rule on cutting stays, though the fresh plan has to be mended" {
+  var order = completed()
+  order.cards["invitation"] = card_of(80, [("names", "gold")])
+  order.cards["reply"].ordered = 20
+  order.layouts["suite"] = layout_of([("reply", 2), ("invitation", 1)])
+  order.work.finished = Map.of_pairs([("menu", 120)])
+  for (name, sheets, ink) in [("top", 28, "navy"), ("middle", 21, "navy"), ("low", 76, "gold")] {
+    order.work.stacks[name] = Stack { layout: "suite", sheets, printed: [ink] }
+  }
+
+  quoted = quote(order, [recount("invitation", 50)])
+  expect quoted.plan.runs == [cut_run("middle", 10), cut_run("low", 50)]
+  expect plans.plan(quoted.revised).runs == [cut_run("top", 10), cut_run("low", 50)]
+}
+
+test "a plan that has to be mended ends up no dearer than the fresh one" {
+  var order = approved()
+  order.cards = Map.of_pairs([
+    ("invitation", card_of(100, [("venue", "navy")])),
+    ("reply", card_of(50, [("rsvp", "gold")])),
+    ("menu", card_of(40, [("dinner", "gold")])),
+    ("tag", card_of(20, [("names", "gold")])),
+  ])
+  order.layouts = Map.of_pairs([
+    ("A", priced_layout([("invitation", 3), ("menu", 3), ("tag", 4)], 60, 3)),
+    ("B", priced_layout([("invitation", 2), ("reply", 2), ("menu", 1), ("tag", 2)], 0, 1)),
+    ("C", priced_layout([("invitation", 1), ("reply", 4), ("menu", 3)], 55, 3)),
+  ])
+  spoilage = Spoilage { setup_sheets: 0, percent: 0 }
+  order.press = Press { setup_price: 45, impression_price: 0, spoilage }
+  order.work.plates = order.layouts.map((name, _) => plate_of(name, "gold"))
+  for layout in ["B", "C"] { order.work.plates.push(plate_of(layout, "navy")) }
+  order.work.stacks = Map.of_pairs([
+    ("gold", Stack { layout: "A", sheets: 98, printed: ["gold"] }),
+    ("plain", Stack { layout: "A", sheets: 18, printed: [] }),
+    ("both", Stack { layout: "C", sheets: 67, printed: ["gold", "navy"] }),
+  ])
+
+  // The search finds a plan for 176.00, which one with fewer extra cards would mend to 116.00.
+  quoted = quote(order, [
+    recolor_line("reply", "rsvp", "navy"),
+    recount("reply", 52),
+    recount("menu", 126),
+  ])
+  expect quoted.plan == plans.plan(quoted.revised) and quoted.plan.cost.total == 71
 }
 
 test "a new card costs its plate, and whatever sheets the approved runs don't give it" {

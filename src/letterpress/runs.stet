@@ -92,6 +92,23 @@ internal fn without_empty_passes(order: Order, runs: [Run]) -> List<Run> {
   })
 }
 
+// Returns the runs that cost something and aren't on the layout.
+internal fn paid_runs_off(order: Order, runs: [Run], layout: Text) -> List<Run> {
+  runs.filter(run => not run.is_free() and run.paper.layout(order) != layout)
+}
+
+// A stack's paper has been paid for, and cutting isn't charged.
+internal fn Run.is_free(self) -> Bool { @paper is :stack(_) and @inks.is_empty() }
+
+// Returns a run that cuts all of a stack, for each one that these runs don't use.
+internal fn cut_other_stacks(order: Order, runs: [Run]) -> List<Run> {
+  in_use = Set.of(runs.map(run => run.paper))
+  order.work.stacks.filter_map((name, stack) => {
+    if in_use.has(:stack(name)) { return none }
+    Run { paper: :stack(name), inks: [], sheets: stack.sheets }
+  })
+}
+
 // Returns whether the runs take only paper that there is, and leave no card lacking.
 internal fn finishes(order: Order, runs: [Run]) -> Bool {
   claim if succeeds { result == fills_order(order, runs) }
@@ -332,10 +349,16 @@ spec fn makes_up_for(
 
 // Returns how many of a card the finished ones and these runs leave lacking.
 internal fn shortfall(order: Order, runs: [Run], card: Text) -> Count {
-  claim if succeeds { result == max(deficit(order, runs, card), 0) }
+  claim result == max(deficit(order, runs, card), 0)
 
-  unfinished = max(order.cards[card].ordered - order.work.finished_count(card), 0)
-  max(unfinished - cards_from(order, runs, card), 0)
+  var lacking: Count = max(order.cards[card].ordered - order.work.finished_count(card), 0)
+  for at, run in runs {
+    invariant lacking == max(deficit(order, runs[..at], card), 0)
+
+    lacking = Count(max(lacking - run.cards(order, card), 0))
+  }
+
+  lacking
 }
 
 internal fn cards_from(order: Order, runs: [Run], card: Text) -> Count {
@@ -343,18 +366,19 @@ internal fn cards_from(order: Order, runs: [Run], card: Text) -> Count {
 
   var total: Count = 0
   for run in runs {
-    total = total.checked_add(run.cards(order, card)) else fail TooLarge {}
+    total = Count.of(total + run.cards(order, card)) else fail TooLarge {}
   }
 
   total
 }
 
-fn Run.cards(self, order: Order, card: Text) -> Count {
-  claim if succeeds { result == run_yield(order, self, card) }
+// All of a stack may yield more than an Int holds, though the part that's needed doesn't.
+fn Run.cards(self, order: Order, card: Text) -> i128 {
+  claim result == run_yield(order, self, card)
 
   copies = usable_copies(order, @paper, card)
   if copies == 0 or inks_left(order, @paper, card).any(ink => not @inks.has(ink)) { return 0 }
-  order.press.spoilage.good_sheets(@sheets, @inks.size).checked_mul(copies) else fail TooLarge {}
+  i128(order.press.spoilage.good_sheets(@sheets, @inks.size)) * copies
 }
 
 fn usable_copies(order: Order, paper: Paper, card: Text) -> Count {

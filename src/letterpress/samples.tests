@@ -1,6 +1,7 @@
 // One wedding's order at several stages, for the other tests to start from.
 import ./changes { Add, Change, Recolor, Recount, Reword }
 import ./orders { Card, Layout, Line, Order, Plate, Press, Stack }
+import ./runs { Run }
 import ./spoilage { Spoilage }
 
 pub fn card_of(ordered: Size, lines: [(Str, Str)]) -> Card {
@@ -14,6 +15,8 @@ pub fn layout_of(cards: [(Str, Int)]) -> Layout {
 }
 
 pub fn plate_of(layout: Str, ink: Str) -> Plate { Plate { layout, ink } }
+
+pub fn cut_run(stack: Str, sheets: Size) -> Run { Run { paper: :stack(stack), inks: [], sheets } }
 
 pub fn reword(phrase: Str, text: Str) -> Change { :reword(Reword { phrase, text }) }
 

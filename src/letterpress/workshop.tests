@@ -296,7 +296,8 @@ fn expect_no_dearer(order: Order, wanted: Order, racks: Map<Text, List<Mark>>, q
   })
 
   if is_enough or has_covered_recount {
-    expect quoted.plan == fresh or quoted.plan.cost.total < fresh.cost.total
+    // A plan that beat the search stays, even if the fresh plan then saves more by cutting stacks.
+    expect quoted.plan == fresh or quoted.plan.cost.total < plans.search(quoted.revised).cost.total
   } else {
     expect quoted.plan == fresh
   }
