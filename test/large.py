@@ -101,8 +101,40 @@ def check_guest_list(guests):
     assert all(card["planned"] == 1 for card in quote["cards"].values())
 
 
+def check_spare_cards(guests):
+    """Four guests take a spare place card and one cancels, which is the most planning there is."""
+    order = place_cards(guests, shared_tag=False)
+    changes = [
+        {"change": "reword", "phrase": "venue", "text": "Harbor House"},
+        {"change": "recount", "card": "guest 1", "ordered": 0},
+    ]
+    for number in range(4):
+        guest = f"guest {number * 10}"
+        order["layouts"][f"sheet {number}"]["cards"][guest] = 2
+        changes.append({"change": "recount", "card": guest, "ordered": 2})
+
+    quote = run_quote(f"{guests} guests, spare cards", order, changes)
+    assert quote["price"] == guests // 10 * 60, quote["price"]
+
+
+def check_cutting(guests):
+    """Half of each sheet's cards are gold and half are navy, and each half is ready on a stack."""
+    order = place_cards(guests, shared_tag=False)
+    for number, card in enumerate(order["cards"].values()):
+        card["lines"] = [card["lines"][number % 2]]
+
+    for name, stack in list(order["work"]["stacks"].items()):
+        order["work"]["stacks"][f"{name}, navy"] = {**stack, "printed": ["navy"]}
+
+    changes = [{"change": "recount", "card": "guest 0", "ordered": 2}]
+    quote = run_quote(f"{guests} guests, cutting", order, changes)
+    assert quote["already_covered"] == quote["plan"]["cost"]["total"] == 0, quote["plan"]["cost"]
+
+
 if __name__ == "__main__":
     check(5000, shared_tag=False)
     check(300, shared_tag=True)
     check_approved_runs(5000)
     check_guest_list(5000)
+    check_spare_cards(2500)
+    check_cutting(2500)
