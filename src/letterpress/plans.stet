@@ -1,15 +1,19 @@
 // Chooses the paper to finish an order on. The search only proposes a ranking of the papers, and
 // `allot` covers the order whatever the ranking is.
+part proofs/plans
+
 import graph
 import ./amounts { Price }
-import ./costs { Plan, is_no_dearer_once_cut, price_runs }
+import ./costs { Plan, are_paid_for_by, cutting_down_saves, is_no_dearer_once_cut, price_runs }
 import ./orders { Order }
 import ./runs {
-  Paper, Run, allot, cut_down, cut_other_stacks, finishes, paid_runs_off, ranks_every_blank,
+  Paper, Run, allot, are_paid_runs_off, cuts_other_stacks, runs_are_for_the_shortfall,
+  whole_stacks_yield_most, cut_down, cut_other_stacks, finishes, paid_runs_off, ranks_every_blank,
   shortfall, without_empty_passes,
 }
 import ./terms {
-  fills_order, is_no_dearer_than, is_no_dearer_than_cutting, is_no_dearer_than_keeping,
+  cuts_instead, deficit, fills_order, is_cut_from, is_no_dearer_without, is_on_layout, only_cuts,
+  uses_only_what_exists, is_no_dearer_than, is_no_dearer_than_cutting, is_no_dearer_than_keeping,
   is_priced_exactly, wastes_nothing,
 }
 import ./validation { validate }
@@ -133,7 +137,11 @@ fn cut_before_printing(order: Order, start: Plan) -> Plan {
   var best = start
   loop {
     needless = order.layouts.keys().filter(layout => is_needless(order, best, layout))
-    if needless.is_empty() { return best }
+    if needless.is_empty() {
+      proof only_its_layouts_matter(order, best)
+      return best
+    }
+
     cheaper = cut_instead(order, best, needless) else panic("cutting finishes the order for less")
     best = use_more_stacks(order, cheaper)
   }
@@ -141,12 +149,21 @@ fn cut_before_printing(order: Order, start: Plan) -> Plan {
 
 // Returns whether cutting the stacks in place of the layout's runs would finish the order for less.
 fn is_needless(order: Order, planned: Plan, layout: Text) -> Bool {
+  proved require is_sound(order, planned)
+  claim if succeeds and not result { is_no_dearer_without(order, planned, layout) }
+
+  proof free_layout_saves_nothing(order, planned, layout)
   if planned.runs.all(run => run.is_free() or run.paper.layout(order) != layout) { return false }
 
   kept = paid_runs_off(order, planned.runs, layout)
-  runs = kept + cut_other_stacks(order, kept)
-  order.layouts[layout].cards.all((card, _) => shortfall(order, runs, card) == 0)
-    and price_runs(order, kept).cost.total < planned.cost.total
+  cuts = cut_other_stacks(order, kept)
+  proof needed_layout_saves_nothing(order, planned, layout, kept, cuts)
+  runs = kept + cuts
+  if order.layouts[layout].cards.any((card, _) => shortfall(order, runs, card) > 0) { return false }
+
+  rest = price_runs(order, kept)
+  proof dearer_rest_saves_nothing(order, planned, layout, rest)
+  rest.cost.total < planned.cost.total
 }
 
 // Leaves out just one layout of each group, since the others may then be needed. Runs are cut down

@@ -10,11 +10,12 @@ import ./plans { is_sound }
 import ./revisions { carries_over, is_same_card, revise, serves_only_one_ink }
 import ./runs { Paper, Run, cards_from, runs_are_for_the_shortfall, shortfall }
 import ./terms {
-  are_plates_of, charges_missing_plates_once, copies_on, deficit, fills_order, has_had,
-  has_one_name_per_ink, is_all_needed, is_in_stock, is_no_dearer_than_cutting,
-  is_no_dearer_than_keeping, is_priced_exactly, keeps_runs, layout_uses_ink, lines_of, paper_cents,
-  paper_uses_ink, plate_cents, plate_serves, puts_on_press, run_yield, same_card, same_image,
-  same_prices, same_terms, shared_plate_cents, uses_ink, wastes_nothing,
+  are_plates_of, charges_missing_plates_once, copies_on, cuts_instead, deficit,
+  is_no_dearer_without, is_on_layout, only_cuts, fills_order, has_had, has_one_name_per_ink,
+  is_all_needed, is_in_stock, is_no_dearer_than_cutting, is_no_dearer_than_keeping,
+  is_priced_exactly, keeps_runs, layout_uses_ink, lines_of, paper_cents, paper_uses_ink,
+  plate_cents, plate_serves, puts_on_press, run_yield, same_card, same_image, same_prices,
+  same_terms, shared_plate_cents, uses_ink, wastes_nothing,
 }
 import ./tracing { Alteration, alterations }
 import ./validation { OrderError }
@@ -142,7 +143,9 @@ pub fn quote(order: Order, changes: [Change]) -> Quote {
 
   revised = revise(order, changes)
   approved = plans.plan(order)
+  proof fee_spoils_nothing(order, revised, without_fee(revised))
   plan = plan_revised(order, approved, without_fee(revised))
+  proof plan_stands_with_the_fee(without_fee(revised), revised, approved, plan)
   proof runs_are_for_the_shortfall(revised, plan.runs)
   proof charged_plates_are_new(order, revised, plan)
   proof new_cards_are_printed_afresh(order, revised, plan)
@@ -173,11 +176,14 @@ pub proof fn fewer_never_costs_more(order: Order, changes: [Change], others: [Ch
   if quote(order, changes) returns fewer
       and quote(order, others) returns more
       and restores_lowered_numbers(order, fewer.revised, more.revised) {
-    is_the_only_larger_order(order, without_fee(fewer.revised), without_fee(more.revised))
+    smaller = without_fee(fewer.revised)
+    larger = without_fee(more.revised)
+    fee_spoils_nothing(order, fewer.revised, smaller)
+    fee_spoils_nothing(order, more.revised, larger)
     fewer_adds_no_fee(order, fewer.revised, more.revised)
-    prove every card: Text { not is_lowered(order, more.revised, card) }
-    prove more.plan == plan_revised(order, plans.plan(order), without_fee(more.revised))
-    prove fewer.plan == plan_revised(order, plans.plan(order), without_fee(fewer.revised))
+    prove more.plan == plan_revised(order, plans.plan(order), larger)
+    prove fewer.plan == plan_revised(order, plans.plan(order), smaller)
+    fewer_is_planned_for_no_more(order, plans.plan(order), smaller, larger)
     prove fewer.plan.cost.total <= more.plan.cost.total
   }
 }
@@ -245,20 +251,26 @@ fn plan_revised(order: Order, approved: Plan, revised: Order) -> Plan {
   claim if succeeds { is_no_dearer_than_cutting(revised, result) }
   claim if changes_nothing(order, revised) { succeeds and result == approved }
   claim if succeeds and every card: Text { not is_lowered(order, revised, card) } {
-    plan_each_way(order, approved, revised, Map())[no_cards].quoted.cost.total <= result.cost.total
+    if plan_each_way(order, approved, revised, Map()) returns outcomes {
+      outcomes[no_cards].quoted.cost.total <= result.cost.total
+    }
   }
 
-  claim if succeeds {
+  claim if succeeds and any card: Text { is_lowered(order, revised, card) } {
     any larger: Order {
       restores_lowered_numbers(order, revised, larger)
         and carries_over(order, larger, larger.work)
         and plan_each_way(order, approved, larger, Map()) returns for_more
-        and for_more.get(no_cards) is some(uncut)
-        and result.cost.total <= uncut.quoted.cost.total
+        and result.cost.total <= for_more[no_cards].quoted.cost.total
     }
   }
 
-  if is_unchanged(order, revised) { return approved }
+  if is_unchanged(order, revised) {
+    proof approved_plan_stands(order, revised, approved)
+    proof plan_keeps_its_own_runs(revised, approved)
+    return approved
+  }
+
   lowered = lowered_cards(order, revised)
   if lowered.is_empty() {
     return plan_each_way(order, approved, revised, Map())[no_cards].quoted
@@ -289,9 +301,19 @@ fn plan_each_way(
 ) -> Map<LeftOut, Outcome> {
   proved require same_prices(order, revised), carries_over(order, revised, revised.work)
   proved require is_sound(order, approved)
+  claim if succeeds {
+    result.get(no_cards) is some(outcome)
+      and is_good_outcome(order, approved, revised, for_more, outcome.quoted)
+  }
 
   var outcomes = Map<LeftOut, Outcome>(), without_extras = List<Run>()
-  for at, left_out in ways_to_leave_out(covered_cards(order, approved, revised)) {
+  ways = ways_to_leave_out(covered_cards(order, approved, revised))
+  for at, left_out in ways {
+    invariant if ways[..at].has(no_cards) { outcomes.has(no_cards) }
+    invariant if outcomes.get(no_cards) is some(outcome) {
+      is_good_outcome(order, approved, revised, for_more, outcome.quoted)
+    }
+
     wanted = with_approved_numbers(order, revised, left_out)
     var found = replan(order, approved, wanted)
     if at == 0 { without_extras = found.runs }
@@ -312,8 +334,28 @@ fn plan_each_way(
   outcomes
 }
 
+spec fn is_good_outcome(
+  order: Order,
+  approved: Plan,
+  revised: Order,
+  for_more: Map<LeftOut, Outcome>,
+  plan: Plan,
+) -> Bool {
+  is_sound(revised, plan)
+    and is_no_dearer_than_keeping(revised, approved.runs, plan)
+    and is_no_dearer_than_cutting(revised, plan)
+    and (if changes_nothing(order, revised) { plan.cost.total <= approved.cost.total })
+    and if for_more.get(no_cards) is some(uncut)
+        and fills_order(revised, uncut.quoted.runs)
+        and is_priced_exactly(revised, uncut.quoted) {
+          plan.cost.total <= uncut.quoted.cost.total
+        }
+}
+
 // Goes from all of the cards to none. Each choice comes after those that include it.
 fn ways_to_leave_out(extras: [Text]) -> List<LeftOut> {
+  claim result.has(no_cards)
+
   if extras.size > max_separate_extras { return [extras, no_cards] }
 
   var ways: List<LeftOut> = [no_cards]
@@ -333,6 +375,7 @@ fn covered_cards(order: Order, approved: Plan, revised: Order) -> List<Text> {
 fn with_approved_numbers(order: Order, revised: Order, names: [Text]) -> Order {
   proved require carries_over(order, revised, revised.work)
   claim differ_only_in_numbers(revised, result) and carries_over(order, result, result.work)
+  claim if names.is_empty() { identical(result, revised) }
   claim every card: Text {
     result.cards.get(card)?.ordered
       == if names.has(card) {

@@ -6,8 +6,8 @@ import ./orders { Order }
 import ./spoilage { more_passes_leave_fewer, more_sheets_leave_more, survivors }
 import ./terms {
   are_cut_from, completes, copies_on, deficit, fills_order, has_had, is_all_needed, is_cut_from,
-  is_in_stock, keeps_runs, needs_more_than, needs_pass, needs_passes, run_yield, uses_ink,
-  uses_only_what_exists, wastes_nothing,
+  is_in_stock, is_on_layout, keeps_runs, only_cuts, needs_more_than, needs_pass, needs_passes,
+  run_yield, uses_ink, uses_only_what_exists, wastes_nothing,
 }
 
 pub type Paper = blank(layout: Text) | stack(name: Text)
@@ -94,7 +94,16 @@ internal fn without_empty_passes(order: Order, runs: [Run]) -> List<Run> {
 
 // Returns the runs that cost something and aren't on the layout.
 internal fn paid_runs_off(order: Order, runs: [Run], layout: Text) -> List<Run> {
+  claim are_paid_runs_off(order, runs, layout, result)
+  claim if uses_only_what_exists(order, runs) { uses_only_what_exists(order, result) }
+
   runs.filter(run => not run.is_free() and run.paper.layout(order) != layout)
+}
+
+internal spec fn are_paid_runs_off(order: Order, runs: [Run], layout: Text, kept: [Run]) -> Bool {
+  every run: Run {
+    kept.has(run) == (runs.has(run) and not only_cuts(run) and not is_on_layout(order, run, layout))
+  }
 }
 
 // A stack's paper has been paid for, and cutting isn't charged.
@@ -102,11 +111,21 @@ internal fn Run.is_free(self) -> Bool { @paper is :stack(_) and @inks.is_empty()
 
 // Returns a run that cuts all of a stack, for each one that these runs don't use.
 internal fn cut_other_stacks(order: Order, runs: [Run]) -> List<Run> {
+  claim cuts_other_stacks(order, runs, result)
+
   in_use = Set.of(runs.map(run => run.paper))
   order.work.stacks.filter_map((name, stack) => {
     if in_use.has(:stack(name)) { return none }
     Run { paper: :stack(name), inks: [], sheets: stack.sheets }
   })
+}
+
+internal spec fn cuts_other_stacks(order: Order, runs: [Run], cuts: [Run]) -> Bool {
+  every name, stack in order.work.stacks {
+    (any run in runs { run.paper == :stack(name) }) or any run in cuts {
+      run.paper == :stack(name) and only_cuts(run) and run.sheets == stack.sheets
+    }
+  }
 }
 
 // Returns whether the runs take only paper that there is, and leave no card lacking.

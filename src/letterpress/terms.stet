@@ -292,13 +292,15 @@ pub spec fn paper_uses_ink(order: Order, paper: Paper, ink: Text) -> Bool {
 
 // If cutting stacks would finish the order in place of one layout's runs, the plan costs no more.
 pub spec fn is_no_dearer_than_cutting(order: Order, plan: Plan) -> Bool {
-  every layout: Text {
-    every other: Plan {
-      if cuts_instead(order, plan.runs, layout, other.runs)
-          and fills_order(order, other.runs)
-          and is_priced_exactly(order, other) {
-        plan.cost.total <= other.cost.total
-      }
+  every layout: Text { is_no_dearer_without(order, plan, layout) }
+}
+
+pub spec fn is_no_dearer_without(order: Order, plan: Plan, layout: Text) -> Bool {
+  every other: Plan {
+    if cuts_instead(order, plan.runs, layout, other.runs)
+        and fills_order(order, other.runs)
+        and is_priced_exactly(order, other) {
+      plan.cost.total <= other.cost.total
     }
   }
 }

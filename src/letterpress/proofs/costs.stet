@@ -14,9 +14,16 @@ internal proof fn is_no_dearer_once_cut(order: Order, runs: [Run], plan: Plan) {
   }
 }
 
-proof fn cutting_down_saves(order: Order, small: Plan, large: Plan) {
+// Each of the `few` runs is free, or is cut from one of the `many`.
+internal spec fn are_paid_for_by(few: [Run], many: [Run]) -> Bool {
+  every small in few {
+    only_cuts(small) or any large in many { is_cut_from(small, large) }
+  }
+}
+
+internal proof fn cutting_down_saves(order: Order, small: Plan, large: Plan) {
   require is_priced_exactly(order, small), is_priced_exactly(order, large)
-  require are_cut_from(small.runs, large.runs), uses_only_what_exists(order, small.runs)
+  require are_paid_for_by(small.runs, large.runs), uses_only_what_exists(order, small.runs)
   claim small.cost.total <= large.cost.total
 
   fewer_plates_cost_less(order, small.plates, large.plates)
@@ -33,13 +40,16 @@ proof fn cutting_down_saves(order: Order, small: Plan, large: Plan) {
 }
 
 proof fn smaller_runs_cost_less(order: Order, few: [Run], many: [Run]) {
-  require are_cut_from(few, many), uses_only_what_exists(order, few)
+  require are_paid_for_by(few, many), uses_only_what_exists(order, few)
   claim few.sum(run => paper_cents(order, run)) <= many.sum(run => paper_cents(order, run))
   claim few.sum(run => impression_cents(order.press, run.sheets, run.inks.size))
     <= many.sum(run => impression_cents(order.press, run.sheets, run.inks.size))
   decreases few.size
 
-  if few.last() is some(small) and many.find_where(run => is_cut_from(small, run)) is some(at) {
+  if few.last() is some(free) and only_cuts(free) {
+    smaller_runs_cost_less(order, few[..few.size - 1], many)
+  } else if few.last() is some(small)
+      and many.find_where(run => is_cut_from(small, run)) is some(at) {
     large = many[at]
     fewer_impressions_cost_less(
       order.press, small.sheets, small.inks.size, large.sheets, large.inks.size,

@@ -17,6 +17,7 @@ proof fn approved_plan_stands(order: Order, revised: Order, plan: Plan) {
   require is_priced_exactly(order, plan)
   claim fills_order(revised, plan.runs) and wastes_nothing(revised, plan.runs)
   claim is_priced_exactly(revised, plan)
+  claim if is_no_dearer_than_cutting(order, plan) { is_no_dearer_than_cutting(revised, plan) }
 
   paper_is_as_it_was(order, revised)
   plates_are_as_they_were(order, revised)
@@ -28,6 +29,42 @@ proof fn approved_plan_stands(order: Order, revised: Order, plan: Plan) {
   runs_are_for_the_shortfall(order, plan.runs)
   plates_cost_the_same(order, revised, plan)
   runs_cost_the_same(order, revised, plan)
+  if is_no_dearer_than_cutting(order, plan) { cutting_is_as_it_was(order, revised, plan) }
+}
+
+proof fn cutting_is_as_it_was(before: Order, after: Order, plan: Plan) {
+  require same_terms(before, after), same_paper(before, after), same_plates(before, after)
+  require wastes_nothing(after, plan.runs), is_no_dearer_than_cutting(before, plan)
+  require every layout: Text {
+    every run: Run {
+      is_on_layout(before, run, layout) == is_on_layout(after, run, layout)
+    }
+  }
+
+  claim is_no_dearer_than_cutting(after, plan)
+
+  runs_are_for_the_shortfall(after, plan.runs)
+  layouts_use_the_same_inks(before, after)
+  prove same_plates(after, before)
+  prove same_terms(after, before)
+  prove every layout: Text {
+    every other: Plan {
+      if cuts_instead(after, plan.runs, layout, other.runs)
+          and fills_order(after, other.runs)
+          and is_priced_exactly(after, other) {
+        plan.cost.total <= other.cost.total
+      }
+    }
+  } by {
+    deficits_are_the_same(before, after, other.runs)
+    prove every run in other.runs { only_cuts(run) or plan.runs.has(run) }
+    prove every run in other.runs { only_cuts(run) or is_all_needed(after, [], run) }
+    plates_cost_the_same(after, before, other)
+    runs_cost_the_same(after, before, other)
+    prove fills_order(before, other.runs)
+    prove cuts_instead(before, plan.runs, layout, other.runs)
+    prove is_no_dearer_without(before, plan, layout)
+  }
 }
 
 // Every pass of the plan prints something, so keeping to its runs drops none of them.
@@ -163,7 +200,7 @@ proof fn is_still_needed(before: Order, after: Order, others: [Run], run: Run) {
 proof fn plates_cost_the_same(before: Order, after: Order, plan: Plan) {
   require same_terms(before, after), same_plates(before, after)
   require charges_missing_plates_once(before, plan)
-  require every run in plan.runs { is_all_needed(before, [], run) }
+  require every run in plan.runs { only_cuts(run) or is_all_needed(before, [], run) }
   claim charges_missing_plates_once(after, plan)
 
   prove every run in plan.runs {
@@ -296,6 +333,29 @@ proof fn is_the_only_larger_order(order: Order, revised: Order, larger: Order) {
   }
 }
 
+proof fn fewer_is_planned_for_no_more(order: Order, approved: Plan, smaller: Order, larger: Order) {
+  require is_sound(order, approved), is_no_dearer_than_cutting(order, approved)
+  require same_prices(order, smaller), carries_over(order, smaller, smaller.work)
+  require same_prices(order, larger), carries_over(order, larger, larger.work)
+  require restores_lowered_numbers(order, smaller, larger)
+  claim if plan_revised(order, approved, smaller) returns fewer
+      and plan_revised(order, approved, larger) returns more {
+    fewer.cost.total <= more.cost.total
+  }
+
+  is_the_only_larger_order(order, smaller, larger)
+  prove every card: Text { not is_lowered(order, larger, card) }
+  if every card: Text { not is_lowered(order, smaller, card) } {
+    prove restores_lowered_numbers(order, smaller, smaller)
+    prove identical(smaller, larger)
+  } else if plan_revised(order, approved, smaller) returns fewer
+      and plan_revised(order, approved, larger) returns more {
+    prove plan_each_way(order, approved, larger, Map()) returns for_more
+      and fewer.cost.total <= for_more[no_cards].quoted.cost.total
+    prove fewer.cost.total <= more.cost.total
+  }
+}
+
 proof fn fewer_adds_no_fee(order: Order, revised: Order, larger: Order) {
   require restores_lowered_numbers(order, revised, larger)
   claim calls_for_the_fee(order, revised) == calls_for_the_fee(order, larger)
@@ -306,5 +366,78 @@ proof fn fewer_adds_no_fee(order: Order, revised: Order, larger: Order) {
 
   prove every card: Text {
     same_card(order, revised, card) == same_card(order, larger, card)
+  }
+}
+
+spec fn differ_only_in_fee(one: Order, other: Order) -> Bool {
+  identical(other, Order { ..one, handling_fee: other.handling_fee })
+}
+
+proof fn fee_spoils_nothing(order: Order, revised: Order, other: Order) {
+  require carries_over(order, revised, revised.work), differ_only_in_fee(revised, other)
+  claim carries_over(order, other, other.work)
+  claim changes_nothing(order, revised) == changes_nothing(order, other)
+
+  prove every plate: Plate {
+    every ink: Text {
+      plate_serves(order, plate, revised, ink) == plate_serves(order, plate, other, ink)
+    }
+  }
+}
+
+proof fn fee_prints_nothing(one: Order, other: Order, plan: Plan) {
+  require differ_only_in_fee(one, other)
+  claim if fills_order(one, plan.runs) { fills_order(other, plan.runs) }
+  claim if is_priced_exactly(one, plan) { is_priced_exactly(other, plan) }
+
+  prove same_paper(one, other)
+
+  deficits_are_the_same(one, other, plan.runs)
+}
+
+proof fn plan_stands_with_the_fee(one: Order, other: Order, approved: Plan, plan: Plan) {
+  require differ_only_in_fee(one, other), is_sound(one, plan)
+  require is_no_dearer_than_keeping(one, approved.runs, plan), is_no_dearer_than_cutting(one, plan)
+  claim is_sound(other, plan)
+  claim is_no_dearer_than_keeping(other, approved.runs, plan)
+  claim is_no_dearer_than_cutting(other, plan)
+
+  prove same_paper(one, other)
+  prove same_plates(one, other)
+
+  fee_prints_nothing(one, other, plan)
+  prove every at, run in plan.runs { is_all_needed(other, plan.runs.without(at), run) } by {
+    is_still_needed(one, other, plan.runs.without(at), run)
+  }
+
+  cutting_is_as_it_was(one, other, plan)
+  prove every kept: Plan {
+    if keeps_runs(other, approved.runs, kept.runs)
+        and fills_order(other, kept.runs)
+        and is_priced_exactly(other, kept) {
+      plan.cost.total <= kept.cost.total
+    }
+  } by {
+    fee_prints_nothing(other, one, kept)
+    keeps_the_same_runs(one, other, approved.runs, kept.runs)
+  }
+}
+
+proof fn keeps_the_same_runs(one: Order, other: Order, approved: [Run], kept: [Run]) {
+  require differ_only_in_fee(one, other), keeps_runs(other, approved, kept)
+  claim keeps_runs(one, approved, kept)
+
+  prove same_paper(one, other)
+
+  layouts_use_the_same_inks(one, other)
+  prove every paper: Paper {
+    every ink: Text {
+      paper_uses_ink(one, paper, ink) == paper_uses_ink(other, paper, ink)
+    }
+  }
+
+  prove every run in approved {
+    run.inks.filter(ink => paper_uses_ink(one, run.paper, ink))
+      == run.inks.filter(ink => paper_uses_ink(other, run.paper, ink))
   }
 }

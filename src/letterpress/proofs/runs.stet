@@ -129,3 +129,70 @@ internal proof fn runs_are_for_the_shortfall(order: Order, runs: [Run]) {
     stays_needed(order, runs.without(at), [], run)
   }
 }
+
+// No way of cutting stacks beside the kept runs yields more than cutting all of the others whole.
+internal proof fn whole_stacks_yield_most(order: Order, kept: [Run], cuts: [Run], other: [Run]) {
+  require cuts_other_stacks(order, kept, cuts), uses_only_what_exists(order, other)
+  require every run: Run { kept.has(run) == (other.has(run) and not only_cuts(run)) }
+  claim every card: Text {
+    deficit(order, kept + cuts, card) <= deficit(order, other, card)
+  } by {
+    prove every run in other {
+      any large in kept + cuts { yields_no_more(order, run, large, card) }
+    } by {
+      cut_yields_no_more(order, kept, cuts, other, run, card)
+    }
+
+    smaller_runs_yield_less(order, other, kept + cuts, card)
+  }
+}
+
+spec fn yields_no_more(order: Order, small: Run, large: Run, card: Text) -> Bool {
+  small.paper == large.paper and run_yield(order, small, card) <= run_yield(order, large, card)
+}
+
+proof fn cut_yields_no_more(
+  order: Order,
+  kept: [Run],
+  cuts: [Run],
+  other: [Run],
+  run: Run,
+  card: Text,
+) {
+  require cuts_other_stacks(order, kept, cuts), uses_only_what_exists(order, other), other.has(run)
+  require every each_run: Run {
+    kept.has(each_run) == (other.has(each_run) and not only_cuts(each_run))
+  }
+
+  claim any large in kept + cuts { yields_no_more(order, run, large, card) }
+
+  if only_cuts(run) {
+    prove every paid in kept { paid.paper != run.paper }
+    prove any whole in cuts {
+      whole.paper == run.paper and only_cuts(whole) and run.sheets <= whole.sheets
+    }
+
+    prove every whole in cuts {
+      if whole.paper == run.paper and only_cuts(whole) and run.sheets <= whole.sheets {
+        yields_no_more(order, run, whole, card)
+      }
+    }
+  } else {
+    prove kept.has(run) and yields_no_more(order, run, run, card)
+  }
+}
+
+proof fn smaller_runs_yield_less(order: Order, few: [Run], many: [Run], card: Text) {
+  require uses_only_what_exists(order, few)
+  require every small in few {
+    any large in many { yields_no_more(order, small, large, card) }
+  }
+
+  claim deficit(order, many, card) <= deficit(order, few, card)
+  decreases few.size
+
+  if few.last() is some(small)
+      and many.find_where(large => yields_no_more(order, small, large, card)) is some(at) {
+    smaller_runs_yield_less(order, few[..few.size - 1], many.without(at), card)
+  }
+}
