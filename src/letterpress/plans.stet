@@ -7,14 +7,14 @@ import ./amounts { Price }
 import ./costs { Plan, are_paid_for_by, cutting_down_saves, is_no_dearer_once_cut, price_runs }
 import ./orders { Order }
 import ./runs {
-  Paper, Run, allot, are_paid_runs_off, cuts_other_stacks, runs_are_for_the_shortfall,
-  whole_stacks_yield_most, cut_down, cut_other_stacks, finishes, paid_runs_off, ranks_every_blank,
-  shortfall, without_empty_passes,
+  Paper, Run, allot, are_paid_runs_off, cut_down, cut_other_stacks, cuts_other_stacks, finishes,
+  paid_runs_off, ranks_every_blank, runs_are_for_the_shortfall, shortfall, whole_stacks_yield_most,
+  without_empty_passes,
 }
 import ./terms {
-  cuts_instead, deficit, fills_order, is_cut_from, is_no_dearer_without, is_on_layout, only_cuts,
-  uses_only_what_exists, is_no_dearer_than, is_no_dearer_than_cutting, is_no_dearer_than_keeping,
-  is_priced_exactly, wastes_nothing,
+  cuts_instead, deficit, fills_order, is_cut_from, is_no_dearer_than, is_no_dearer_than_cutting,
+  is_no_dearer_than_keeping, is_no_dearer_without, is_on_layout, is_priced_exactly, only_cuts,
+  uses_only_what_exists, wastes_nothing,
 }
 import ./validation { validate }
 
@@ -69,8 +69,7 @@ internal fn keep_if_cheaper(order: Order, rival: Plan, runs: [Run]) -> Plan {
   use_more_stacks(order, kept)
 }
 
-// Returns the plan as it is, unless one of the rivals or cutting stacks finishes the order for
-// less.
+// Returns the plan as it is, unless a rival or cutting stacks would finish the order for less.
 internal fn mend(order: Order, found: Plan, rivals: [Plan]) -> Plan {
   proved require is_sound(order, found)
   claim if succeeds {
@@ -87,7 +86,13 @@ internal fn mend(order: Order, found: Plan, rivals: [Plan]) -> Plan {
   }
 
   var best = found
-  for rival in rivals {
+  for at, rival in rivals {
+    invariant every done in rivals[..at] {
+      if fills_order(order, done.runs) and is_priced_exactly(order, done) {
+        best.cost.total <= done.cost.total
+      }
+    }
+
     if rival.cost.total < best.cost.total { best = keep_if_cheaper(order, best, rival.runs) }
   }
 

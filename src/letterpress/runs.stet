@@ -6,7 +6,7 @@ import ./orders { Order }
 import ./spoilage { more_passes_leave_fewer, more_sheets_leave_more, survivors }
 import ./terms {
   are_cut_from, completes, copies_on, deficit, fills_order, has_had, is_all_needed, is_cut_from,
-  is_in_stock, is_on_layout, keeps_runs, only_cuts, needs_more_than, needs_pass, needs_passes,
+  is_in_stock, is_on_layout, keeps_runs, needs_more_than, needs_pass, needs_passes, only_cuts,
   run_yield, uses_ink, uses_only_what_exists, wastes_nothing,
 }
 

@@ -1,5 +1,5 @@
-// Why a plan makes no plate that is on hand, why it stands if no card changes, and why it will do
-// for fewer cards.
+// Why a plan makes no plate that is on hand, why it stands if no card changes, why it will do
+// for fewer cards, and why it stands whatever the handling fee is.
 part of quotes
 
 proof fn charged_plates_are_new(order: Order, revised: Order, plan: Plan) {

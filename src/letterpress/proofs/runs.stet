@@ -1,4 +1,5 @@
-// Why a run that is fitted again, once the order is covered, keeps it covered and can only shrink.
+// Why a run that is fitted again, once the order is covered, keeps it covered and can only shrink,
+// and why cutting whole stacks yields the most.
 part of runs
 
 proof fn yields_at_least(order: Order, run: Run, card: Text, good: Int) {
