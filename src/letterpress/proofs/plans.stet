@@ -44,7 +44,6 @@ proof fn dearer_rest_saves_nothing(order: Order, planned: Plan, layout: Text, re
   require is_priced_exactly(order, rest), uses_only_what_exists(order, rest.runs)
   claim if planned.cost.total <= rest.cost.total { is_no_dearer_without(order, planned, layout) }
 
-  prove every run: Run { is_cut_from(run, run) }
   prove every other: Plan {
     if cuts_instead(order, planned.runs, layout, other.runs) and is_priced_exactly(order, other) {
       rest.cost.total <= other.cost.total
@@ -59,11 +58,9 @@ proof fn only_its_layouts_matter(order: Order, planned: Plan) {
   require every layout, _ in order.layouts { is_no_dearer_without(order, planned, layout) }
   claim is_no_dearer_than_cutting(order, planned)
 
-  runs_are_for_the_shortfall(order, planned.runs)
   prove every layout: Text {
     if not order.layouts.has(layout) { is_no_dearer_without(order, planned, layout) }
   } by {
-    prove every run in planned.runs { not is_on_layout(order, run, layout) }
     free_layout_saves_nothing(order, planned, layout)
   }
 }

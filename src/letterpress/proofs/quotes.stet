@@ -347,11 +347,8 @@ proof fn fewer_is_planned_for_no_more(order: Order, approved: Plan, smaller: Ord
   prove every card: Text { not is_lowered(order, larger, card) }
   if every card: Text { not is_lowered(order, smaller, card) } {
     prove restores_lowered_numbers(order, smaller, smaller)
-    prove identical(smaller, larger)
   } else if plan_revised(order, approved, smaller) returns fewer
       and plan_revised(order, approved, larger) returns more {
-    prove plan_each_way(order, approved, larger, Map()) returns for_more
-      and fewer.cost.total <= for_more[no_cards].quoted.cost.total
     prove fewer.cost.total <= more.cost.total
   }
 }
@@ -390,8 +387,6 @@ proof fn fee_prints_nothing(one: Order, other: Order, plan: Plan) {
   claim if fills_order(one, plan.runs) { fills_order(other, plan.runs) }
   claim if is_priced_exactly(one, plan) { is_priced_exactly(other, plan) }
 
-  prove same_paper(one, other)
-
   deficits_are_the_same(one, other, plan.runs)
 }
 
@@ -401,9 +396,6 @@ proof fn plan_stands_with_the_fee(one: Order, other: Order, approved: Plan, plan
   claim is_sound(other, plan)
   claim is_no_dearer_than_keeping(other, approved.runs, plan)
   claim is_no_dearer_than_cutting(other, plan)
-
-  prove same_paper(one, other)
-  prove same_plates(one, other)
 
   fee_prints_nothing(one, other, plan)
   prove every at, run in plan.runs { is_all_needed(other, plan.runs.without(at), run) } by {

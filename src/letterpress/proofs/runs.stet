@@ -169,17 +169,6 @@ proof fn cut_yields_no_more(
 
   if only_cuts(run) {
     prove every paid in kept { paid.paper != run.paper }
-    prove any whole in cuts {
-      whole.paper == run.paper and only_cuts(whole) and run.sheets <= whole.sheets
-    }
-
-    prove every whole in cuts {
-      if whole.paper == run.paper and only_cuts(whole) and run.sheets <= whole.sheets {
-        yields_no_more(order, run, whole, card)
-      }
-    }
-  } else {
-    prove kept.has(run) and yields_no_more(order, run, run, card)
   }
 }
 
