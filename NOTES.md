@@ -1,7 +1,7 @@
 # Notes
 
 ## Open questions
-- **Should a submission that only orders fewer pay the handling fee?** It takes time at the desk, but rule 10 says that it can't cost more than leaving the numbers alone, which rule 6 makes free. The ticket names neither rule, so both stand: there's no fee for only ordering fewer, or for changes that leave every card and its number as they were. Charging it would take an exception to rule 10.
+None.
 
 ## Rules that must always hold
 1. We pay for a plate again only if something that it prints has changed.
@@ -21,17 +21,18 @@
 15. A corrected letter is never dropped, and text that differs only in the spaces that end its lines, in which line breaks it uses, or by a no-break space for a space costs nothing.
 16. Extra cards that the approved runs yield add nothing to our press work, if the plan for our other changes yields them too. That holds for one card or several, and the other changes may include recounts. If we raise more than four cards within what the approved runs yield, it holds only for all of those together.
 17. We never pay for a layout's runs when cutting the stacks would do instead. That means leaving out the runs on any one layout, and cutting every stack that then has no pass. It holds for the approved plan too.
+18. A submission that only orders fewer pays no handling fee.
 
 ## Other rules
 - Unfinished work is already paid for. A change costs what it takes to finish the changed order, less what it would have taken to finish the approved one.
 - The order's handling fee is added to that, so saved work isn't set against it. It's no part of the cost to finish, or of what's already in the approved price, and the revised order keeps it.
-- The fee is charged if a card's words or colors change, or a number is raised. Otherwise rules 6 and 10 leave it out. A new card counts as one that was blank and at 0, so it pays the fee unless it still is.
+- The fee is charged if a card's words or colors change, or a number is raised. Otherwise rules 6 and 18 leave it out. A new card counts as one that was blank and at 0, so it pays the fee unless it still is.
 - Saved work earns no refund, and isn't carried forward, so a later change that brings the work back pays for it.
 - Apart from rules 9, 10, 16 and 17, a plan needn't be the cheapest. One run on each paper is enough.
 - The approved runs are those of the plan for the unchanged order, with the same paper and sheets, less any pass whose plate would now print nothing. They cost what they would now, with any plates that they lack. They're cut down, and replace the fresh plan only if they're then cheaper. Rule 8 holds for them too, so they gain any stack that is now worth starting with.
 - If numbers are lowered, the same changes are also planned at the approved numbers. That plan is cut down, and used only if it's then cheaper.
 - The plan that these steps choose stays as it is if it keeps rules 10, 16 and 17, even where mending a plan that it beat would save more. If it has to be mended, the fresh plan replaces it unless it's then the cheaper.
-- Where stacks are cut in place of a layout's runs, the other runs are cut down first, and the stacks that the order lists first are used first. The plan then gives its stacks as the order lists them, ahead of any blank paper.
+- Where stacks are cut in place of a layout's runs, the other runs are cut down first, and the stacks that the order lists first are used first. The plan then gives its stacks as the order lists them, ahead of any blank paper, though rule 8 may still put another stack first.
 - An approved pass doesn't follow its plate into a new ink. So after a whole ink is replaced, the approved runs don't finish the order, and it's planned afresh.
 - Rule 8 compares a plan with a fresh one for the same changed order, and starting with a stack sizes every run anew. It doesn't cover only trimming the other runs, or the approved runs that an order with no stacks would have had.
 - Extra cards that the approved runs already yield cost only the handling fee. For rule 16, those runs yield what they would of the unchanged order, along with its finished cards.

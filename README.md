@@ -85,13 +85,13 @@ pub fn price_of_new_venue(order: Order, venue: Str) -> Price {
 }
 ```
 
-`quote` fails with an `OrderError`, a `ChangeError` or `TooLarge`. Its two halves can be called alone: `revisions.revise` finds the work that survives a change, and `plans.plan` makes a fresh plan to finish an order. Only `quote` compares that with the approved runs, and with the plan for the approved numbers.
+`quote` fails with an `OrderError`, a `ChangeError` or `TooLarge`. Its two halves can be called alone: `revisions.revise` finds the work that survives a change, and `plans.plan` makes a fresh plan to finish an order. Only `quote` compares that with the approved runs, and with the plans that leave recounted cards at their approved numbers.
 
 ## What's proved
 
 These hold for every quote that the library returns. The claims are on `quote`, `fewer_never_costs_more` and `fee_never_changes_the_plan` in quotes.stet.
 
-They rely on the library's judgment of whether two texts print alike, whether a text is blank, and whether two names are of one ink. That judgment (spelling.stet) is only tested, and [REVIEWS.md](REVIEWS.md) has cases where it's wrong, so that correct cards are reprinted.
+They rely on the library's judgment of whether two texts print alike, whether a text is blank, and whether two names are of one ink. That judgment (spelling.stet) is only tested. A slip in it could reprint correct cards, or drop a correction and count wrong ones.
 
 - The revised design has the words, colors, numbers, cards and layouts that the changes ask for, and no other change. Where changes overlap, the last one wins. The approved prices and the handling fee stay.
 - Names that are judged to be of one ink are spelled alike, throughout the order and the revised order.
@@ -108,6 +108,7 @@ They rely on the library's judgment of whether two texts print alike, whether a 
 - The handling fee is added to that once, however many changes are sent. It's charged if, and only if, some card's words or colors change or its number is raised. A new card counts as one that was blank and at 0.
 - Two quotes that differ only in the order's fee have the same plates, runs and cost to finish, and the same amount already in the approved price.
 - If the approved plan's runs still finish the changed order, the cost to finish is no more than they would now cost, with any plates that they lack. They keep their paper, sheets and inks, and only drop a pass that would now print nothing. So this doesn't cover replacing an ink that they have yet to print.
+- No layout's runs are paid for when cutting the stacks would do instead. If the order could be finished by leaving out the runs on one layout, keeping the others, and cutting any stacks that then have no pass, that would cost no less than the plan. This holds for the approved plan too, and is checked on every call.
 - Ordering fewer never costs more, fee included, than the same revised order would with all of the lowered cards back at their approved numbers.
 - Changes that add no card, and leave every card's words, colors and number as they were, cost nothing, not even the fee.
 
@@ -116,14 +117,16 @@ They rely on the library's judgment of whether two texts print alike, whether a 
 These are only tested:
 
 - That a valid order and its changes get a quote, and that invalid ones are refused. The proofs say nothing about a call that fails, panics or never ends. That a revised order is valid is also checked at run time, whenever it's planned.
-- That a plan never costs more than a fresh one that ignores the stacks, or than starting it with a stack that it leaves out. That a quote departs from the fresh plan only for a cheaper one. Apart from the two limits on the cost above, nothing about which stacks and layouts are chosen is proved.
+- That a plan never costs more than a fresh one that ignores the stacks, or than starting it with a stack that it leaves out. That a quote departs from the fresh plan only for one that beats the search. Apart from the three limits on the cost above, nothing about which stacks and layouts are chosen is proved.
 - That leaving out the recounts that lower a number changes nothing else in the revised order, and so is never cheaper.
 - That extra cards which the approved runs yield stay free beside other changes, within the limit below.
+- That a plan which keeps the rules on extra cards and on cutting stays as it is, and the order in which stacks are cut.
+- That a corrected letter is never dropped, that pasted spaces and line breaks cost nothing, and that spaces in an ink's name don't count.
 - That new cards, phrases and layouts come last.
 - The tracing, and whether a plate is called new or a remake.
 - The JSON, the report and the command.
 
-Besides examples, a model workshop carries out the quotes for generated orders, reads the cards that come out, and checks the bill and the tracing. It also carries out the approved runs, and compares the two bills, and quotes the same changes again without the lowered numbers, and without the fee. The search is also tried on generated orders in which many layouts compete, and rewordings on generated ways of typing the same text.
+Besides examples, a model workshop carries out the quotes for generated orders, reads the cards that come out, and checks the bill and the tracing. It also carries out the approved runs, and compares the two bills, and quotes the same changes again without the lowered numbers, without the fee, and with each choice of the spare cards. It tries cutting the stacks in place of each layout's runs too. The search is also tried on generated orders in which many layouts compete, and rewordings on generated ways of typing the same text. Every kanji is told from every other, and every kind of space is tried before every kind of line break.
 
 The record of completed work is taken on trust. If the wording or an ink is edited in the order itself, and not by a change, the plates and cards that it spoils still count as correct.
 
@@ -135,6 +138,8 @@ A plan has nothing to spare, but it isn't always the cheapest possible, for two 
 - A layout's blank sheets make one run, as do a stack's, and all of them go through every ink that any lacking card needs. So a plan can be dearer even with one layout and no stacks. Take the demo's suite, with its navy plate to remake, and 10 invitations and 300 replies lacking. The plan is 180 sheets in both inks, for 707.75, while 23 sheets in both inks and 160 in navy would cost 663.15.
 
 The price is the difference between two such plans, so it can be above or below the difference between the two cheapest.
+
+Cutting stacks is tried in place of all of one layout's runs, and not of just some of them. It's tried on the plan that a quote has chosen, so where that plan needs no mending, a fresh one with its stacks cut can be cheaper.
 
 The approved runs are kept only if they finish the whole order. If a change leaves them short of any card, all of it is planned afresh.
 
@@ -148,4 +153,4 @@ Whether a layout has spare room for a new card is taken on trust.
 
 An order doesn't store its plan. The next quote starts from a fresh plan for the revised order, even if that is dearer than the one that the couple accepted. So a quote that keeps the approved runs may have a cost to finish of 581.40, and the next may count 614.55 as already in the approved price.
 
-An order with 5,000 different place cards takes under two seconds, and twice as many take four times as long. It's slower if many layouts have a card in common, or one layout has many stacks: about a second for 30 such layouts and 7 for 60, or 2 seconds for 80 stacks and 11 for 160. With recounts, the changed order may be planned up to four times, and the 5,000 cards then take up to five seconds.
+An order with 5,000 different place cards takes under two seconds, and twice as many take four times as long. It's slower if many layouts have a card in common, or one layout has many stacks: about a second for 30 such layouts and 7 for 60, or 2 seconds for 80 stacks and 11 for 160. Lowering any numbers doubles the planning of the changed order, and so does each of up to four cards that are raised within what the approved runs yield. With all of those, it's planned 32 times, and the 5,000 cards take about 20 seconds. They take about 12 if all of their 500 layouts have stacks to cut in place of a pass.
