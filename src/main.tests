@@ -8,6 +8,24 @@ const new_venue_report: [u8] = embed "../demo/new-venue.txt"
 const new_colors: [u8] = embed "../demo/new-colors.json"
 const new_colors_report: [u8] = embed "../demo/new-colors.txt"
 
+// Runs the command on a machine that has just these files.
+pub fn run_on_files(files: [(Str, [u8])], arguments: Str) -> CommandResult {
+  var ran = CommandResult {}
+  scenarios.run(main, autostart: false, files: files, () => { ran = run_command(arguments) })
+  ran
+}
+
+pub fn run_on_json(order: [u8], changes: [u8], options: Str = "") -> CommandResult {
+  run_on_files([("order", order), ("changes", changes)], "order changes {options}")
+}
+
+pub fn run_quote(order: Order, changes: List<Change>, options: Str = "") -> CommandResult {
+  run_on_json(json.encode(order), json.encode(changes), options)
+}
+
+// The command succeeds, and prints these lines.
+pub fn prints(lines: Str) -> CommandResult { CommandResult { stdout: "{lines}\n" } }
+
 fn with_demo(scene: fn()) {
   scenarios.run(main, autostart: false, () => {
     write_file("order", demo_order)

@@ -1,26 +1,43 @@
 // One wedding's order at several stages, for the other tests to start from.
+import json
+import ./amounts { Count, Price }
 import ./changes { Add, Change, Recolor, Recount, Reword }
 import ./orders { Card, Layout, Line, Order, Plate, Press, Stack }
 import ./runs { Run }
-import ./spoilage { Spoilage }
+import ./spoilage { Percent, Spoilage }
+
+const demo_json: [u8] = embed "../../demo/order.json"
 
 pub fn card_of(ordered: Size, lines: [(Str, Str)]) -> Card {
   Card { ordered, lines: lines.map(((phrase, ink)) => Line { phrase, ink }) }
 }
 
-pub fn layout_of(cards: [(Str, Int)]) -> Layout {
-  var layout = Layout { cards: Map(), plate_price: 60, sheet_price: 2 }
+pub fn layout_of(cards: [(Str, Int)], plate_price: Price = 60, sheet_price: Price = 2) -> Layout {
+  var layout = Layout { cards: Map(), plate_price, sheet_price }
   for (card, copies) in cards { layout.cards[card] = copies }
   layout
 }
 
+pub fn press_of(
+  setup_price: Price,
+  impression_price: Price,
+  setup_sheets: Count,
+  percent: Percent,
+) -> Press {
+  Press { setup_price, impression_price, spoilage: Spoilage { setup_sheets, percent } }
+}
+
 pub fn plate_of(layout: Str, ink: Str) -> Plate { Plate { layout, ink } }
+
+pub fn with_fee(order: Order, handling_fee: Price) -> Order { Order { ..order, handling_fee } }
 
 pub fn cut_run(stack: Str, sheets: Size) -> Run { Run { paper: :stack(stack), inks: [], sheets } }
 
 pub fn reword(phrase: Str, text: Str) -> Change { :reword(Reword { phrase, text }) }
 
 pub fn recolor_ink(from: Str, to: Str) -> Change { :recolor(Recolor { from, to }) }
+
+pub fn recolor_phrase(phrase: Str, to: Str) -> Change { :recolor(Recolor { phrase, to }) }
 
 pub fn recolor_line(card: Str, phrase: Str, to: Str) -> Change {
   :recolor(Recolor { card, phrase, to })
@@ -65,11 +82,7 @@ pub fn approved() -> Order {
       ("suite", layout_of([("invitation", 2), ("reply", 2)])),
       ("menus", layout_of([("menu", 4)])),
     ]),
-    press: Press {
-      setup_price: 40,
-      impression_price: 0.5,
-      spoilage: Spoilage { setup_sheets: 5, percent: 0 },
-    },
+    press: press_of(setup_price: 40, impression_price: 0.5, setup_sheets: 5, percent: 0),
   }
 }
 
@@ -95,3 +108,6 @@ pub fn completed() -> Order {
   for name, card in order.cards { order.work.finished[name] = card.ordered }
   order
 }
+
+// README.md's example. The invitations and replies are finished, and the menus have had their gold.
+pub fn demo() -> Order { json.decode<Order>(demo_json) }
