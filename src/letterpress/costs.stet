@@ -6,8 +6,9 @@ import ./orders { Order, Plate, Press }
 import ./runs { Run }
 import ./spoilage { more_sheets_leave_more }
 import ./terms {
-  are_cut_from, are_plates_of, impression_cents, is_cut_from, is_no_dearer_than, is_priced_exactly,
-  only_cuts, paper_cents, plate_cents, same_prices, shared_plate_cents, uses_only_what_exists,
+  are_trimmed_from, are_plates_of, impression_cents, is_trimmed_from, is_no_dearer_than,
+  is_priced_exactly, only_cuts, paper_cents, plate_cents, same_prices, shared_plate_cents,
+  uses_only_what_exists,
 }
 
 pub data Cost { plates: Price, setups: Price, paper: Price, impressions: Price, total: Price }

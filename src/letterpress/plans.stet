@@ -4,15 +4,15 @@ part proofs/plans
 
 import graph
 import ./amounts { Price }
-import ./costs { Plan, are_paid_for_by, cutting_down_saves, is_no_dearer_once_cut, price_runs }
+import ./costs { Plan, are_paid_for_by, trimming_saves, is_no_dearer_once_trimmed, price_runs }
 import ./orders { Order }
 import ./runs {
-  Paper, Run, allot, are_paid_runs_off, cut_down, cut_other_stacks, cuts_other_stacks, finishes,
+  Paper, Run, allot, are_paid_runs_off, trim, cut_other_stacks, cuts_other_stacks, finishes,
   paid_runs_off, ranks_every_blank, runs_are_for_the_shortfall, shortfall, whole_stacks_yield_most,
   without_empty_passes,
 }
 import ./terms {
-  cuts_instead, deficit, fills_order, is_cut_from, is_no_dearer_than, is_no_dearer_than_cutting,
+  cuts_instead, deficit, fills_order, is_trimmed_from, is_no_dearer_than, is_no_dearer_than_cutting,
   is_no_dearer_than_keeping, is_no_dearer_without, is_on_layout, is_priced_exactly, only_cuts,
   uses_only_what_exists, wastes_nothing,
 }
@@ -56,7 +56,7 @@ internal fn plan_changed(order: Order, approved: [Run]) -> Plan {
   keep_if_cheaper(order, search(order), without_empty_passes(order, approved))
 }
 
-// Returns the `rival` plan, unless the runs finish the order for less once they're cut down.
+// Returns the `rival` plan, unless the runs finish the order for less once they're trimmed.
 internal fn keep_if_cheaper(order: Order, rival: Plan, runs: [Run]) -> Plan {
   proved require is_sound(order, rival)
   claim if succeeds {
@@ -110,8 +110,8 @@ internal spec fn is_sound(order: Order, plan: Plan) -> Bool {
     and is_priced_exactly(order, plan)
 }
 
-// Makes a plan of the runs, if they finish the order and cost less than `rival` once they're cut
-// down.
+// Makes a plan of the runs, if they finish the order and cost less than `rival` once they're
+// trimmed.
 fn cheaper_plan(order: Order, rival: Plan, runs: [Run]) -> Plan? {
   proved require is_sound(order, rival)
   claim if succeeds and result is some(found) {
@@ -122,10 +122,10 @@ fn cheaper_plan(order: Order, rival: Plan, runs: [Run]) -> Plan? {
     is_no_dearer_than(order, runs, result else rival)
   }
 
-  proof is_no_dearer_once_cut(order, runs, rival)
+  proof is_no_dearer_once_trimmed(order, runs, rival)
   if runs == rival.runs or not finishes(order, runs) { return none }
-  found = price_runs(order, cut_down(order, runs))
-  proof is_no_dearer_once_cut(order, runs, found)
+  found = price_runs(order, trim(order, runs))
+  proof is_no_dearer_once_trimmed(order, runs, found)
   if found.cost.total < rival.cost.total { found } else { none }
 }
 
@@ -147,7 +147,8 @@ fn cut_before_printing(order: Order, start: Plan) -> Plan {
       return best
     }
 
-    cheaper = cut_instead(order, best, needless) else panic("cutting finishes the order for less")
+    runs = cut_in_place_of(order, best.runs, needless)
+    cheaper = trim_and_sort(order, best, runs) else panic("cutting finishes the order for less")
     best = use_more_stacks(order, cheaper)
   }
 }
@@ -158,7 +159,9 @@ fn is_needless(order: Order, planned: Plan, layout: Text) -> Bool {
   claim if succeeds and not result { is_no_dearer_without(order, planned, layout) }
 
   proof free_layout_saves_nothing(order, planned, layout)
-  if planned.runs.all(run => run.is_free() or run.paper.layout(order) != layout) { return false }
+  if planned.runs.all(run => run.is_cut_only() or run.paper.layout(order) != layout) {
+    return false
+  }
 
   kept = paid_runs_off(order, planned.runs, layout)
   cuts = cut_other_stacks(order, kept)
@@ -171,23 +174,27 @@ fn is_needless(order: Order, planned: Plan, layout: Text) -> Bool {
   rest.cost.total < planned.cost.total
 }
 
-// Leaves out just one layout of each group, since the others may then be needed. Runs are cut down
-// in turn, so the paid ones go first, and the stacks that are listed first are drawn on first.
-fn cut_instead(order: Order, planned: Plan, needless: [Text]) -> Plan? {
-  proved require is_sound(order, planned)
-  claim if succeeds and result is some(found) {
-    is_sound(order, found) and found.cost.total < planned.cost.total
-  }
-
-  runs = layout_groups(order).flat_map(group => {
-    own = runs_on(order, planned.runs, group)
+// Replaces the runs on just one needless layout of each group, since the others may then be needed,
+// with runs that cut whole stacks. Runs are trimmed in turn, so the paid ones go first here, and
+// the stacks that the order lists first go last, to be drawn on most.
+fn cut_in_place_of(order: Order, runs: [Run], needless: [Text]) -> List<Run> {
+  layout_groups(order).flat_map(group => {
+    own = runs_on(order, runs, group)
     layout = group.first_where(layout => needless.has(layout)) else return own
     kept = paid_runs_off(order, own, layout)
     kept + runs_on(order, cut_other_stacks(order, kept), group).reversed()
   })
+}
 
-  trimmed = try cheaper_plan(order, planned, runs)
-  cheaper_plan(order, planned, stacks_as_listed(order, trimmed.runs))
+// Makes a plan of the runs, if that beats `rival`, with its stacks as the order lists them.
+fn trim_and_sort(order: Order, rival: Plan, runs: [Run]) -> Plan? {
+  proved require is_sound(order, rival)
+  claim if succeeds and result is some(found) {
+    is_sound(order, found) and found.cost.total < rival.cost.total
+  }
+
+  trimmed = try cheaper_plan(order, rival, runs)
+  cheaper_plan(order, rival, stacks_as_listed(order, trimmed.runs))
 }
 
 // Puts the runs on stacks in the order's own order, ahead of those on blank paper.

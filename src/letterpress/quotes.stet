@@ -4,7 +4,7 @@ part proofs/quotes
 import json { Json }
 import ./amounts { Count, Price, add }
 import ./changes { Change, is_as_requested, recounts_keep_the_design }
-import ./costs { Plan, both_totals_cover_shared_plates, is_no_dearer_once_cut }
+import ./costs { Plan, both_totals_cover_shared_plates, is_no_dearer_once_trimmed }
 import ./orders { Card, Order, Plate, Work }
 import ./plans { is_sound }
 import ./revisions { carries_over, is_same_card, revise, serves_only_one_ink }
@@ -242,7 +242,7 @@ const max_separate_extras = 4
 data Outcome { found: Plan, quoted: Plan }
 
 // A fresh plan for fewer cards can be the dearer one. So if any number is lowered, this also plans
-// for the approved numbers, and cuts that plan down.
+// for the approved numbers, and trims that plan.
 fn plan_revised(order: Order, approved: Plan, revised: Order) -> Plan {
   proved require same_prices(order, revised), carries_over(order, revised, revised.work)
   proved require is_sound(order, approved), is_no_dearer_than_cutting(order, approved)
@@ -323,9 +323,9 @@ fn plan_each_way(
       if left_out.all(card => others.has(card)) { outcome.quoted } else { none }
     })
 
-    if for_more.get(left_out) is some(uncut) {
-      found = plans.keep_if_cheaper(wanted, found, uncut.found.runs)
-      rivals.push(uncut.quoted)
+    if for_more.get(left_out) is some(unlowered) {
+      found = plans.keep_if_cheaper(wanted, found, unlowered.found.runs)
+      rivals.push(unlowered.quoted)
     }
 
     outcomes[left_out] = Outcome { found, quoted: plans.mend(wanted, found, rivals) }
@@ -346,10 +346,10 @@ spec fn is_good_outcome(
     and is_no_dearer_than_keeping(revised, approved.runs, plan)
     and is_no_dearer_than_cutting(revised, plan)
     and (if changes_nothing(order, revised) { plan.cost.total <= approved.cost.total })
-    and if for_more.get(no_cards) is some(uncut)
-        and fills_order(revised, uncut.quoted.runs)
-        and is_priced_exactly(revised, uncut.quoted) {
-          plan.cost.total <= uncut.quoted.cost.total
+    and if for_more.get(no_cards) is some(unlowered)
+        and fills_order(revised, unlowered.quoted.runs)
+        and is_priced_exactly(revised, unlowered.quoted) {
+          plan.cost.total <= unlowered.quoted.cost.total
         }
 }
 

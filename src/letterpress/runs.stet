@@ -5,9 +5,9 @@ import ./amounts { Count, TooLarge }
 import ./orders { Order }
 import ./spoilage { more_passes_leave_fewer, more_sheets_leave_more, survivors }
 import ./terms {
-  are_cut_from, completes, copies_on, deficit, fills_order, has_had, is_all_needed, is_cut_from,
-  is_in_stock, is_on_layout, keeps_runs, needs_more_than, needs_pass, needs_passes, only_cuts,
-  run_yield, uses_ink, uses_only_what_exists, wastes_nothing,
+  are_trimmed_from, completes, copies_on, deficit, fills_order, has_had, is_all_needed,
+  is_trimmed_from, is_in_stock, is_on_layout, keeps_runs, needs_more_than, needs_pass, needs_passes,
+  only_cuts, run_yield, uses_ink, uses_only_what_exists, wastes_nothing,
 }
 
 pub type Paper = blank(layout: Text) | stack(name: Text)
@@ -97,7 +97,7 @@ internal fn paid_runs_off(order: Order, runs: [Run], layout: Text) -> List<Run> 
   claim are_paid_runs_off(order, runs, layout, result)
   claim if uses_only_what_exists(order, runs) { uses_only_what_exists(order, result) }
 
-  runs.filter(run => not run.is_free() and run.paper.layout(order) != layout)
+  runs.filter(run => not run.is_cut_only() and run.paper.layout(order) != layout)
 }
 
 internal spec fn are_paid_runs_off(order: Order, runs: [Run], layout: Text, kept: [Run]) -> Bool {
@@ -106,8 +106,8 @@ internal spec fn are_paid_runs_off(order: Order, runs: [Run], layout: Text, kept
   }
 }
 
-// A stack's paper has been paid for, and cutting isn't charged.
-internal fn Run.is_free(self) -> Bool { @paper is :stack(_) and @inks.is_empty() }
+// Such a run is free, since a stack's paper has been paid for, and cutting isn't charged.
+internal fn Run.is_cut_only(self) -> Bool { @paper is :stack(_) and @inks.is_empty() }
 
 // Returns a run that cuts all of a stack, for each one that these runs don't use.
 internal fn cut_other_stacks(order: Order, runs: [Run]) -> List<Run> {
@@ -140,16 +140,16 @@ internal fn finishes(order: Order, runs: [Run]) -> Bool {
 }
 
 // Takes from runs that finish the order every sheet and pass that they can spare.
-internal fn cut_down(order: Order, enough: [Run]) -> List<Run> {
+internal fn trim(order: Order, enough: [Run]) -> List<Run> {
   proved require fills_order(order, enough)
   claim if succeeds { fills_order(order, result) and wastes_nothing(order, result) }
-  claim if succeeds { are_cut_from(result, enough) }
+  claim if succeeds { are_trimmed_from(result, enough) }
 
   var runs = copy enough
   for at, run in enough {
     // While the order stays covered, runs only shrink, so one that has been trimmed stays needed.
     invariant fills_order(order, runs) and covers_all(order, runs)
-    invariant are_cut_from(runs, enough)
+    invariant are_trimmed_from(runs, enough)
     invariant every done in enough[..at] { is_trimmed(order, runs, done.paper) }
 
     refit(order, edit runs, run.paper)
@@ -240,7 +240,7 @@ fn refit(order: Order, edit runs: List<Run>, paper: Paper) {
   }
 
   claim if succeeds and covers_all(order, old runs) { covers_all(order, runs) }
-  claim if succeeds and covers_all(order, old runs) { are_cut_from(runs, old runs) }
+  claim if succeeds and covers_all(order, old runs) { are_trimmed_from(runs, old runs) }
   claim if succeeds and fills_order(order, old runs) { fills_order(order, runs) }
   claim if succeeds { is_trimmed(order, runs, paper) }
   claim if succeeds and covers_all(order, old runs) {
@@ -271,7 +271,7 @@ fn refit(order: Order, edit runs: List<Run>, paper: Paper) {
     }
   }
 
-  prove if is_covered { are_cut_from(runs, was) } by {
+  prove if is_covered { are_trimmed_from(runs, was) } by {
     if fitted is some(run) and _replaced is some(larger) {
       needed_run_is_smallest(order, others, run, larger)
     }

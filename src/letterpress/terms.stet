@@ -240,13 +240,13 @@ pub spec fn needs_pass(order: Order, others: [Run], paper: Paper, ink: Text) -> 
 }
 
 // Each of the `few` runs is one of the `many`, or a part of its sheets and passes.
-pub spec fn are_cut_from(few: [Run], many: [Run]) -> Bool {
+pub spec fn are_trimmed_from(few: [Run], many: [Run]) -> Bool {
   every small in few {
-    any large in many { is_cut_from(small, large) }
+    any large in many { is_trimmed_from(small, large) }
   }
 }
 
-pub spec fn is_cut_from(small: Run, large: Run) -> Bool {
+pub spec fn is_trimmed_from(small: Run, large: Run) -> Bool {
   small.paper == large.paper
     and small.sheets <= large.sheets
     and small.inks.size <= large.inks.size

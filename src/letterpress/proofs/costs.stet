@@ -1,27 +1,27 @@
-// Why runs cost no more once they're cut down.
+// Why runs cost no more once they're trimmed.
 part of costs
 
-internal proof fn is_no_dearer_once_cut(order: Order, runs: [Run], plan: Plan) {
+internal proof fn is_no_dearer_once_trimmed(order: Order, runs: [Run], plan: Plan) {
   require is_priced_exactly(order, plan), uses_only_what_exists(order, plan.runs)
-  claim if are_cut_from(plan.runs, runs) { is_no_dearer_than(order, runs, plan) }
+  claim if are_trimmed_from(plan.runs, runs) { is_no_dearer_than(order, runs, plan) }
 
-  prove every uncut: Plan {
-    if are_cut_from(plan.runs, uncut.runs) and is_priced_exactly(order, uncut) {
-      plan.cost.total <= uncut.cost.total
+  prove every untrimmed: Plan {
+    if are_trimmed_from(plan.runs, untrimmed.runs) and is_priced_exactly(order, untrimmed) {
+      plan.cost.total <= untrimmed.cost.total
     }
   } by {
-    cutting_down_saves(order, plan, uncut)
+    trimming_saves(order, plan, untrimmed)
   }
 }
 
-// Each of the `few` runs is free, or is cut from one of the `many`.
+// Each of the `few` runs only cuts a stack, or is trimmed from one of the `many`.
 internal spec fn are_paid_for_by(few: [Run], many: [Run]) -> Bool {
   every small in few {
-    only_cuts(small) or any large in many { is_cut_from(small, large) }
+    only_cuts(small) or any large in many { is_trimmed_from(small, large) }
   }
 }
 
-internal proof fn cutting_down_saves(order: Order, small: Plan, large: Plan) {
+internal proof fn trimming_saves(order: Order, small: Plan, large: Plan) {
   require is_priced_exactly(order, small), is_priced_exactly(order, large)
   require are_paid_for_by(small.runs, large.runs), uses_only_what_exists(order, small.runs)
   claim small.cost.total <= large.cost.total
@@ -49,7 +49,7 @@ proof fn smaller_runs_cost_less(order: Order, few: [Run], many: [Run]) {
   if few.last() is some(free) and only_cuts(free) {
     smaller_runs_cost_less(order, few[..few.size - 1], many)
   } else if few.last() is some(small)
-      and many.find_where(run => is_cut_from(small, run)) is some(at) {
+      and many.find_where(run => is_trimmed_from(small, run)) is some(at) {
     large = many[at]
     fewer_impressions_cost_less(
       order.press, small.sheets, small.inks.size, large.sheets, large.inks.size,

@@ -12,10 +12,10 @@ proof fn free_layout_saves_nothing(order: Order, planned: Plan, layout: Text) {
       planned.cost.total <= other.cost.total
     }
   } by {
-    cutting_down_saves(order, planned, other)
+    trimming_saves(order, planned, other)
   }
 
-  prove every run: Run { is_cut_from(run, run) }
+  prove every run: Run { is_trimmed_from(run, run) }
 }
 
 proof fn needed_layout_saves_nothing(
@@ -49,7 +49,7 @@ proof fn dearer_rest_saves_nothing(order: Order, planned: Plan, layout: Text, re
       rest.cost.total <= other.cost.total
     }
   } by {
-    cutting_down_saves(order, rest, other)
+    trimming_saves(order, rest, other)
   }
 }
 

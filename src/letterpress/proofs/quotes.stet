@@ -82,7 +82,7 @@ proof fn plan_keeps_its_own_runs(order: Order, plan: Plan) {
     if keeps_runs(order, plan.runs, kept.runs) { kept.runs == plan.runs }
   }
 
-  is_no_dearer_once_cut(order, plan.runs, plan)
+  is_no_dearer_once_trimmed(order, plan.runs, plan)
 }
 
 spec fn same_images(before: Order, after: Order) -> Bool {

@@ -80,7 +80,7 @@ proof fn needed_run_yields_least(order: Order, others: [Run], needed: Run, enoug
 proof fn needed_run_is_smallest(order: Order, others: [Run], needed: Run, enough: Run) {
   require needed.paper == enough.paper, is_all_needed(order, others, needed)
   require is_enough(order, others, enough.paper, enough)
-  claim is_cut_from(needed, enough)
+  claim is_trimmed_from(needed, enough)
 
   allowance = order.press.spoilage
   too_few = survivors(allowance, needed.sheets - 1, needed.inks.size)
