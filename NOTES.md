@@ -58,6 +58,6 @@ None.
 - Once a change is accepted, the work that it spoiled is gone, even if a later submission takes the change back.
 - A reprint skips the passes that none of the lacking cards need.
 - Runs that use the same plate share one setup charge, but each has its own spoilage allowance.
-- Spare cards, such as those printed beside a reprinted one, earn no credit. Cutting isn't charged.
+- Extra cards, such as those printed beside a reprinted one, earn no credit. Cutting isn't charged.
 - A JSON field that isn't known is refused, and so is an order whose totals outgrow 64 bits.
 - The library stays a folder of this program, and isn't a package.

@@ -126,7 +126,7 @@ These are only tested:
 - The tracing, and whether a plate is called new or a remake.
 - The JSON, the report and the command.
 
-Besides examples, a model workshop carries out the quotes for generated orders, reads the cards that come out, and checks the bill and the tracing. It also carries out the approved runs, and compares the two bills, and quotes the same changes again without the lowered numbers, without the fee, and with each choice of the spare cards. It tries cutting the stacks in place of each layout's runs too. The search is also tried on generated orders in which many layouts compete, and rewordings on generated ways of typing the same text. Every kanji is told from every other, and every kind of space is tried before every kind of line break.
+Besides examples, a model workshop carries out the quotes for generated orders, reads the cards that come out, and checks the bill and the tracing. It also carries out the approved runs, and compares the two bills, and quotes the same changes again without the lowered numbers, without the fee, and with each choice of the extra cards. It tries cutting the stacks in place of each layout's runs too. The search is also tried on generated orders in which many layouts compete, and rewordings on generated ways of typing the same text. Every kanji is told from every other, and every kind of space is tried before every kind of line break.
 
 The record of completed work is taken on trust. If the wording or an ink is edited in the order itself, and not by a change, the plates and cards that it spoils still count as correct.
 

@@ -148,7 +148,7 @@ fn expect_report(order: [u8], changes: [Text], expected: Str) {
   })
 }
 
-test "more cards are quoted after the spare ones are counted" with scenarios {
+test "more cards are quoted after the extra ones are counted" with scenarios {
   order = demo_order.replace("150", "148").replace(`120, "reply": 120`, `126, "reply": 126`)
   changes: List<Text> = [
     `{"change": "recount", "card": "menu", "ordered": 150}`,
@@ -489,7 +489,7 @@ test "three changes that are sent together pay one handling fee" with scenarios 
   expect_report(with_fee(demo_order, "37.5"), changes, expected)
 }
 
-// Nothing has been made yet, and the approved run yields three spare cards.
+// Nothing has been made yet, and the approved run yields three extra cards.
 fn one_card_order(fee: Str) -> List<u8> {
   order = `{"wording": {"names": "Ana & Lee", "venue": "The Old Mill"},`
     + `"cards": {"invitation": {"ordered": 97,`
@@ -741,7 +741,7 @@ const three_layouts_order =
     + `"stacks": {"s0": {"layout": "B", "sheets": 20, "printed": ["gold"]},`
     + `"s1": {"layout": "A", "sheets": 40, "printed": ["gold", "navy"]}}}}`
 
-test "spare cards that both plans yield are free beside another raised number" with scenarios {
+test "extra cards that both plans yield are free beside another raised number" with scenarios {
   changes: List<Text> = [
     `{"change": "recolor", "to": "red", "phrase": "menu"}`,
     `{"change": "recount", "card": "menu", "ordered": 76}`,

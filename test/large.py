@@ -101,8 +101,8 @@ def check_guest_list(guests):
     assert all(card["planned"] == 1 for card in quote["cards"].values())
 
 
-def check_spare_cards(guests):
-    """Four guests take a spare place card and one cancels, which is the most planning there is."""
+def check_extra_cards(guests):
+    """Four guests take an extra place card and one cancels, which is the most planning there is."""
     order = place_cards(guests, shared_tag=False)
     changes = [
         {"change": "reword", "phrase": "venue", "text": "Harbor House"},
@@ -113,7 +113,7 @@ def check_spare_cards(guests):
         order["layouts"][f"sheet {number}"]["cards"][guest] = 2
         changes.append({"change": "recount", "card": guest, "ordered": 2})
 
-    quote = run_quote(f"{guests} guests, spare cards", order, changes)
+    quote = run_quote(f"{guests} guests, extra cards", order, changes)
     assert quote["price"] == guests // 10 * 60, quote["price"]
 
 
@@ -136,5 +136,5 @@ if __name__ == "__main__":
     check(300, shared_tag=True)
     check_approved_runs(5000)
     check_guest_list(5000)
-    check_spare_cards(2500)
+    check_extra_cards(2500)
     check_cutting(2500)

@@ -265,7 +265,7 @@ fn draw_tight_racks(edit rng: Rng) -> Order {
   }
 
   printed: List<Text> = ["gold", "navy"]
-  order.work.stacks["spare"] = Stack {
+  order.work.stacks["small"] = Stack {
     layout: "suite",
     sheets: rng.below(20),
     printed: printed.filter(_ => rng.below(4) > 0),

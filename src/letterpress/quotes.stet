@@ -307,7 +307,7 @@ fn plan_each_way(
   }
 
   var outcomes = Map<LeftOut, Outcome>(), without_extras = List<Run>()
-  ways = ways_to_leave_out(covered_cards(order, approved, revised))
+  ways = ways_to_leave_out(extra_cards(order, approved, revised))
   for at, left_out in ways {
     invariant if ways[..at].has(no_cards) { outcomes.has(no_cards) }
     invariant if outcomes.get(no_cards) is some(outcome) {
@@ -364,8 +364,9 @@ fn ways_to_leave_out(extras: [Text]) -> List<LeftOut> {
   ways
 }
 
-// Returns the cards whose numbers are raised, but no further than the approved runs yield.
-fn covered_cards(order: Order, approved: Plan, revised: Order) -> List<Text> {
+// Extra cards are those that runs yield beyond the number ordered. This returns the cards whose
+// numbers are raised only by extra ones from the approved runs.
+fn extra_cards(order: Order, approved: Plan, revised: Order) -> List<Text> {
   order.cards.keys().filter(card => {
     wanted = revised.cards[card].ordered
     wanted > order.cards[card].ordered

@@ -98,10 +98,10 @@ test "an invisible space that is pasted along with the same words costs nothing"
 
 test "a change that shows on no card is free, though there is work left to do" {
   var order = half_printed("gold")
-  order.wording["spare"] = "Carriages at midnight"
+  order.wording["unused"] = "Carriages at midnight"
   order.wording["venue"] = ""
   quoted =
-    quote(order, [reword("spare", "Carriages at one"), recolor_line("invitation", "venue", "red")])
+    quote(order, [reword("unused", "Carriages at one"), recolor_line("invitation", "venue", "red")])
   expect quoted.revised != order and quoted.already_covered > 0 and quoted.price == 0
   expect quoted.plan == plans.plan(quoted.revised)
 }
@@ -183,7 +183,7 @@ fn three_layouts() -> Order {
   order.cards["menu"] = card_of(120, [("venue", "navy"), ("dinner", "navy")])
   order.layouts["suite"] = priced_layout([("reply", 1)], 40, 3)
   order.layouts["menus"] = priced_layout([("invitation", 1), ("reply", 3), ("menu", 2)], 65, 3)
-  order.layouts["extras"] = priced_layout([("invitation", 4), ("menu", 4)], 55, 2)
+  order.layouts["mixed"] = priced_layout([("invitation", 4), ("menu", 4)], 55, 2)
   order.work.plates = order.layouts.map((name, _) => plate_of(name, "navy"))
   order
 }
@@ -213,7 +213,7 @@ test "an approved run loses a pass that would print nothing, and the sheets that
   expect quoted.price == 0 and quoted.already_covered == 465.60
   expect quoted.plan == Plan {
     plates: [],
-    runs: [blank_run("menus", ["navy"], 50), blank_run("extras", ["navy"], 38)],
+    runs: [blank_run("menus", ["navy"], 50), blank_run("mixed", ["navy"], 38)],
     cost: Cost { plates: 0, setups: 60, paper: 226, impressions: 30.80, total: 316.80 },
   }
 }
@@ -239,9 +239,9 @@ test "the approved runs don't leave out a stack that the change makes worth usin
   order.cards["menu"].ordered = 40
   order.layouts["suite"] = priced_layout([("invitation", 2), ("reply", 1), ("menu", 2)], 65, 2)
   order.layouts["menus"] = priced_layout([("reply", 1), ("menu", 4)], 55, 3)
-  order.layouts["extras"] = priced_layout([("invitation", 2), ("reply", 2), ("menu", 1)], 65, 3)
+  order.layouts["mixed"] = priced_layout([("invitation", 2), ("reply", 2), ("menu", 1)], 65, 3)
   order.work.plates.clear()
-  for (layout, sheets) in [("menus", 10), ("extras", 20)] {
+  for (layout, sheets) in [("menus", 10), ("mixed", 20)] {
     for ink in ["gold", "navy"] { order.work.plates.push(plate_of(layout, ink)) }
     order.work.stacks[layout] = Stack { layout, sheets, printed: ["gold"] }
   }
@@ -253,8 +253,8 @@ test "the approved runs don't leave out a stack that the change makes worth usin
   expect quoted.plan.cost.total == 269.10
     and quoted.plan.runs == [
       Run { paper: :stack("menus"), inks: [], sheets: 3 },
-      Run { paper: :stack("extras"), inks: ["navy"], sheets: 20 },
-      blank_run("extras", ["navy", "gold"], 38),
+      Run { paper: :stack("mixed"), inks: ["navy"], sheets: 20 },
+      blank_run("mixed", ["navy", "gold"], 38),
     ]
 }
 
@@ -299,7 +299,7 @@ test "ordering fewer doesn't raise the price, though a fresh plan for fewer is d
 }
 
 // The approved runs yield 73 replies, but a fresh plan for 70 is dearer.
-fn spare_replies() -> Order {
+fn extra_replies() -> Order {
   var order = two_layouts()
   order.cards["invitation"] = card_of(70, [("names", "navy"), ("date", "navy")])
   order.cards["reply"].ordered = 30
@@ -307,14 +307,14 @@ fn spare_replies() -> Order {
   order.layouts = Map.of_pairs([
     ("suite", priced_layout([("invitation", 4), ("reply", 1)], 65, 3)),
     ("menus", priced_layout([("invitation", 2), ("menu", 1), ("reply", 1)], 65, 3)),
-    ("extras", priced_layout([("invitation", 1), ("menu", 3), ("reply", 3)], 65, 3)),
+    ("mixed", priced_layout([("invitation", 1), ("menu", 3), ("reply", 3)], 65, 3)),
     ("backings", priced_layout([("backing", 1)], 65, 1)),
   ])
   order
 }
 
 test "extra cards that the approved runs yield stay free beside a change that has to be planned" {
-  order = spare_replies()
+  order = extra_replies()
   expect quote(order, []).cards["reply"].planned == 73
 
   quoted = quote(order, [recount("reply", 70), recount("backing", 20)])
@@ -322,8 +322,8 @@ test "extra cards that the approved runs yield stay free beside a change that ha
   expect plans.plan(quoted.revised).cost.total == quoted.plan.cost.total + 40.40
 }
 
-test "any number of spare cards are free if the plan without them yields them all" {
-  var order = spare_replies()
+test "any number of extra cards are free if the plan without them yields them all" {
+  var order = extra_replies()
   var changes: List<Change> = [recount("reply", 70), recount("backing", 20)]
   for number in 0..each(3, 4, 40) {
     order.cards["tag {number}"] = card_of(1, [])
@@ -335,7 +335,7 @@ test "any number of spare cards are free if the plan without them yields them al
 }
 
 // README.md gives this limit.
-test "up to four spare cards are left out in every way, and more only all together" {
+test "up to four extra cards are left out in every way, and more only all together" {
   cards: List<Text> = ["a", "b", "c", "d", "e"]
   expect Set.of(ways_to_leave_out(cards[..4])).size == 16
   expect ways_to_leave_out(cards) == [cards, no_cards]
@@ -413,12 +413,12 @@ test "saved work isn't set against the handling fee" {
 
 test "changes that leave every card and its number as they were pay no handling fee" {
   var order = with_fee(half_printed("gold"))
-  order.wording["spare"] = "Carriages at midnight"
+  order.wording["unused"] = "Carriages at midnight"
   unchanged: List<List<Change>> = [
     [],
     [reword("venue", " The Old Mill\u{200b}")],
     [new_venue(), reword("venue", "The Old Mill")],
-    [reword("spare", "Carriages at one")],
+    [reword("unused", "Carriages at one")],
     [recolor_ink("gold", "gold")],
     [recount("reply", 100)],
   ]

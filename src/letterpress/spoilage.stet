@@ -59,7 +59,7 @@ pub fn Spoilage.sheets_for(self, good: Count, passes: Size) -> Count {
   needed
 }
 
-// Each extra sheet adds one good sheet, or none.
+// Each further sheet adds one good sheet, or none.
 internal proof fn more_sheets_leave_more(allowance: Spoilage, few: Int, many: Int, passes: Int) {
   require 0 <= few <= many
   claim 0 <= survivors(allowance, many, passes) - survivors(allowance, few, passes) <= many - few

@@ -14,9 +14,9 @@ test "an earlier pass prints the sheets that a later one will waste" {
 
 test "printing nothing needs no allowance" { expect usual.sheets_for(0, 3) == 0 }
 
-test "the allowance is enough, with no sheet to spare" (setup: u8, percent: Percent, extra: u16) {
+test "the allowance is enough, with no sheet to spare" (setup: u8, percent: Percent, more: u16) {
   allowance = Spoilage { setup_sheets: setup, percent }
-  good = Int(extra) + 1
+  good = Int(more) + 1
   passes = each(0..4)
   sheets = allowance.sheets_for(good, passes)
   expect allowance.good_sheets(sheets, passes) == good

@@ -271,7 +271,7 @@ fn expect_order_filled(order: Order, wanted: Order, racks: Map<Text, List<Mark>>
 
 // Sticks to the approved runs, without the passes that would print nothing, and makes any plates
 // that they lack. If that finishes the order, the quote mustn't cost more. It may differ from a
-// fresh plan only by being cheaper, and only then or after a recount that the approved plan covers.
+// fresh plan only by being cheaper, and only then or after a recount to fewer or to extra cards.
 fn expect_no_dearer(order: Order, wanted: Order, racks: Map<Text, List<Mark>>, quoted: Quote) {
   approved = quote(order, [])
   var runs = approved.plan.runs, plates = List<Plate>()
@@ -290,12 +290,12 @@ fn expect_no_dearer(order: Order, wanted: Order, racks: Map<Text, List<Mark>>, q
   is_enough =
     quoted.cards.all((name, card) => card.usable + (kept.made.get(name) else 0) >= card.ordered)
   if is_enough { expect quoted.plan.cost.total <= kept.bill }
-  has_covered_recount = approved.cards.any((name, was) => {
+  has_fewer_or_extra = approved.cards.any((name, was) => {
     ordered = quoted.cards[name].ordered
     ordered != was.ordered and ordered <= was.usable + was.planned
   })
 
-  if is_enough or has_covered_recount {
+  if is_enough or has_fewer_or_extra {
     // A plan that beat the search stays, even if the fresh plan then saves more by cutting stacks.
     expect quoted.plan == fresh or quoted.plan.cost.total < plans.search(quoted.revised).cost.total
   } else {
@@ -502,7 +502,7 @@ test "where layouts share cards, ordering fewer never raises the price" (seed: u
   }
 }
 
-test "where layouts share cards, the spare ones are free beside an unrelated change" (seed: u32) {
+test "where layouts share cards, the extra ones are free beside an unrelated change" (seed: u32) {
   var rng = random.new(seed), order = draw_shared_cards(edit rng)
   if rng.below(2) == 0 { do_some_work(edit rng, edit order) }
   order.cards["backing"] = Card { ordered: 0, lines: [] }
@@ -525,11 +525,16 @@ test "where layouts share cards, the spare ones are free beside an unrelated cha
 fn draw_recounts(edit rng: Rng, order: Order) -> (List<Recount>, List<Change>) {
   var extras = List<Recount>(), others = List<Change>()
   for card, count in quote(order, []).cards {
-    spare = count.usable + count.planned - count.ordered
-    if spare > 0 and extras.size < 4 {
-      extras.push(Recount { card, ordered: count.ordered + 1 + rng.below(spare) })
+    most_extra = count.usable + count.planned - count.ordered
+    if most_extra > 0 and extras.size < 4 {
+      extras.push(Recount { card, ordered: count.ordered + 1 + rng.below(most_extra) })
     } else if rng.below(3) > 0 {
-      ordered = if rng.below(3) > 0 { rng.below(count.ordered) } else { count.ordered + spare + 9 }
+      ordered = if rng.below(3) > 0 {
+        rng.below(count.ordered)
+      } else {
+        count.ordered + most_extra + 9
+      }
+
       others.push(:recount(Recount { card, ordered }))
     }
   }
@@ -556,7 +561,7 @@ fn expect_free_extras(order: Order, others: [Change], extras: [Recount]) {
   }
 }
 
-test "spare cards that both plans yield are free, whichever are sent together" (seed: u32) {
+test "extra cards that both plans yield are free, whichever are sent together" (seed: u32) {
   var rng = random.new(seed), order = draw_shared_cards(edit rng, 5)
   if rng.below(2) == 0 { do_some_work(edit rng, edit order) }
   (extras, others) = draw_recounts(edit rng, order)
