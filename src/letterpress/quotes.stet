@@ -6,14 +6,14 @@ import ./amounts { Count, Price, add }
 import ./changes { Change, is_as_requested, recounts_keep_the_design }
 import ./costs { Plan, both_totals_cover_shared_plates, is_no_dearer_once_trimmed }
 import ./orders { Card, Order, Plate, Work }
-import ./plans { is_sound }
+import ./plans
 import ./revisions { carries_over, is_same_card, revise, serves_only_one_ink }
 import ./runs { Paper, Run, cards_from, runs_are_for_the_shortfall, shortfall }
 import ./terms {
-  are_plates_of, charges_missing_plates_once, copies_on, cuts_instead, deficit, fills_order,
-  has_had, has_one_name_per_ink, is_all_needed, is_in_stock, is_no_dearer_than_cutting,
-  is_no_dearer_than_keeping, is_no_dearer_without, is_on_layout, is_priced_exactly, keeps_runs,
-  layout_uses_ink, lines_of, only_cuts, paper_cents, paper_uses_ink, plate_cents, plate_serves,
+  charges_missing_plates_once, copies_on, cuts_instead, deficit, fills_order, has_had,
+  has_one_name_per_ink, is_all_needed, is_in_stock, is_no_dearer_than_cutting,
+  is_no_dearer_than_keeping, is_no_dearer_without, is_on_layout, is_priced_exactly, is_sound,
+  keeps_runs, layout_uses_ink, lines_of, only_cuts, paper_uses_ink, plate_cents, plate_serves,
   puts_on_press, run_yield, same_card, same_image, same_prices, same_terms, shared_plate_cents,
   uses_ink, wastes_nothing,
 }

@@ -211,6 +211,13 @@ pub spec fn wastes_nothing(order: Order, runs: [Run]) -> Bool {
   every at, run in runs { is_all_needed(order, runs.without(at), run) }
 }
 
+// The plan finishes the order, has nothing to spare, and is priced exactly.
+pub spec fn is_sound(order: Order, plan: Plan) -> Bool {
+  fills_order(order, plan.runs)
+    and wastes_nothing(order, plan.runs)
+    and is_priced_exactly(order, plan)
+}
+
 pub spec fn is_all_needed(order: Order, others: [Run], run: Run) -> Bool {
   good_with_one_fewer = survivors(order.press.spoilage, run.sheets - 1, run.inks.size)
   run.sheets > 0

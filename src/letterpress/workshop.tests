@@ -7,6 +7,7 @@ import ./orders { Card, Copies, Layout, Line, Order, Plate, Press, Stack }
 import ./plans
 import ./quotes { Quote, quote }
 import ./runs { Run }
+import ./searching { search }
 import ./spoilage { Hundredths, Spoilage }
 import ./tracing { Pass }
 
@@ -297,7 +298,7 @@ fn expect_no_dearer(order: Order, wanted: Order, racks: Map<Text, List<Mark>>, q
 
   if is_enough or has_fewer_or_extra {
     // A plan that beat the search stays, even if the fresh plan then saves more by cutting stacks.
-    expect quoted.plan == fresh or quoted.plan.cost.total < plans.search(quoted.revised).cost.total
+    expect quoted.plan == fresh or quoted.plan.cost.total < search(quoted.revised).cost.total
   } else {
     expect quoted.plan == fresh
   }

@@ -1,5 +1,5 @@
 // Why no way of cutting stacks saves a layout's runs, if cutting all of them whole doesn't.
-part of plans
+part of cutting
 
 proof fn free_layout_saves_nothing(order: Order, planned: Plan, layout: Text) {
   require is_sound(order, planned)
