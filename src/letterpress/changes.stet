@@ -2,10 +2,10 @@
 part proofs/changes
 
 import json { Json }
-import ./amounts { Count, Price }
-import ./orders { Card, Copies, Layout, Line, Order }
+import ./amounts { Count, Price, add }
+import ./orders { Card, Copies, Layout, Line, Order, Work }
 import ./spelling { prints_alike }
-import ./terms { has_one_name_per_ink, lines_of, names_ink, same_prices, same_quantities }
+import ./terms { has_one_name_per_ink, lines_of, same_prices, same_quantities }
 import ./validation { validate_inks }
 
 pub type Change = reword(Reword) | recolor(Recolor) | recount(Recount) | add(Add)
@@ -200,13 +200,21 @@ spec fn copies_of(layouts: Map<Text, Layout>, name: Text, card: Text) -> Copies?
   layout.cards.get(card)
 }
 
-// Returns the changed design, with no work completed and no fee. Where changes overlap, the last
-// one wins.
+// Returns the order with the changed design, and no work completed.
 internal fn redesign(approved: Order, changes: [Change]) -> Order {
   claim if succeeds { same_prices(approved, result) }
   claim if succeeds { is_as_requested(approved, changes, result) }
   claim if succeeds { has_one_name_per_ink(approved, result) }
 
+  Design { wording, cards, layouts } = apply_changes(approved, changes)
+  Order { ..approved, wording, cards, layouts, work: Work {} }
+}
+
+// The parts of an order that a change can alter.
+data Design { wording: Map<Text, Text>, cards: Map<Text, Card>, layouts: Map<Text, Layout> }
+
+// Where changes overlap, the last one wins.
+fn apply_changes(approved: Order, changes: [Change]) -> Design {
   var wording = approved.wording, cards = approved.cards, layouts = approved.layouts
   var inks = approved.named_inks()
   for at, change in changes {
@@ -253,16 +261,11 @@ internal fn redesign(approved: Order, changes: [Change]) -> Order {
   }
 
   validate_inks(inks)
-  design = Order { wording, cards, layouts, press: approved.press }
-  prove every _, card in design.cards {
+  prove every _, card in cards {
     every line in card.lines { inks.has(line.ink) }
   }
 
-  prove every ink: Text {
-    if names_ink(design, ink) { inks.has(ink) }
-  }
-
-  design
+  Design { wording, cards, layouts }
 }
 
 // Text that prints the same mustn't spoil a plate.

@@ -7,15 +7,18 @@ import ./changes { Change, is_as_requested, recounts_keep_the_design }
 import ./costs { Plan, both_totals_cover_shared_plates, is_no_dearer_once_trimmed }
 import ./orders { Card, Order, Plate, Work }
 import ./plans
-import ./revisions { carries_over, is_same_card, revise, serves_only_one_ink }
+import ./revisions {
+  carries_over, is_same_card, only_the_design_matters, revise, same_design_prints_the_same,
+  serves_only_one_ink,
+}
 import ./runs { Paper, Run, cards_from, runs_are_for_the_shortfall, shortfall }
 import ./terms {
   charges_missing_plates_once, copies_on, cuts_instead, deficit, fills_order, has_had,
   has_one_name_per_ink, is_all_needed, is_in_stock, is_no_dearer_than_cutting,
   is_no_dearer_than_keeping, is_no_dearer_without, is_on_layout, is_priced_exactly, is_sound,
   keeps_runs, layout_uses_ink, lines_of, only_cuts, paper_uses_ink, plate_cents, plate_serves,
-  puts_on_press, run_yield, same_card, same_image, same_prices, same_terms, shared_plate_cents,
-  uses_ink, wastes_nothing,
+  puts_on_press, run_yield, same_card, same_design, same_image, same_prices, same_terms,
+  shared_plate_cents, uses_ink, wastes_nothing,
 }
 import ./tracing { Alteration, alterations }
 import ./validation { OrderError }
@@ -143,9 +146,7 @@ pub fn quote(order: Order, changes: [Change]) -> Quote {
 
   revised = revise(order, changes)
   approved = plans.plan(order)
-  proof fee_spoils_nothing(order, revised, without_fee(revised))
-  plan = plan_revised(order, approved, without_fee(revised))
-  proof plan_stands_with_the_fee(without_fee(revised), revised, approved, plan)
+  plan = plan_revised(order, approved, revised)
   proof runs_are_for_the_shortfall(revised, plan.runs)
   proof charged_plates_are_new(order, revised, plan)
   proof new_cards_are_printed_afresh(order, revised, plan)
@@ -176,10 +177,8 @@ pub proof fn fewer_never_costs_more(order: Order, changes: [Change], others: [Ch
   if quote(order, changes) returns fewer
       and quote(order, others) returns more
       and restores_lowered_numbers(order, fewer.revised, more.revised) {
-    smaller = without_fee(fewer.revised)
-    larger = without_fee(more.revised)
-    fee_spoils_nothing(order, fewer.revised, smaller)
-    fee_spoils_nothing(order, more.revised, larger)
+    smaller = fewer.revised
+    larger = more.revised
     fewer_adds_no_fee(order, fewer.revised, more.revised)
     prove more.plan == plan_revised(order, plans.plan(order), larger)
     prove fewer.plan == plan_revised(order, plans.plan(order), smaller)
@@ -198,7 +197,7 @@ pub proof fn fee_never_changes_the_plan(order: Order, changes: [Change], handlin
   with_fee = Order { ..order, handling_fee }
   if quote(order, changes) returns one and quote(with_fee, changes) returns other {
     prove plans.plan(order) == plans.plan(with_fee)
-    prove identical(without_fee(one.revised), without_fee(other.revised))
+    prove identical(other.revised, Order { ..one.revised, handling_fee })
   }
 }
 
@@ -220,14 +219,10 @@ spec fn is_lowered(order: Order, revised: Order, card: Text) -> Bool {
     and now.ordered < was.ordered
 }
 
+// This leaves the handling fee aside, as every plan does.
 spec fn differ_only_in_numbers(one: Order, other: Order) -> Bool {
-  identical(other, Order { ..one, cards: other.cards })
-    and other.cards.keys() == one.cards.keys()
-    and every card: Text { other.cards.get(card)?.lines == one.cards.get(card)?.lines }
+  same_design(one, other) and identical(one.press, other.press) and identical(one.work, other.work)
 }
-
-// The planning is given no fee, so that it can't depend on one.
-fn without_fee(order: Order) -> Order { Order { ..order, handling_fee: 0 } }
 
 // Raised cards that a plan leaves at their approved numbers, in the order of the cards.
 type LeftOut = List<Text>
@@ -377,7 +372,6 @@ fn extra_cards(order: Order, approved: Plan, revised: Order) -> List<Text> {
 fn with_approved_numbers(order: Order, revised: Order, names: [Text]) -> Order {
   proved require carries_over(order, revised, revised.work)
   claim differ_only_in_numbers(revised, result) and carries_over(order, result, result.work)
-  claim if names.is_empty() { identical(result, revised) }
   claim every card: Text {
     result.cards.get(card)?.ordered
       == if names.has(card) {
@@ -387,9 +381,18 @@ fn with_approved_numbers(order: Order, revised: Order, names: [Text]) -> Order {
       }
   }
 
-  cards = restore_numbers(order, revised.cards, names)
-  proof numbers_spoil_nothing(order, revised, Order { ..revised, cards })
-  Order { ..revised, cards }
+  // With `..revised`, the planning would read the fee, and couldn't be proved to ignore it.
+  Order { wording, layouts, press, work, .. } = revised
+  variant = Order {
+    wording,
+    cards: restore_numbers(order, revised.cards, names),
+    layouts,
+    press,
+    work,
+  }
+
+  proof only_the_design_matters(order, revised, variant, work)
+  variant
 }
 
 fn restore_numbers(order: Order, take cards: Map<Text, Card>, names: [Text]) -> Map<Text, Card> {

@@ -5,7 +5,7 @@ import ./changes { Change, is_as_requested, redesign }
 import ./orders { Line, Order, Plate, Stack, Work }
 import ./terms {
   has_one_name_per_ink, layout_uses_ink, names_ink, plate_serves, right_so_far, same_card,
-  same_image, same_prices,
+  same_design, same_image, same_prices, uses_ink,
 }
 import ./validation { validate }
 
@@ -25,11 +25,10 @@ pub fn revise(order: Order, changes: [Change]) -> Order {
   validate(order)
   design = redesign(order, changes)
   work = surviving_work(order, design)
-  handling_fee = order.handling_fee
 
   // The prover can do without this step, but only by a long search.
-  proof only_the_design_matters(order, design, Order { ..design, work, handling_fee }, work)
-  Order { ..design, work, handling_fee }
+  proof only_the_design_matters(order, design, Order { ..design, work }, work)
+  Order { ..design, work }
 }
 
 // `work` keeps all of the earlier work that is right for the new design, and nothing else.
@@ -94,19 +93,35 @@ spec fn is_marked_up(before: Order, was: Stack, after: Order, now: Stack) -> Boo
     }
 }
 
-proof fn only_the_design_matters(before: Order, design: Order, after: Order, work: Work) {
-  require identical(after, Order { ..design, work, handling_fee: before.handling_fee })
-  require carries_over(before, design, work)
-  claim keeps_unchanged_plates(before, after, work.plates)
-  claim reuses_plates_in_any_ink(before, after, before.work.plates, work.plates)
-  claim has_no_outdated_plate(before, after, work.plates)
-  claim keeps_correct_stacks(before, after, work.stacks)
-  claim keeps_correct_cards(before, after, work.finished)
+// What a change spoils doesn't depend on the numbers ordered, or on anything else but the design.
+internal proof fn only_the_design_matters(before: Order, one: Order, other: Order, work: Work) {
+  require same_design(one, other), carries_over(before, one, work)
+  claim carries_over(before, other, work)
+
+  same_design_prints_the_same(before, one, other)
+  prove every card: Text {
+    every ink: Text {
+      every new_ink: Text {
+        same_image(before, ink, one, new_ink, card) == same_image(before, ink, other, new_ink, card)
+      }
+    }
+  }
 
   prove every plate: Plate {
     every ink: Text {
-      plate_serves(before, plate, design, ink) == plate_serves(before, plate, after, ink)
+      plate_serves(before, plate, one, ink) == plate_serves(before, plate, other, ink)
     }
+  }
+}
+
+internal proof fn same_design_prints_the_same(before: Order, one: Order, other: Order) {
+  require same_design(one, other)
+  claim every card: Text {
+    every ink: Text { uses_ink(one, card, ink) == uses_ink(other, card, ink) }
+  }
+
+  claim every card: Text {
+    same_card(before, one, card) == same_card(before, other, card)
   }
 }
 

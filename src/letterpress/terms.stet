@@ -347,3 +347,11 @@ pub spec fn same_terms(before: Order, after: Order) -> Bool {
 pub spec fn same_quantities(before: Map<Text, Card>, after: Map<Text, Card>) -> Bool {
   every card: Text { before.get(card)?.ordered == after.get(card)?.ordered }
 }
+
+// The wording, the layouts and each card's lines are just the same. The numbers may differ.
+pub spec fn same_design(one: Order, other: Order) -> Bool {
+  identical(one.wording, other.wording)
+    and identical(one.layouts, other.layouts)
+    and one.cards.keys() == other.cards.keys()
+    and every card: Text { one.cards.get(card)?.lines == other.cards.get(card)?.lines }
+}

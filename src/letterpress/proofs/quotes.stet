@@ -1,5 +1,5 @@
-// Why a plan makes no plate that is on hand, why it stands if no card changes, why it will do
-// for fewer cards, and why it stands whatever the handling fee is.
+// Why a plan makes no plate that is on hand, why it stands if no card changes, and why it will
+// do for fewer cards.
 part of quotes
 
 proof fn charged_plates_are_new(order: Order, revised: Order, plan: Plan) {
@@ -218,34 +218,6 @@ proof fn runs_cost_the_same(before: Order, after: Order, plan: Plan) {
   claim is_priced_exactly(after, plan)
 }
 
-proof fn numbers_spoil_nothing(order: Order, revised: Order, other: Order) {
-  require carries_over(order, revised, revised.work), differ_only_in_numbers(revised, other)
-  claim carries_over(order, other, other.work)
-
-  prove every card: Text {
-    every ink: Text { uses_ink(revised, card, ink) == uses_ink(other, card, ink) }
-  }
-
-  prove every card: Text {
-    same_card(order, revised, card) == same_card(order, other, card)
-  }
-
-  prove every card: Text {
-    every ink: Text {
-      every new_ink: Text {
-        same_image(order, ink, revised, new_ink, card)
-          == same_image(order, ink, other, new_ink, card)
-      }
-    }
-  }
-
-  prove every plate: Plate {
-    every ink: Text {
-      plate_serves(order, plate, revised, ink) == plate_serves(order, plate, other, ink)
-    }
-  }
-}
-
 proof fn plan_for_more_will_do(revised: Order, larger: Order, plan: Plan) {
   require differ_only_in_numbers(revised, larger), is_sound(larger, plan)
   require every name, card in revised.cards {
@@ -325,7 +297,7 @@ proof fn recounts_spoil_nothing(order: Order, changes: [Change], revised: Order)
 proof fn is_the_only_larger_order(order: Order, revised: Order, larger: Order) {
   require restores_lowered_numbers(order, revised, larger)
   claim every other: Order {
-    if restores_lowered_numbers(order, revised, other) { identical(other, larger) }
+    if restores_lowered_numbers(order, revised, other) { identical(other.cards, larger.cards) }
   } by {
     prove every card: Text { larger.cards.get(card) == other.cards.get(card) }
     maps_go_by_entries()
@@ -357,79 +329,5 @@ proof fn fewer_adds_no_fee(order: Order, revised: Order, larger: Order) {
   require restores_lowered_numbers(order, revised, larger)
   claim calls_for_the_fee(order, revised) == calls_for_the_fee(order, larger)
 
-  prove every card: Text {
-    every ink: Text { uses_ink(revised, card, ink) == uses_ink(larger, card, ink) }
-  }
-
-  prove every card: Text {
-    same_card(order, revised, card) == same_card(order, larger, card)
-  }
-}
-
-spec fn differ_only_in_fee(one: Order, other: Order) -> Bool {
-  identical(other, Order { ..one, handling_fee: other.handling_fee })
-}
-
-proof fn fee_spoils_nothing(order: Order, revised: Order, other: Order) {
-  require carries_over(order, revised, revised.work), differ_only_in_fee(revised, other)
-  claim carries_over(order, other, other.work)
-  claim changes_nothing(order, revised) == changes_nothing(order, other)
-
-  prove every plate: Plate {
-    every ink: Text {
-      plate_serves(order, plate, revised, ink) == plate_serves(order, plate, other, ink)
-    }
-  }
-}
-
-proof fn fee_prints_nothing(one: Order, other: Order, plan: Plan) {
-  require differ_only_in_fee(one, other)
-  claim if fills_order(one, plan.runs) { fills_order(other, plan.runs) }
-  claim if is_priced_exactly(one, plan) { is_priced_exactly(other, plan) }
-
-  deficits_are_the_same(one, other, plan.runs)
-}
-
-proof fn plan_stands_with_the_fee(one: Order, other: Order, approved: Plan, plan: Plan) {
-  require differ_only_in_fee(one, other), is_sound(one, plan)
-  require is_no_dearer_than_keeping(one, approved.runs, plan), is_no_dearer_than_cutting(one, plan)
-  claim is_sound(other, plan)
-  claim is_no_dearer_than_keeping(other, approved.runs, plan)
-  claim is_no_dearer_than_cutting(other, plan)
-
-  fee_prints_nothing(one, other, plan)
-  prove every at, run in plan.runs { is_all_needed(other, plan.runs.without(at), run) } by {
-    is_still_needed(one, other, plan.runs.without(at), run)
-  }
-
-  cutting_is_as_it_was(one, other, plan)
-  prove every kept: Plan {
-    if keeps_runs(other, approved.runs, kept.runs)
-        and fills_order(other, kept.runs)
-        and is_priced_exactly(other, kept) {
-      plan.cost.total <= kept.cost.total
-    }
-  } by {
-    fee_prints_nothing(other, one, kept)
-    keeps_the_same_runs(one, other, approved.runs, kept.runs)
-  }
-}
-
-proof fn keeps_the_same_runs(one: Order, other: Order, approved: [Run], kept: [Run]) {
-  require differ_only_in_fee(one, other), keeps_runs(other, approved, kept)
-  claim keeps_runs(one, approved, kept)
-
-  prove same_paper(one, other)
-
-  layouts_use_the_same_inks(one, other)
-  prove every paper: Paper {
-    every ink: Text {
-      paper_uses_ink(one, paper, ink) == paper_uses_ink(other, paper, ink)
-    }
-  }
-
-  prove every run in approved {
-    run.inks.filter(ink => paper_uses_ink(one, run.paper, ink))
-      == run.inks.filter(ink => paper_uses_ink(other, run.paper, ink))
-  }
+  same_design_prints_the_same(order, revised, larger)
 }
