@@ -2,7 +2,7 @@ import random { Rng }
 import ./costs { price_runs }
 import ./orders { Stack }
 import ./revisions { revise }
-import ./runs { Paper, allot }
+import ./runs { allot }
 import ./samples { approved, card_of, completed, layout_of, plate_of, reword }
 
 test "a new order needs all of its plates, and a finished one needs nothing" {

@@ -4,24 +4,19 @@ part proofs/quotes
 import json { Json }
 import ./amounts { Count, Price, add }
 import ./changes { Change, is_as_requested, recounts_keep_the_design }
-import ./costs { Plan, both_totals_cover_shared_plates, is_no_dearer_once_trimmed }
-import ./orders { Card, Order, Plate, Work }
-import ./plans
-import ./revisions {
-  carries_over, is_same_card, only_the_design_matters, revise, same_design_prints_the_same,
-  serves_only_one_ink,
-}
+import ./costs { Plan, both_totals_cover_shared_plates }
+import ./orders { Order, Plate, Work }
+import ./plans { fewer_is_planned_for_no_more, plan_revised }
+import ./revisions { carries_over, is_same_card, revise, same_design_prints_the_same }
 import ./runs { Paper, Run, cards_from, runs_are_for_the_shortfall, shortfall }
 import ./terms {
-  charges_missing_plates_once, copies_on, cuts_instead, deficit, fills_order, has_had,
-  has_one_name_per_ink, is_all_needed, is_in_stock, is_no_dearer_than_cutting,
-  is_no_dearer_than_keeping, is_no_dearer_without, is_on_layout, is_priced_exactly, is_sound,
-  keeps_runs, layout_uses_ink, lines_of, only_cuts, paper_uses_ink, plate_cents, plate_serves,
-  puts_on_press, run_yield, same_card, same_design, same_image, same_prices, same_terms,
-  shared_plate_cents, uses_ink, wastes_nothing,
+  changes_nothing, charges_missing_plates_once, copies_on, fills_order, has_had,
+  has_one_name_per_ink, is_all_needed, is_no_dearer_than_cutting, is_no_dearer_than_keeping,
+  is_priced_exactly, layout_uses_ink, plate_serves, puts_on_press, restores_lowered_numbers,
+  run_yield, same_card, same_image, same_images, same_prices, shared_plate_cents, uses_ink,
+  wastes_nothing,
 }
 import ./tracing { Alteration, alterations }
-import ./validation { OrderError }
 
 pub data Quote {
   // What the couple pays on top of the approved price, including the handling fee.
@@ -201,236 +196,6 @@ pub proof fn fee_never_changes_the_plan(order: Order, changes: [Change], handlin
   }
 }
 
-// `larger` is the revised order, with each lowered number back as approved.
-spec fn restores_lowered_numbers(order: Order, revised: Order, larger: Order) -> Bool {
-  differ_only_in_numbers(revised, larger) and every card: Text {
-    larger.cards.get(card)?.ordered
-      == if is_lowered(order, revised, card) {
-        order.cards.get(card)?.ordered
-      } else {
-        revised.cards.get(card)?.ordered
-      }
-  }
-}
-
-spec fn is_lowered(order: Order, revised: Order, card: Text) -> Bool {
-  order.cards.get(card) is some(was)
-    and revised.cards.get(card) is some(now)
-    and now.ordered < was.ordered
-}
-
-// This leaves the handling fee aside, as every plan does.
-spec fn differ_only_in_numbers(one: Order, other: Order) -> Bool {
-  same_design(one, other) and identical(one.press, other.press) and identical(one.work, other.work)
-}
-
-// Raised cards that a plan leaves at their approved numbers, in the order of the cards.
-type LeftOut = List<Text>
-
-const no_cards: LeftOut = []
-
-// Each card that is left out by itself doubles the planning.
-const max_separate_extras = 4
-
-// `found` is the cheapest plan that the searches lead to. `quoted` is the same plan, unless that
-// breaks a rule on ordering fewer, on extra cards or on cutting stacks.
-data Outcome { found: Plan, quoted: Plan }
-
-// A fresh plan for fewer cards can be the dearer one. So if any number is lowered, this also plans
-// for the approved numbers, and trims that plan.
-fn plan_revised(order: Order, approved: Plan, revised: Order) -> Plan {
-  proved require same_prices(order, revised), carries_over(order, revised, revised.work)
-  proved require is_sound(order, approved), is_no_dearer_than_cutting(order, approved)
-  claim if succeeds { is_sound(revised, result) }
-  claim if succeeds { is_no_dearer_than_keeping(revised, approved.runs, result) }
-  claim if succeeds { is_no_dearer_than_cutting(revised, result) }
-  claim if changes_nothing(order, revised) { succeeds and result == approved }
-  claim if succeeds and every card: Text { not is_lowered(order, revised, card) } {
-    if plan_each_way(order, approved, revised, Map()) returns outcomes {
-      outcomes[no_cards].quoted.cost.total <= result.cost.total
-    }
-  }
-
-  claim if succeeds and any card: Text { is_lowered(order, revised, card) } {
-    any larger: Order {
-      restores_lowered_numbers(order, revised, larger)
-        and carries_over(order, larger, larger.work)
-        and plan_each_way(order, approved, larger, Map()) returns for_more
-        and result.cost.total <= for_more[no_cards].quoted.cost.total
-    }
-  }
-
-  if is_unchanged(order, revised) {
-    proof approved_plan_stands(order, revised, approved)
-    proof plan_keeps_its_own_runs(revised, approved)
-    return approved
-  }
-
-  lowered = lowered_cards(order, revised)
-  if lowered.is_empty() {
-    return plan_each_way(order, approved, revised, Map())[no_cards].quoted
-  }
-
-  larger = with_approved_numbers(order, revised, lowered)
-  prove is_lowered(order, revised, lowered[0]) and restores_lowered_numbers(order, revised, larger)
-  for_more = plan_each_way(order, approved, larger, Map())
-  proof plan_for_more_will_do(revised, larger, for_more[no_cards].quoted)
-  plan_each_way(order, approved, revised, for_more)[no_cards].quoted
-}
-
-fn lowered_cards(order: Order, revised: Order) -> List<Text> {
-  claim every card: Text { result.has(card) == is_lowered(order, revised, card) }
-
-  order.cards.keys().filter(card => revised.cards[card].ordered < order.cards[card].ordered)
-}
-
-// Extra cards that the approved runs yield can lead the search to a dearer plan, when another
-// change rules those runs out. So this finds the plan that would be quoted for each way of leaving
-// some of them out, and holds each against those that leave out more. If numbers are lowered,
-// `for_more` has the same plans without that.
-fn plan_each_way(
-  order: Order,
-  approved: Plan,
-  revised: Order,
-  for_more: Map<LeftOut, Outcome>,
-) -> Map<LeftOut, Outcome> {
-  proved require same_prices(order, revised), carries_over(order, revised, revised.work)
-  proved require is_sound(order, approved)
-  claim if succeeds {
-    result.get(no_cards) is some(outcome)
-      and is_good_outcome(order, approved, revised, for_more, outcome.quoted)
-  }
-
-  var outcomes = Map<LeftOut, Outcome>(), without_extras = List<Run>()
-  ways = ways_to_leave_out(extra_cards(order, approved, revised))
-  for at, left_out in ways {
-    invariant if ways[..at].has(no_cards) { outcomes.has(no_cards) }
-    invariant if outcomes.get(no_cards) is some(outcome) {
-      is_good_outcome(order, approved, revised, for_more, outcome.quoted)
-    }
-
-    wanted = with_approved_numbers(order, revised, left_out)
-    var found = replan(order, approved, wanted)
-    if at == 0 { without_extras = found.runs }
-    found = plans.keep_if_cheaper(wanted, found, without_extras)
-
-    var rivals = outcomes.filter_map((others, outcome) => {
-      if left_out.all(card => others.has(card)) { outcome.quoted } else { none }
-    })
-
-    if for_more.get(left_out) is some(unlowered) {
-      found = plans.keep_if_cheaper(wanted, found, unlowered.found.runs)
-      rivals.push(unlowered.quoted)
-    }
-
-    outcomes[left_out] = Outcome { found, quoted: plans.mend(wanted, found, rivals) }
-  }
-
-  outcomes
-}
-
-// The plan keeps every rule that doesn't compare it with a plan for fewer extra cards.
-spec fn is_good_outcome(
-  order: Order,
-  approved: Plan,
-  revised: Order,
-  for_more: Map<LeftOut, Outcome>,
-  plan: Plan,
-) -> Bool {
-  is_sound(revised, plan)
-    and is_no_dearer_than_keeping(revised, approved.runs, plan)
-    and is_no_dearer_than_cutting(revised, plan)
-    and (if changes_nothing(order, revised) { plan.cost.total <= approved.cost.total })
-    and if for_more.get(no_cards) is some(unlowered)
-        and fills_order(revised, unlowered.quoted.runs)
-        and is_priced_exactly(revised, unlowered.quoted) {
-          plan.cost.total <= unlowered.quoted.cost.total
-        }
-}
-
-// Goes from all of the cards to none. Each choice comes after those that include it.
-fn ways_to_leave_out(extras: [Text]) -> List<LeftOut> {
-  claim result.has(no_cards)
-
-  if extras.size > max_separate_extras { return [extras, no_cards] }
-
-  var ways: List<LeftOut> = [no_cards]
-  for card in extras { ways = ways.map(way => way + [card]) + ways }
-  ways
-}
-
-// Extra cards are those that runs yield beyond the number ordered. This returns the cards whose
-// numbers are raised only by extra ones from the approved runs.
-fn extra_cards(order: Order, approved: Plan, revised: Order) -> List<Text> {
-  order.cards.keys().filter(card => {
-    wanted = revised.cards[card].ordered
-    wanted > order.cards[card].ordered
-      and wanted - order.work.finished_count(card) <= cards_from(order, approved.runs, card)
-  })
-}
-
-fn with_approved_numbers(order: Order, revised: Order, names: [Text]) -> Order {
-  proved require carries_over(order, revised, revised.work)
-  claim differ_only_in_numbers(revised, result) and carries_over(order, result, result.work)
-  claim every card: Text {
-    result.cards.get(card)?.ordered
-      == if names.has(card) {
-        order.cards.get(card)?.ordered
-      } else {
-        revised.cards.get(card)?.ordered
-      }
-  }
-
-  // With `..revised`, the planning would read the fee, and couldn't be proved to ignore it.
-  Order { wording, layouts, press, work, .. } = revised
-  variant = Order {
-    wording,
-    cards: restore_numbers(order, revised.cards, names),
-    layouts,
-    press,
-    work,
-  }
-
-  proof only_the_design_matters(order, revised, variant, work)
-  variant
-}
-
-fn restore_numbers(order: Order, take cards: Map<Text, Card>, names: [Text]) -> Map<Text, Card> {
-  for name in names { cards[name].ordered = order.cards[name].ordered }
-  cards
-}
-
-// If no card or number changes, the approved plan stands. So such a change is free without relying
-// on the search to come out the same way twice.
-fn replan(order: Order, approved: Plan, revised: Order) -> Plan {
-  proved require same_prices(order, revised), carries_over(order, revised, revised.work)
-  proved require is_sound(order, approved)
-  claim if succeeds { is_sound(revised, result) }
-  claim if succeeds { is_no_dearer_than_keeping(revised, approved.runs, result) }
-  claim if changes_nothing(order, revised) { succeeds and result == approved }
-
-  if is_unchanged(order, revised) {
-    proof approved_plan_stands(order, revised, approved)
-    proof plan_keeps_its_own_runs(revised, approved)
-    return approved
-  }
-
-  plans.plan_changed(revised, approved.runs) catch OrderError(_) {
-    panic("a revised order is valid")
-  }
-}
-
-fn is_unchanged(order: Order, revised: Order) -> Bool {
-  proved require same_prices(order, revised)
-  claim result == changes_nothing(order, revised)
-
-  order.layouts == revised.layouts
-    and revised.cards.all((name, _) => order.cards.has(name))
-    and order.cards.all((name, card) => {
-      revised.cards.get(name)?.ordered == card.ordered and is_same_card(order, revised, name)
-    })
-}
-
 // The approved price stands, so a change that saves work is free but earns no refund.
 fn price_of_change(cost_before: Price, cost_after: Price) -> Price {
   if cost_after > cost_before { cost_after - cost_before } else { 0 }
@@ -465,10 +230,6 @@ spec fn calls_for_the_fee(order: Order, revised: Order) -> Bool {
 
 // The part of the price that is for press work.
 spec fn press_cents(quoted: Quote) -> Int { quoted.price.units - quoted.handling_fee.units }
-
-spec fn changes_nothing(order: Order, revised: Order) -> Bool {
-  same_terms(order, revised) and every card, _ in order.cards { same_card(order, revised, card) }
-}
 
 // All of the plates, sheets and finished cards are as good as they were.
 spec fn spoils_nothing(order: Order, work: Work) -> Bool {

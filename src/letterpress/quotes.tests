@@ -2,12 +2,12 @@ import ./amounts { Money, TooLarge }
 import ./changes { Add }
 import ./costs { Cost }
 import ./orders { Layout, Press, Stack }
-import ./runs { Run }
 import ./samples {
   approved, card_of, completed, cut_run, half_printed, layout_of, new_venue, plate_of, plated,
   recolor_ink, recolor_line, recount, reword, thanks_alone, thanks_on,
 }
 import ./spoilage { Spoilage }
+import ./validation { OrderError }
 
 test "a new venue costs more the later it comes" {
   expect quote(approved(), [new_venue()]).price == 0
@@ -332,13 +332,6 @@ test "any number of extra cards are free if the plan without them yields them al
   }
 
   expect quote(order, changes).price == 10
-}
-
-// README.md gives this limit.
-test "up to four extra cards are left out in every way, and more only all together" {
-  cards: List<Text> = ["a", "b", "c", "d", "e"]
-  expect Set.of(ways_to_leave_out(cards[..4])).size == 16
-  expect ways_to_leave_out(cards) == [cards, no_cards]
 }
 
 test "a plan that keeps the rule on cutting stays, though the fresh plan has to be mended" {

@@ -355,3 +355,39 @@ pub spec fn same_design(one: Order, other: Order) -> Bool {
     and one.cards.keys() == other.cards.keys()
     and every card: Text { one.cards.get(card)?.lines == other.cards.get(card)?.lines }
 }
+
+pub spec fn changes_nothing(order: Order, revised: Order) -> Bool {
+  same_terms(order, revised) and every card, _ in order.cards { same_card(order, revised, card) }
+}
+
+pub spec fn is_lowered(order: Order, revised: Order, card: Text) -> Bool {
+  order.cards.get(card) is some(was)
+    and revised.cards.get(card) is some(now)
+    and now.ordered < was.ordered
+}
+
+// `larger` is the revised order, with each lowered number back as approved.
+pub spec fn restores_lowered_numbers(order: Order, revised: Order, larger: Order) -> Bool {
+  differ_only_in_numbers(revised, larger) and every card: Text {
+    larger.cards.get(card)?.ordered
+      == if is_lowered(order, revised, card) {
+        order.cards.get(card)?.ordered
+      } else {
+        revised.cards.get(card)?.ordered
+      }
+  }
+}
+
+// This leaves the handling fee aside, as every plan does.
+pub spec fn differ_only_in_numbers(one: Order, other: Order) -> Bool {
+  same_design(one, other) and identical(one.press, other.press) and identical(one.work, other.work)
+}
+
+pub spec fn same_images(before: Order, after: Order) -> Bool {
+  every card: Text {
+    same_card(before, after, card) and every ink: Text {
+      same_image(before, ink, after, ink, card)
+        and uses_ink(before, card, ink) == uses_ink(after, card, ink)
+    }
+  }
+}
