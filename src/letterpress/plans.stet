@@ -1,4 +1,5 @@
-// Chooses the plan that finishes an order.
+// Chooses the plan that finishes an order. The search is a local one, so for a changed order it can
+// miss a plan that the couple is entitled to. `plan_variant` has the steps that make up for that.
 part proofs/plans
 
 import ./costs { Plan, is_no_dearer_once_trimmed }
@@ -17,11 +18,10 @@ import ./terms {
 }
 import ./validation { OrderError }
 import ./variants {
-  LeftOut, extra_cards, is_unchanged, lowered_cards, no_cards, ways_to_leave_out,
-  with_approved_numbers,
+  LeftOut, extra_cards, is_unchanged, lowered_cards, ways_to_leave_out, with_approved_numbers,
 }
 
-// Returns the plates and runs that finish an order, from the work that has been completed.
+// Returns a fresh plan: the plates and runs that finish an order, from the work completed.
 pub fn plan(order: Order) -> Plan {
   claim if succeeds { fills_order(order, result.runs) }
   claim if succeeds { wastes_nothing(order, result.runs) }
@@ -31,187 +31,207 @@ pub fn plan(order: Order) -> Plan {
   cut_before_printing(order, search(order))
 }
 
-// Plans an order that has changed since the `approved` runs were planned. The search can miss those
-// runs, so they're kept if they still finish the order and cost less than what it finds.
-fn plan_changed(order: Order, approved: [Run]) -> Plan {
-  claim if succeeds { is_sound(order, result) }
-  claim if succeeds { is_no_dearer_than_keeping(order, approved, result) }
-
-  keep_if_cheaper(order, search(order), without_empty_passes(order, approved))
-}
-
-// Returns the `rival` plan, unless the runs finish the order for less once they're trimmed.
-fn keep_if_cheaper(order: Order, rival: Plan, runs: [Run]) -> Plan {
-  proved require is_sound(order, rival)
-  claim if succeeds {
-    is_sound(order, result) and result.cost.total <= rival.cost.total
-  }
-
-  claim if succeeds and fills_order(order, runs) { is_no_dearer_than(order, runs, result) }
-
-  kept = cheaper_plan(order, rival, runs) else return rival
-  use_more_stacks(order, kept)
-}
-
-// Returns the plan as it is, unless a rival or cutting stacks would finish the order for less.
-fn mend(order: Order, found: Plan, rivals: [Plan]) -> Plan {
-  proved require is_sound(order, found)
-  claim if succeeds {
-    is_sound(order, result) and result.cost.total <= found.cost.total
-  }
-
-  claim if succeeds { is_no_dearer_than_cutting(order, result) }
-  claim if succeeds {
-    every rival in rivals {
-      if fills_order(order, rival.runs) and is_priced_exactly(order, rival) {
-        result.cost.total <= rival.cost.total
-      }
-    }
-  }
-
-  var best = found
-  for at, rival in rivals {
-    invariant every done in rivals[..at] {
-      if fills_order(order, done.runs) and is_priced_exactly(order, done) {
-        best.cost.total <= done.cost.total
-      }
-    }
-
-    if rival.cost.total < best.cost.total { best = keep_if_cheaper(order, best, rival.runs) }
-  }
-
-  mended = cut_before_printing(order, best)
-  if mended == found { return found }
-
-  // The plan was chosen over a fresh one that hadn't been mended either.
-  fresh = plan(order)
-  if fresh.cost.total <= mended.cost.total { fresh } else { mended }
-}
-
-// `found` is the cheapest plan that the searches lead to. `quoted` is the same plan, unless that
-// breaks a rule on ordering fewer, on extra cards or on cutting stacks.
-data Outcome { found: Plan, quoted: Plan }
-
-// A fresh plan for fewer cards can be the dearer one. So if any number is lowered, this also plans
-// for the approved numbers, and trims that plan.
+// Returns the plan to quote for a changed order. A fresh plan for fewer cards can be the dearer
+// one, so if any numbers are lowered, the order is first planned with those as they were approved.
 internal fn plan_revised(order: Order, approved: Plan, revised: Order) -> Plan {
   proved require same_prices(order, revised), carries_over(order, revised, revised.work)
   proved require is_sound(order, approved), is_no_dearer_than_cutting(order, approved)
-  claim if succeeds { is_sound(revised, result) }
-  claim if succeeds { is_no_dearer_than_keeping(revised, approved.runs, result) }
-  claim if succeeds { is_no_dearer_than_cutting(revised, result) }
+  claim if succeeds { keeps_the_rules(revised, approved, result) }
   claim if changes_nothing(order, revised) { succeeds and result == approved }
-  claim if succeeds and every card: Text { not is_lowered(order, revised, card) } {
-    if plan_each_way(order, approved, revised, Map()) returns outcomes {
-      outcomes[no_cards].quoted.cost.total <= result.cost.total
-    }
-  }
 
+  // These two give `fewer_never_costs_more`. The plan for lowered numbers is no dearer than the one
+  // that is worked out without them, and that's just the plan that would be quoted without them.
   claim if succeeds and any card: Text { is_lowered(order, revised, card) } {
     any larger: Order {
       restores_lowered_numbers(order, revised, larger)
         and carries_over(order, larger, larger.work)
-        and plan_each_way(order, approved, larger, Map()) returns for_more
-        and result.cost.total <= for_more[no_cards].quoted.cost.total
+        and plan_variants(order, approved, larger, none) returns unlowered
+        and result.cost.total <= unlowered.as_sent.plan.cost.total
     }
   }
 
-  if is_unchanged(order, revised) {
-    proof approved_plan_stands(order, revised, approved)
-    proof plan_keeps_its_own_runs(revised, approved)
-    return approved
+  claim if succeeds and every card: Text { not is_lowered(order, revised, card) } {
+    plan_variants(order, approved, revised, none) returns outcomes
+      and result == outcomes.as_sent.plan
   }
 
   lowered = lowered_cards(order, revised)
   if lowered.is_empty() {
-    return plan_each_way(order, approved, revised, Map())[no_cards].quoted
+    return plan_variants(order, approved, revised, none).as_sent.plan
   }
 
   larger = with_approved_numbers(order, revised, lowered)
   prove is_lowered(order, revised, lowered[0]) and restores_lowered_numbers(order, revised, larger)
-  for_more = plan_each_way(order, approved, larger, Map())
-  proof plan_for_more_will_do(revised, larger, for_more[no_cards].quoted)
-  plan_each_way(order, approved, revised, for_more)[no_cards].quoted
+  unlowered = plan_variants(order, approved, larger, none)
+  proof plan_for_more_will_do(revised, larger, unlowered.as_sent.plan)
+  plan_variants(order, approved, revised, unlowered).as_sent.plan
 }
 
-// Extra cards that the approved runs yield can lead the search to a dearer plan, when another
-// change rules those runs out. So this finds the plan that would be quoted for each way of leaving
-// some of them out, and holds each against those that leave out more. If numbers are lowered,
-// `for_more` has the same plans without that.
-fn plan_each_way(
-  order: Order,
-  approved: Plan,
-  revised: Order,
-  for_more: Map<LeftOut, Outcome>,
-) -> Map<LeftOut, Outcome> {
+// A variant's plan after step 2 of `plan_variant`, after step 3, and at the end.
+data Outcome { own: Plan, draft: Plan, plan: Plan }
+
+data Outcomes { as_sent: Outcome, by_left_out: Map<LeftOut, Outcome> }
+
+// Extra cards can lead the search to a dearer plan, when another change rules the approved runs
+// out. So this plans each way of leaving some of them out, and then the order as it was sent. If
+// numbers are lowered, `unlowered` has the same variants' outcomes without that.
+fn plan_variants(order: Order, approved: Plan, revised: Order, unlowered: Outcomes?) -> Outcomes {
   proved require same_prices(order, revised), carries_over(order, revised, revised.work)
-  proved require is_sound(order, approved)
-  claim if succeeds {
-    result.get(no_cards) is some(outcome)
-      and is_good_outcome(order, approved, revised, for_more, outcome.quoted)
+  proved require is_sound(order, approved), is_no_dearer_than_cutting(order, approved)
+  claim if succeeds { keeps_the_rules(revised, approved, result.as_sent.plan) }
+  claim if changes_nothing(order, revised) { succeeds and result.as_sent.plan == approved }
+  claim if succeeds and not changes_nothing(order, revised) and unlowered is some(other) {
+    is_no_dearer_than_rival(revised, other.as_sent.plan, result.as_sent.plan)
   }
 
-  var outcomes = Map<LeftOut, Outcome>(), without_extras = List<Run>()
-  ways = ways_to_leave_out(extra_cards(order, approved, revised))
-  for at, left_out in ways {
-    invariant if ways[..at].has(no_cards) { outcomes.has(no_cards) }
-    invariant if outcomes.get(no_cards) is some(outcome) {
-      is_good_outcome(order, approved, revised, for_more, outcome.quoted)
-    }
-
-    wanted = with_approved_numbers(order, revised, left_out)
-    var found = replan(order, approved, wanted)
-    if at == 0 { without_extras = found.runs }
-    found = keep_if_cheaper(wanted, found, without_extras)
-
-    var rivals = outcomes.filter_map((others, outcome) => {
-      if left_out.all(card => others.has(card)) { outcome.quoted } else { none }
-    })
-
-    if for_more.get(left_out) is some(unlowered) {
-      found = keep_if_cheaper(wanted, found, unlowered.found.runs)
-      rivals.push(unlowered.quoted)
-    }
-
-    outcomes[left_out] = Outcome { found, quoted: mend(wanted, found, rivals) }
+  extras = extra_cards(order, approved, revised)
+  var by_left_out = Map<LeftOut, Outcome>()
+  for left_out in ways_to_leave_out(extras) {
+    variant = with_approved_numbers(order, revised, left_out)
+    rivals = rivals_of(left_out, extras, by_left_out, unlowered?.by_left_out.get(left_out))
+    by_left_out[left_out] = plan_variant(order, approved, variant, rivals)
   }
 
-  outcomes
+  rivals =
+    rivals_of(left_out: [], extras: extras, earlier: by_left_out, unlowered: unlowered?.as_sent)
+  Outcomes { as_sent: plan_variant(order, approved, revised, rivals), by_left_out }
 }
 
-// The plan keeps every rule that doesn't compare it with a plan for fewer extra cards.
-spec fn is_good_outcome(
-  order: Order,
-  approved: Plan,
-  revised: Order,
-  for_more: Map<LeftOut, Outcome>,
-  plan: Plan,
-) -> Bool {
+// Other variants' plans. A variant tries the `drafts`, and mustn't cost more than any of the
+// finished `plans` that would do for it.
+data Rivals { drafts: List<Plan>, plans: List<Plan> }
+
+// A variant's rivals are those that leave out more of the extra cards, and itself with no number
+// lowered. Of the first kind, only the one that leaves them all out lends its draft.
+fn rivals_of(
+  left_out: [Text],
+  extras: [Text],
+  earlier: Map<LeftOut, Outcome>,
+  unlowered: Outcome?,
+) -> Rivals {
+  claim if unlowered is some(outcome) { result.plans.has(outcome.plan) }
+
+  var rivals = Rivals { drafts: [], plans: [] }
+  if left_out != extras { rivals.drafts.push(earlier[extras].own) }
+  for others, outcome in earlier {
+    if left_out.all(card => others.has(card)) { rivals.plans.push(outcome.plan) }
+  }
+
+  if unlowered is some(outcome) {
+    rivals.drafts.push(outcome.draft)
+    rivals.plans.push(outcome.plan)
+  }
+
+  rivals
+}
+
+// These are the steps that choose a plan, in order. None of them makes it dearer.
+fn plan_variant(order: Order, approved: Plan, variant: Order, rivals: Rivals) -> Outcome {
+  proved require same_prices(order, variant), carries_over(order, variant, variant.work)
+  proved require is_sound(order, approved), is_no_dearer_than_cutting(order, approved)
+  claim if succeeds { keeps_the_rules(variant, approved, result.plan) }
+  claim if changes_nothing(order, variant) { succeeds and result.plan == approved }
+  claim if succeeds and not changes_nothing(order, variant) {
+    every rival in rivals.plans { is_no_dearer_than_rival(variant, rival, result.plan) }
+  }
+
+  // 1. If no card or number changes, the approved plan stands. So such a change is free without
+  // relying on the search to come out the same way twice.
+  if is_unchanged(order, variant) {
+    proof approved_plan_stands(order, variant, approved)
+    proof plan_keeps_its_own_runs(variant, approved)
+    return Outcome { own: approved, draft: approved, plan: approved }
+  }
+
+  // 2. Search, and keep to the approved runs instead if they're cheaper.
+  own = search_or_keep(variant, approved.runs)
+
+  // 3. Take the runs of a rival's draft if they're cheaper still.
+  draft = try_drafts(variant, own, rivals.drafts)
+
+  // 4. Match any finished rival that would do for less, so that neither extra cards nor fewer
+  // cards add to the price.
+  matched = match_rivals(variant, draft, rivals.plans)
+
+  // 5. Cut stacks wherever that saves a layout's runs.
+  cut = cut_before_printing(variant, matched)
+
+  // 6. A draft that steps 4 and 5 left alone stays. Any other has to beat the fresh plan, since
+  // step 2 only compared it with a search whose stacks hadn't been cut.
+  Outcome { own, draft, plan: if cut == draft { draft } else { prefer_fresh(variant, cut) } }
+}
+
+// The plan keeps every rule that doesn't compare it with another variant's.
+internal spec fn keeps_the_rules(revised: Order, approved: Plan, plan: Plan) -> Bool {
   is_sound(revised, plan)
     and is_no_dearer_than_keeping(revised, approved.runs, plan)
     and is_no_dearer_than_cutting(revised, plan)
-    and (if changes_nothing(order, revised) { plan.cost.total <= approved.cost.total })
-    and if for_more.get(no_cards) is some(unlowered)
-        and fills_order(revised, unlowered.quoted.runs)
-        and is_priced_exactly(revised, unlowered.quoted) {
-          plan.cost.total <= unlowered.quoted.cost.total
-        }
 }
 
-// If no card or number changes, the approved plan stands. So such a change is free without relying
-// on the search to come out the same way twice.
-fn replan(order: Order, approved: Plan, revised: Order) -> Plan {
-  proved require same_prices(order, revised), carries_over(order, revised, revised.work)
-  proved require is_sound(order, approved)
-  claim if succeeds { is_sound(revised, result) }
-  claim if succeeds { is_no_dearer_than_keeping(revised, approved.runs, result) }
-  claim if changes_nothing(order, revised) { succeeds and result == approved }
+// If the rival would finish this order at its own price, the plan costs no more.
+spec fn is_no_dearer_than_rival(order: Order, rival: Plan, plan: Plan) -> Bool {
+  if fills_order(order, rival.runs) and is_priced_exactly(order, rival) {
+    plan.cost.total <= rival.cost.total
+  }
+}
 
-  if is_unchanged(order, revised) {
-    proof approved_plan_stands(order, revised, approved)
-    proof plan_keeps_its_own_runs(revised, approved)
-    return approved
+fn search_or_keep(order: Order, approved: [Run]) -> Plan {
+  claim if succeeds { is_sound(order, result) }
+  claim if succeeds { is_no_dearer_than_keeping(order, approved, result) }
+
+  found = search(order) catch OrderError(_) { panic("a revised order is valid") }
+  take_if_cheaper(order, found, without_empty_passes(order, approved))
+}
+
+fn try_drafts(order: Order, start: Plan, drafts: [Plan]) -> Plan {
+  proved require is_sound(order, start)
+  claim if succeeds {
+    is_sound(order, result) and result.cost.total <= start.cost.total
   }
 
-  plan_changed(revised, approved.runs) catch OrderError(_) { panic("a revised order is valid") }
+  var best = start
+  for draft in drafts { best = take_if_cheaper(order, best, draft.runs) }
+  best
+}
+
+// Unlike a draft, a finished rival is tried only if it's the cheaper before it's trimmed. So a plan
+// that is already no dearer than its rivals stays as it is.
+fn match_rivals(order: Order, start: Plan, rivals: [Plan]) -> Plan {
+  proved require is_sound(order, start)
+  claim if succeeds {
+    is_sound(order, result) and result.cost.total <= start.cost.total
+  }
+
+  claim if succeeds {
+    every rival in rivals { is_no_dearer_than_rival(order, rival, result) }
+  }
+
+  var best = start
+  for at, rival in rivals {
+    invariant every done in rivals[..at] { is_no_dearer_than_rival(order, done, best) }
+
+    if rival.cost.total < best.cost.total { best = take_if_cheaper(order, best, rival.runs) }
+  }
+
+  best
+}
+
+// The fresh plan wins a tie.
+fn prefer_fresh(order: Order, other: Plan) -> Plan {
+  fresh = plan(order)
+  if fresh.cost.total <= other.cost.total { fresh } else { other }
+}
+
+// Returns the `best` plan so far, unless the runs finish the order for less once they're trimmed.
+// Then they also gain any stack that is worth starting with.
+fn take_if_cheaper(order: Order, best: Plan, runs: [Run]) -> Plan {
+  proved require is_sound(order, best)
+  claim if succeeds {
+    is_sound(order, result) and result.cost.total <= best.cost.total
+  }
+
+  claim if succeeds and fills_order(order, runs) { is_no_dearer_than(order, runs, result) }
+
+  cheaper = cheaper_plan(order, best, runs) else return best
+  use_more_stacks(order, cheaper)
 }

@@ -94,7 +94,7 @@ test "no stack is left out at a cost on tight racks, or once a phrase is taken o
     expect_no_stack_worth_adding(order, planned)
     for phrase, _ in order.wording {
       revised = revise(order, [reword(phrase, "")])
-      expect_no_stack_worth_adding(revised, plan_changed(revised, planned.runs))
+      expect_no_stack_worth_adding(revised, search_or_keep(revised, planned.runs))
     }
   }
 }

@@ -334,7 +334,7 @@ test "any number of extra cards are free if the plan without them yields them al
   expect quote(order, changes).price == 10
 }
 
-test "a plan that keeps the rule on cutting stays, though the fresh plan has to be mended" {
+test "a plan that keeps the rule on cutting stays, though the fresh plan cuts other stacks" {
   var order = completed()
   order.cards["invitation"] = card_of(80, [("names", "gold")])
   order.cards["reply"].ordered = 20
@@ -349,7 +349,7 @@ test "a plan that keeps the rule on cutting stays, though the fresh plan has to 
   expect plans.plan(quoted.revised).runs == [cut_run("top", 10), cut_run("low", 50)]
 }
 
-test "a plan that has to be mended ends up no dearer than the fresh one" {
+test "a draft that a rival beats ends up no dearer than the fresh one" {
   var order = approved()
   order.cards = Map.of_pairs([
     ("invitation", card_of(100, [("venue", "navy")])),
@@ -372,7 +372,7 @@ test "a plan that has to be mended ends up no dearer than the fresh one" {
     ("both", Stack { layout: "C", sheets: 67, printed: ["gold", "navy"] }),
   ])
 
-  // The search finds a plan for 176.00, which one with fewer extra cards would mend to 116.00.
+  // The search finds a plan for 176.00, and a rival with fewer extra cards leads to 116.00.
   quoted = quote(order, [
     recolor_line("reply", "rsvp", "navy"),
     recount("reply", 52),

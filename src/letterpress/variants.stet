@@ -4,12 +4,10 @@ import ./costs { Plan }
 import ./orders { Card, Order }
 import ./revisions { carries_over, is_same_card, only_the_design_matters }
 import ./runs { cards_from }
-import ./terms { changes_nothing, differ_only_in_numbers, is_lowered, same_prices }
+import ./terms { changes_nothing, differ_only_in_numbers, is_lowered, same_prices, same_quantities }
 
-// Raised cards that a plan leaves at their approved numbers, in the order of the cards.
+// The cards whose extra ones a variant leaves out, in the order of the cards.
 internal type LeftOut = List<Text>
-
-internal const no_cards: LeftOut = []
 
 // Each card that is left out by itself doubles the planning.
 const max_separate_extras = 4
@@ -23,6 +21,8 @@ internal fn lowered_cards(order: Order, revised: Order) -> List<Text> {
 // Extra cards are those that runs yield beyond the number ordered. This returns the cards whose
 // numbers are raised only by extra ones from the approved runs.
 internal fn extra_cards(order: Order, approved: Plan, revised: Order) -> List<Text> {
+  claim if same_quantities(order.cards, revised.cards) { succeeds and result.is_empty() }
+
   order.cards.keys().filter(card => {
     wanted = revised.cards[card].ordered
     wanted > order.cards[card].ordered
@@ -30,14 +30,15 @@ internal fn extra_cards(order: Order, approved: Plan, revised: Order) -> List<Te
   })
 }
 
-// Goes from all of the cards to none. Each choice comes after those that include it.
+// Returns each choice of one or more of the cards. A choice comes after all that include it, since
+// its plan is held against theirs.
 internal fn ways_to_leave_out(extras: [Text]) -> List<LeftOut> {
-  claim result.has(no_cards)
+  claim if extras.is_empty() { result.is_empty() }
 
-  if extras.size > max_separate_extras { return [extras, no_cards] }
+  if extras.size > max_separate_extras { return [extras] }
 
-  var ways: List<LeftOut> = [no_cards]
-  for card in extras { ways = ways.map(way => way + [card]) + ways }
+  var ways = List<LeftOut>()
+  for card in extras { ways = ways.map(way => way + [card]) + [[card]] + ways }
   ways
 }
 
