@@ -10,8 +10,8 @@ import ./runs {
 }
 import ./searching { cheaper_plan, layout_groups, runs_on, stacks_of, use_more_stacks }
 import ./terms {
-  cuts_instead, deficit, fills_order, is_no_dearer_than_cutting, is_no_dearer_without, is_on_layout,
-  is_priced_exactly, is_sound, is_trimmed_from, only_cuts, uses_only_what_exists,
+  cuts_instead, deficit, fills_order, is_no_dearer_than_cutting, is_no_dearer_without,
+  is_priced_exactly, is_sound, is_trimmed_from, only_cuts, paper_layout, uses_only_what_exists,
 }
 
 // Returns the plan as it is, unless cutting stacks in place of some layout's runs costs less.

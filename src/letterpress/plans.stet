@@ -12,7 +12,7 @@ import ./terms {
   changes_nothing, charges_missing_plates_once, copies_on, cuts_instead, deficit,
   differ_only_in_numbers, fills_order, has_had, is_all_needed, is_in_stock, is_lowered,
   is_no_dearer_than, is_no_dearer_than_cutting, is_no_dearer_than_keeping, is_no_dearer_without,
-  is_on_layout, is_priced_exactly, is_sound, keeps_runs, layout_uses_ink, lines_of, only_cuts,
+  is_priced_exactly, is_sound, keeps_runs, layout_uses_ink, lines_of, only_cuts, paper_layout,
   paper_uses_ink, plate_cents, plate_serves, puts_on_press, restores_lowered_numbers, run_yield,
   same_card, same_images, same_prices, same_terms, uses_ink, wastes_nothing,
 }

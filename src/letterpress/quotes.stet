@@ -8,13 +8,13 @@ import ./costs { Plan, both_totals_cover_shared_plates }
 import ./orders { Order, Plate, Work }
 import ./plans { fewer_is_planned_for_no_more, plan_revised }
 import ./revisions { carries_over, is_same_card, revise, same_design_prints_the_same }
-import ./runs { Paper, Run, cards_from, runs_are_for_the_shortfall, shortfall }
+import ./runs { Run, cards_from, runs_are_for_the_shortfall, shortfall }
 import ./terms {
   changes_nothing, charges_missing_plates_once, copies_on, fills_order, has_had,
   has_one_name_per_ink, is_all_needed, is_no_dearer_than_cutting, is_no_dearer_than_keeping,
-  is_priced_exactly, layout_uses_ink, plate_serves, puts_on_press, restores_lowered_numbers,
-  run_yield, same_card, same_image, same_images, same_prices, shared_plate_cents, uses_ink,
-  wastes_nothing,
+  is_priced_exactly, layout_uses_ink, paper_layout, plate_serves, puts_on_press,
+  restores_lowered_numbers, run_yield, same_card, same_image, same_images, same_prices,
+  shared_plate_cents, uses_ink, wastes_nothing,
 }
 import ./tracing { Alteration, alterations }
 

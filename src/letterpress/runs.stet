@@ -5,9 +5,9 @@ import ./amounts { Count, TooLarge }
 import ./orders { Order }
 import ./spoilage { more_passes_leave_fewer, more_sheets_leave_more, survivors }
 import ./terms {
-  are_trimmed_from, completes, copies_on, deficit, fills_order, has_had, is_all_needed,
-  is_trimmed_from, is_in_stock, is_on_layout, keeps_runs, needs_more_than, needs_pass, needs_passes,
-  only_cuts, run_yield, uses_ink, uses_only_what_exists, wastes_nothing,
+  are_trimmed_from, completes, copies_on, deficit, fills_order, has_had, is_all_needed, is_in_stock,
+  is_trimmed_from, keeps_runs, needs_more_than, needs_pass, needs_passes, only_cuts, paper_layout,
+  run_yield, uses_ink, uses_only_what_exists, wastes_nothing,
 }
 
 pub type Paper = blank(layout: Text) | stack(name: Text)
@@ -102,7 +102,8 @@ internal fn paid_runs_off(order: Order, runs: [Run], layout: Text) -> List<Run> 
 
 internal spec fn are_paid_runs_off(order: Order, runs: [Run], layout: Text, kept: [Run]) -> Bool {
   every run: Run {
-    kept.has(run) == (runs.has(run) and not only_cuts(run) and not is_on_layout(order, run, layout))
+    kept.has(run)
+      == (runs.has(run) and not only_cuts(run) and paper_layout(order, run.paper) != layout)
   }
 }
 

@@ -134,11 +134,16 @@ pub spec fn is_in_stock(order: Order, run: Run) -> Bool {
   order.work.stacks.get(name) is some(stack) and run.sheets <= stack.sheets
 }
 
-pub spec fn puts_on_press(order: Order, run: Run, plate: Plate) -> Bool {
-  run.inks.has(plate.ink) and match run.paper {
-    :blank(layout) => layout == plate.layout
-    :stack(name) => order.work.stacks.get(name) is some(stack) and stack.layout == plate.layout
+// The layout that the paper is for, or none for a stack that the order doesn't have.
+pub spec fn paper_layout(order: Order, paper: Paper) -> Text? {
+  match paper {
+    :blank(layout) => layout
+    :stack(name) => order.work.stacks.get(name)?.layout
   }
+}
+
+pub spec fn puts_on_press(order: Order, run: Run, plate: Plate) -> Bool {
+  run.inks.has(plate.ink) and paper_layout(order, run.paper) == plate.layout
 }
 
 pub spec fn plate_cents(order: Order, plate: Plate) -> Int {
@@ -290,11 +295,7 @@ pub spec fn keeps_runs(revised: Order, approved: [Run], kept: [Run]) -> Bool {
 }
 
 pub spec fn paper_uses_ink(order: Order, paper: Paper, ink: Text) -> Bool {
-  match paper {
-    :blank(layout) => layout_uses_ink(order, layout, ink)
-    :stack(name) =>
-      order.work.stacks.get(name) is some(stack) and layout_uses_ink(order, stack.layout, ink)
-  }
+  paper_layout(order, paper) is some(layout) and layout_uses_ink(order, layout, ink)
 }
 
 // If cutting stacks would finish the order in place of one layout's runs, the plan costs no more.
@@ -315,18 +316,11 @@ pub spec fn is_no_dearer_without(order: Order, plan: Plan, layout: Text) -> Bool
 // `other` leaves out the runs on the layout, and prints what the rest do. It may cut any stacks.
 pub spec fn cuts_instead(order: Order, runs: [Run], layout: Text, other: [Run]) -> Bool {
   every run: Run {
-    only_cuts(run) or other.has(run) == (runs.has(run) and not is_on_layout(order, run, layout))
+    only_cuts(run) or other.has(run) == (runs.has(run) and paper_layout(order, run.paper) != layout)
   }
 }
 
 pub spec fn only_cuts(run: Run) -> Bool { run.paper is :stack(_) and run.inks.size == 0 }
-
-pub spec fn is_on_layout(order: Order, run: Run, layout: Text) -> Bool {
-  match run.paper {
-    :blank(name) => name == layout
-    :stack(name) => order.work.stacks.get(name) is some(stack) and stack.layout == layout
-  }
-}
 
 // The approved prices and spoilage allowance still hold.
 pub spec fn same_prices(before: Order, after: Order) -> Bool {

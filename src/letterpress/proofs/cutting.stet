@@ -3,7 +3,9 @@ part of cutting
 
 proof fn free_layout_saves_nothing(order: Order, planned: Plan, layout: Text) {
   require is_sound(order, planned)
-  claim if every run in planned.runs { only_cuts(run) or not is_on_layout(order, run, layout) } {
+  claim if every run in planned.runs {
+    only_cuts(run) or paper_layout(order, run.paper) != layout
+  } {
     is_no_dearer_without(order, planned, layout)
   }
 

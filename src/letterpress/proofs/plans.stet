@@ -26,11 +26,7 @@ proof fn approved_plan_stands(order: Order, revised: Order, plan: Plan) {
 proof fn cutting_is_as_it_was(before: Order, after: Order, plan: Plan) {
   require same_terms(before, after), same_paper(before, after), same_plates(before, after)
   require wastes_nothing(after, plan.runs), is_no_dearer_than_cutting(before, plan)
-  require every layout: Text {
-    every run: Run {
-      is_on_layout(before, run, layout) == is_on_layout(after, run, layout)
-    }
-  }
+  require every paper: Paper { paper_layout(before, paper) == paper_layout(after, paper) }
 
   claim is_no_dearer_than_cutting(after, plan)
 

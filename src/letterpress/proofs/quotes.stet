@@ -28,22 +28,18 @@ proof fn new_cards_are_printed_afresh(order: Order, revised: Order, plan: Plan) 
     }
   } by {
     pass_is_from_a_new_plate(order, revised, run, card, ink)
-    prove plan.plates.has(Plate { layout: layout_name(revised, run.paper), ink })
-  }
-}
-
-spec fn layout_name(order: Order, paper: Paper) -> Text {
-  match paper {
-    :blank(layout) => layout
-    :stack(name) => order.work.stacks.get(name)?.layout else ""
+    if paper_layout(revised, run.paper) is some(layout) {
+      prove plan.plates.has(Plate { layout, ink })
+    }
   }
 }
 
 proof fn pass_is_from_a_new_plate(order: Order, revised: Order, run: Run, card: Text, ink: Text) {
   require carries_over(order, revised, revised.work), not order.cards.has(card)
   require uses_ink(revised, card, ink), run_yield(revised, run, card) != 0
-  claim puts_on_press(revised, run, Plate { layout: layout_name(revised, run.paper), ink })
-  claim not revised.work.plates.has(Plate { layout: layout_name(revised, run.paper), ink })
+  claim paper_layout(revised, run.paper) is some(layout)
+    and puts_on_press(revised, run, Plate { layout, ink })
+    and not revised.work.plates.has(Plate { layout, ink })
 
   prove copies_on(revised, run.paper, card) > 0
   prove not same_image(order, ink, revised, ink, card)
