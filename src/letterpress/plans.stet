@@ -2,19 +2,19 @@
 // miss a plan that the couple is entitled to. `plan_variant` has the steps that make up for that.
 part proofs/plans
 
-import ./costs { Plan, is_no_dearer_once_trimmed }
+import ./costs { Plan, trimmed_plan_costs_no_more }
 import ./cutting { cut_before_printing }
 import ./orders { Order, Plate }
-import ./revisions { carries_over, serves_only_one_ink }
+import ./revisions { carries_over, plate_serves_only_one_ink, same_design_prints_the_same }
 import ./runs { Paper, Run, runs_are_for_the_shortfall, without_empty_passes }
 import ./searching { cheaper_plan, search, use_more_stacks }
 import ./terms {
   changes_nothing, charges_missing_plates_once, copies_on, cuts_instead, deficit,
   differ_only_in_numbers, fills_order, has_had, is_all_needed, is_in_stock, is_lowered,
   is_no_dearer_than, is_no_dearer_than_cutting, is_no_dearer_than_keeping, is_no_dearer_without,
-  is_priced_exactly, is_sound, keeps_runs, layout_uses_ink, lines_of, only_cuts, paper_layout,
-  paper_uses_ink, plate_cents, plate_serves, puts_on_press, restores_lowered_numbers, run_yield,
-  same_card, same_images, same_prices, same_terms, uses_ink, wastes_nothing,
+  is_priced_exactly, is_sound, keeps_runs, layout_uses_ink, only_cuts, paper_layout, paper_uses_ink,
+  plate_cents, plate_serves, puts_on_press, restores_lowered_numbers, same_images, same_prices,
+  same_terms, uses_ink, wastes_nothing,
 }
 import ./validation { OrderError }
 import ./variants {
@@ -139,7 +139,6 @@ fn plan_variant(order: Order, approved: Plan, variant: Order, rivals: Rivals) ->
   // relying on the search to come out the same way twice.
   if is_unchanged(order, variant) {
     proof approved_plan_stands(order, variant, approved)
-    proof plan_keeps_its_own_runs(variant, approved)
     return Outcome { own: approved, draft: approved, plan: approved }
   }
 

@@ -172,12 +172,10 @@ pub proof fn fewer_never_costs_more(order: Order, changes: [Change], others: [Ch
   if quote(order, changes) returns fewer
       and quote(order, others) returns more
       and restores_lowered_numbers(order, fewer.revised, more.revised) {
-    smaller = fewer.revised
-    larger = more.revised
     fewer_adds_no_fee(order, fewer.revised, more.revised)
-    prove more.plan == plan_revised(order, plans.plan(order), larger)
-    prove fewer.plan == plan_revised(order, plans.plan(order), smaller)
-    fewer_is_planned_for_no_more(order, plans.plan(order), smaller, larger)
+    prove more.plan == plan_revised(order, plans.plan(order), more.revised)
+    prove fewer.plan == plan_revised(order, plans.plan(order), fewer.revised)
+    fewer_is_planned_for_no_more(order, plans.plan(order), fewer.revised, more.revised)
     prove fewer.plan.cost.total <= more.plan.cost.total
   }
 }

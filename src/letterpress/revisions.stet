@@ -158,7 +158,7 @@ internal fn ink_served(before: Order, plate: Plate, after: Order) -> Text? {
       result == ink
     }
   } by {
-    if result is some(found) { serves_only_one_ink(before, plate, after, ink, found) }
+    if result is some(found) { plate_serves_only_one_ink(before, plate, after, ink, found) }
   }
 
   if has_image(before, plate, after, plate.ink) { return plate.ink }
@@ -169,7 +169,7 @@ internal fn ink_served(before: Order, plate: Plate, after: Order) -> Text? {
   none
 }
 
-internal proof fn serves_only_one_ink(
+internal proof fn plate_serves_only_one_ink(
   before: Order,
   plate: Plate,
   after: Order,

@@ -283,7 +283,7 @@ fn refit(order: Order, edit runs: List<Run>, paper: Paper) {
       is_trimmed(order, runs, other)
     }
   } by {
-    stays_trimmed(order, was, runs, other)
+    run_stays_trimmed(order, was, runs, other)
   }
 }
 

@@ -2,7 +2,7 @@
 // and `allot` covers the order whatever the ranking is.
 import graph
 import ./amounts { Price }
-import ./costs { Plan, is_no_dearer_once_trimmed, price_runs }
+import ./costs { Plan, price_runs, trimmed_plan_costs_no_more }
 import ./orders { Order }
 import ./runs { Paper, Run, allot, finishes, ranks_every_blank, trim }
 import ./terms { fills_order, is_no_dearer_than, is_sound }
@@ -138,10 +138,10 @@ internal fn cheaper_plan(order: Order, rival: Plan, runs: [Run]) -> Plan? {
     is_no_dearer_than(order, runs, result else rival)
   }
 
-  proof is_no_dearer_once_trimmed(order, runs, rival)
+  proof trimmed_plan_costs_no_more(order, runs, rival)
   if runs == rival.runs or not finishes(order, runs) { return none }
   found = price_runs(order, trim(order, runs))
-  proof is_no_dearer_once_trimmed(order, runs, found)
+  proof trimmed_plan_costs_no_more(order, runs, found)
   if found.cost.total < rival.cost.total { found } else { none }
 }
 

@@ -1,7 +1,7 @@
 // Why runs cost no more once they're trimmed.
 part of costs
 
-internal proof fn is_no_dearer_once_trimmed(order: Order, runs: [Run], plan: Plan) {
+internal proof fn trimmed_plan_costs_no_more(order: Order, runs: [Run], plan: Plan) {
   require is_priced_exactly(order, plan), uses_only_what_exists(order, plan.runs)
   claim if are_trimmed_from(plan.runs, runs) { is_no_dearer_than(order, runs, plan) }
 

@@ -1,75 +1,12 @@
-// Why a plan stands if no card changes, and why it will do for fewer cards.
+// Why a plan for one order holds for a nearly equal one: for the same cards, and for fewer of them.
 part of plans
 
-proof fn approved_plan_stands(order: Order, revised: Order, plan: Plan) {
-  require same_terms(order, revised), carries_over(order, revised, revised.work)
-  require every card, _ in order.cards { same_card(order, revised, card) }
-  require fills_order(order, plan.runs), wastes_nothing(order, plan.runs)
-  require is_priced_exactly(order, plan)
-  claim fills_order(revised, plan.runs) and wastes_nothing(revised, plan.runs)
-  claim is_priced_exactly(revised, plan)
-  claim if is_no_dearer_than_cutting(order, plan) { is_no_dearer_than_cutting(revised, plan) }
-
-  paper_is_as_it_was(order, revised)
-  plates_are_as_they_were(order, revised)
-  deficits_are_the_same(order, revised, plan.runs)
-  prove every at, run in plan.runs { is_all_needed(revised, plan.runs.without(at), run) } by {
-    is_still_needed(order, revised, plan.runs.without(at), run)
-  }
-
-  runs_are_for_the_shortfall(order, plan.runs)
-  plates_cost_the_same(order, revised, plan)
-  runs_cost_the_same(order, revised, plan)
-  if is_no_dearer_than_cutting(order, plan) { cutting_is_as_it_was(order, revised, plan) }
-}
-
-proof fn cutting_is_as_it_was(before: Order, after: Order, plan: Plan) {
-  require same_terms(before, after), same_paper(before, after), same_plates(before, after)
-  require wastes_nothing(after, plan.runs), is_no_dearer_than_cutting(before, plan)
-  require every paper: Paper { paper_layout(before, paper) == paper_layout(after, paper) }
-
-  claim is_no_dearer_than_cutting(after, plan)
-
-  runs_are_for_the_shortfall(after, plan.runs)
-  layouts_use_the_same_inks(before, after)
-  prove same_plates(after, before)
-  prove same_terms(after, before)
-  prove every layout: Text {
-    every other: Plan {
-      if cuts_instead(after, plan.runs, layout, other.runs)
-          and fills_order(after, other.runs)
-          and is_priced_exactly(after, other) {
-        plan.cost.total <= other.cost.total
-      }
-    }
-  } by {
-    deficits_are_the_same(before, after, other.runs)
-    prove every run in other.runs { only_cuts(run) or plan.runs.has(run) }
-    prove every run in other.runs { only_cuts(run) or is_all_needed(after, [], run) }
-    plates_cost_the_same(after, before, other)
-    runs_cost_the_same(after, before, other)
-    prove fills_order(before, other.runs)
-    prove cuts_instead(before, plan.runs, layout, other.runs)
-    prove is_no_dearer_without(before, plan, layout)
-  }
-}
-
-// Every pass of the plan prints something, so keeping to its runs drops none of them.
-proof fn plan_keeps_its_own_runs(order: Order, plan: Plan) {
-  require fills_order(order, plan.runs), wastes_nothing(order, plan.runs)
-  require is_priced_exactly(order, plan)
-  claim is_no_dearer_than_keeping(order, plan.runs, plan)
-
-  runs_are_for_the_shortfall(order, plan.runs)
-  prove every run in plan.runs {
-    every ink in run.inks { paper_uses_ink(order, run.paper, ink) }
-  }
-
-  prove every kept: Plan {
-    if keeps_runs(order, plan.runs, kept.runs) { kept.runs == plan.runs }
-  }
-
-  is_no_dearer_once_trimmed(order, plan.runs, plan)
+// Any run yields the same and costs the same for both orders. The numbers ordered may differ.
+spec fn same_press_work(before: Order, after: Order) -> Bool {
+  before.layouts == after.layouts
+    and before.press == after.press
+    and same_paper(before, after)
+    and same_plates(before, after)
 }
 
 // Each card needs the same inks, and each paper offers it the same places and passes.
@@ -88,20 +25,142 @@ spec fn same_paper(before: Order, after: Order) -> Bool {
     and (every paper: Paper {
       every ink: Text { has_had(before, paper, ink) == has_had(after, paper, ink) }
     })
+    and (every paper: Paper { paper_layout(before, paper) == paper_layout(after, paper) })
     and every run: Run { is_in_stock(before, run) == is_in_stock(after, run) }
 }
 
 spec fn same_plates(before: Order, after: Order) -> Bool {
   every plate: Plate {
-    (every run: Run {
-      puts_on_press(before, run, plate) == puts_on_press(after, run, plate)
-    })
-      and (not layout_uses_ink(before, plate.layout, plate.ink)
-        or before.work.plates.has(plate) == after.work.plates.has(plate))
+    if layout_uses_ink(before, plate.layout, plate.ink) {
+      before.work.plates.has(plate) == after.work.plates.has(plate)
+    }
   }
 }
 
-proof fn paper_is_as_it_was(before: Order, after: Order) {
+spec fn has_no_empty_pass(order: Order, runs: [Run]) -> Bool {
+  every run in runs {
+    every ink in run.inks { paper_uses_ink(order, run.paper, ink) }
+  }
+}
+
+// The lemmas below carry a plan from one order to another by this one.
+proof fn plan_will_do(before: Order, after: Order, plan: Plan) {
+  require same_press_work(before, after), has_no_empty_pass(before, plan.runs)
+  require every name, card in after.cards {
+    card.ordered <= (before.cards.get(name)?.ordered else 0)
+  }
+
+  require fills_order(before, plan.runs), is_priced_exactly(before, plan)
+  claim fills_order(after, plan.runs) and is_priced_exactly(after, plan)
+
+  runs_yield_the_same(before, after, plan.runs)
+  prove every run: Run {
+    every plate: Plate {
+      puts_on_press(before, run, plate) == puts_on_press(after, run, plate)
+    }
+  }
+
+  prove every run in plan.runs {
+    every plate: Plate {
+      if puts_on_press(before, run, plate) { layout_uses_ink(before, plate.layout, plate.ink) }
+    }
+  }
+
+  sum_same(plan.plates, plate => plate_cents(before, plate), plate => plate_cents(after, plate))
+  prove charges_missing_plates_once(after, plan)
+}
+
+proof fn runs_yield_the_same(before: Order, after: Order, runs: [Run]) {
+  require before.press == after.press, same_paper(before, after)
+  claim every card: Text {
+    deficit(before, runs, card) - (before.cards.get(card)?.ordered else 0)
+      == deficit(after, runs, card) - (after.cards.get(card)?.ordered else 0)
+  }
+}
+
+proof fn needed_passes_print_something(order: Order, runs: [Run]) {
+  require wastes_nothing(order, runs)
+  claim has_no_empty_pass(order, runs)
+
+  runs_are_for_the_shortfall(order, runs)
+}
+
+proof fn plan_for_more_will_do(revised: Order, larger: Order, plan: Plan) {
+  require differ_only_in_numbers(revised, larger), is_sound(larger, plan)
+  require every name, card in revised.cards {
+    card.ordered <= (larger.cards.get(name)?.ordered else 0)
+  }
+
+  claim fills_order(revised, plan.runs) and is_priced_exactly(revised, plan)
+
+  same_design_prints_the_same(revised, revised, larger)
+  needed_passes_print_something(larger, plan.runs)
+  plan_will_do(larger, revised, plan)
+}
+
+proof fn approved_plan_stands(order: Order, revised: Order, plan: Plan) {
+  require changes_nothing(order, revised), carries_over(order, revised, revised.work)
+  require is_sound(order, plan), is_no_dearer_than_cutting(order, plan)
+  claim keeps_the_rules(revised, plan, plan)
+
+  paper_stays_as_it_was(order, revised)
+  plates_stay_as_they_were(order, revised)
+  needed_passes_print_something(order, plan.runs)
+  plan_will_do(order, revised, plan)
+  prove every at, run in plan.runs { is_all_needed(revised, plan.runs.without(at), run) } by {
+    same_run_is_needed(order, revised, plan.runs.without(at), run)
+  }
+
+  cutting_still_saves_nothing(order, revised, plan)
+  plan_keeps_its_own_runs(revised, plan)
+}
+
+proof fn same_run_is_needed(before: Order, after: Order, others: [Run], run: Run) {
+  require same_terms(before, after), same_paper(before, after), is_all_needed(before, others, run)
+  claim is_all_needed(after, others, run)
+
+  runs_yield_the_same(before, after, others)
+}
+
+// Any plan that cut stacks for less after the change would have done so before it.
+proof fn cutting_still_saves_nothing(before: Order, after: Order, plan: Plan) {
+  require same_terms(before, after), same_press_work(before, after)
+  require wastes_nothing(after, plan.runs), is_no_dearer_than_cutting(before, plan)
+  claim is_no_dearer_than_cutting(after, plan)
+
+  needed_passes_print_something(after, plan.runs)
+  layouts_use_the_same_inks(before, after)
+  prove same_press_work(after, before)
+  prove every layout: Text {
+    every other: Plan {
+      if cuts_instead(after, plan.runs, layout, other.runs)
+          and fills_order(after, other.runs)
+          and is_priced_exactly(after, other) {
+        plan.cost.total <= other.cost.total
+      }
+    }
+  } by {
+    prove every run in other.runs { only_cuts(run) or plan.runs.has(run) }
+    plan_will_do(after, before, other)
+    prove cuts_instead(before, plan.runs, layout, other.runs)
+    prove is_no_dearer_without(before, plan, layout)
+  }
+}
+
+// Every pass of the plan prints something, so keeping to its runs drops none of them.
+proof fn plan_keeps_its_own_runs(order: Order, plan: Plan) {
+  require is_sound(order, plan)
+  claim is_no_dearer_than_keeping(order, plan.runs, plan)
+
+  needed_passes_print_something(order, plan.runs)
+  prove every kept: Plan {
+    if keeps_runs(order, plan.runs, kept.runs) { kept.runs == plan.runs }
+  }
+
+  trimmed_plan_costs_no_more(order, plan.runs, plan)
+}
+
+proof fn paper_stays_as_it_was(before: Order, after: Order) {
   require same_terms(before, after),
     carries_over(before, after, after.work),
     same_images(before, after)
@@ -121,6 +180,25 @@ proof fn paper_is_as_it_was(before: Order, after: Order) {
           and now.spoiled_cards.has(card) == was.spoiled_cards.has(card)
       }
     }
+  }
+}
+
+proof fn plates_stay_as_they_were(before: Order, after: Order) {
+  require same_terms(before, after),
+    carries_over(before, after, after.work),
+    same_images(before, after)
+  claim same_plates(before, after)
+
+  // The prover can do without this step, but only by a long search.
+  layouts_use_the_same_inks(before, after)
+  prove every made in before.work.plates {
+    every ink: Text {
+      if layout_uses_ink(before, made.layout, ink) and plate_serves(before, made, after, ink) {
+        ink == made.ink
+      }
+    }
+  } by {
+    plate_serves_only_one_ink(before, made, after, ink, made.ink)
   }
 }
 
@@ -144,83 +222,7 @@ proof fn layouts_use_the_same_inks(before: Order, after: Order) {
   }
 }
 
-proof fn plates_are_as_they_were(before: Order, after: Order) {
-  require same_terms(before, after),
-    carries_over(before, after, after.work),
-    same_images(before, after)
-  claim same_plates(before, after)
-
-  // The prover can do without this step, but only by a long search.
-  layouts_use_the_same_inks(before, after)
-  prove every made in before.work.plates {
-    every ink: Text {
-      if layout_uses_ink(before, made.layout, ink) and plate_serves(before, made, after, ink) {
-        ink == made.ink
-      }
-    }
-  } by {
-    serves_only_one_ink(before, made, after, ink, made.ink)
-  }
-}
-
-proof fn deficits_are_the_same(before: Order, after: Order, runs: [Run]) {
-  require same_terms(before, after), same_paper(before, after)
-  claim every card: Text { deficit(before, runs, card) == deficit(after, runs, card) }
-}
-
-proof fn is_still_needed(before: Order, after: Order, others: [Run], run: Run) {
-  require same_terms(before, after), same_paper(before, after), is_all_needed(before, others, run)
-  claim is_all_needed(after, others, run)
-
-  deficits_are_the_same(before, after, others)
-}
-
-proof fn plates_cost_the_same(before: Order, after: Order, plan: Plan) {
-  require same_terms(before, after), same_plates(before, after)
-  require charges_missing_plates_once(before, plan)
-  require every run in plan.runs { only_cuts(run) or is_all_needed(before, [], run) }
-  claim charges_missing_plates_once(after, plan)
-
-  prove every run in plan.runs {
-    every plate: Plate {
-      if puts_on_press(before, run, plate) { layout_uses_ink(before, plate.layout, plate.ink) }
-    }
-  }
-
-  sum_same(plan.plates, plate => plate_cents(before, plate), plate => plate_cents(after, plate))
-}
-
-proof fn runs_cost_the_same(before: Order, after: Order, plan: Plan) {
-  require same_terms(before, after), same_plates(before, after)
-  require is_priced_exactly(before, plan), charges_missing_plates_once(after, plan)
-  claim is_priced_exactly(after, plan)
-}
-
-proof fn plan_for_more_will_do(revised: Order, larger: Order, plan: Plan) {
-  require differ_only_in_numbers(revised, larger), is_sound(larger, plan)
-  require every name, card in revised.cards {
-    card.ordered <= (larger.cards.get(name)?.ordered else 0)
-  }
-
-  claim fills_order(revised, plan.runs) and is_priced_exactly(revised, plan)
-
-  prove every card: Text { lines_of(revised, card) == lines_of(larger, card) }
-  prove every card: Text {
-    every ink: Text { uses_ink(revised, card, ink) == uses_ink(larger, card, ink) }
-  }
-
-  prove every card: Text {
-    every run: Run {
-      run_yield(revised, run, card) == run_yield(larger, run, card)
-    }
-  }
-
-  prove every card: Text {
-    deficit(revised, plan.runs, card) <= deficit(larger, plan.runs, card)
-  }
-}
-
-proof fn is_the_only_larger_order(order: Order, revised: Order, larger: Order) {
+proof fn larger_order_is_unique(order: Order, revised: Order, larger: Order) {
   require restores_lowered_numbers(order, revised, larger)
   claim every other: Order {
     if restores_lowered_numbers(order, revised, other) { identical(other.cards, larger.cards) }
@@ -246,7 +248,7 @@ internal proof fn fewer_is_planned_for_no_more(
     fewer.cost.total <= more.cost.total
   }
 
-  is_the_only_larger_order(order, smaller, larger)
+  larger_order_is_unique(order, smaller, larger)
   prove every card: Text { not is_lowered(order, larger, card) }
   if every card: Text { not is_lowered(order, smaller, card) } {
     prove restores_lowered_numbers(order, smaller, smaller)

@@ -2,7 +2,7 @@
 // and why cutting whole stacks yields the most.
 part of runs
 
-proof fn yields_at_least(order: Order, run: Run, card: Text, good: Int) {
+proof fn complete_run_yields_its_copies(order: Order, run: Run, card: Text, good: Int) {
   require good <= survivors(order.press.spoilage, run.sheets, run.inks.size)
   claim if completes(order, run, card) {
     copies_on(order, run.paper, card) * good <= run_yield(order, run, card)
@@ -21,7 +21,7 @@ proof fn making_up_is_enough(order: Order, others: [Run], run: Run, inks: Set<Te
     }
   } by {
     prove completes(order, run, card)
-    yields_at_least(order, run, card, good)
+    complete_run_yields_its_copies(order, run, card, good)
   }
 }
 
@@ -90,7 +90,7 @@ proof fn needed_run_is_smallest(order: Order, others: [Run], needed: Run, enough
   }
 }
 
-proof fn stays_needed(order: Order, others: [Run], fewer: [Run], run: Run) {
+proof fn run_stays_needed(order: Order, others: [Run], fewer: [Run], run: Run) {
   require is_all_needed(order, others, run)
   require every card: Text { deficit(order, others, card) <= deficit(order, fewer, card) }
   claim is_all_needed(order, fewer, run)
@@ -105,7 +105,7 @@ proof fn deficit_without(order: Order, runs: [Run], at: Int) {
 }
 
 // When one run shrinks, the others are needed at least as much as they were.
-proof fn stays_trimmed(order: Order, was: [Run], now: [Run], paper: Paper) {
+proof fn run_stays_trimmed(order: Order, was: [Run], now: [Run], paper: Paper) {
   require is_trimmed(order, was, paper)
   require every run in now { run.paper != paper or was.has(run) }
   require every card: Text { deficit(order, was, card) <= deficit(order, now, card) }
@@ -114,7 +114,9 @@ proof fn stays_trimmed(order: Order, was: [Run], now: [Run], paper: Paper) {
   prove every at, run in now {
     if run.paper == paper { is_all_needed(order, now.without(at), run) }
   } by {
-    if was.find(run) is some(from) { stays_needed(order, was.without(from), now.without(at), run) }
+    if was.find(run) is some(from) {
+      run_stays_needed(order, was.without(from), now.without(at), run)
+    }
   }
 }
 
@@ -127,7 +129,7 @@ internal proof fn runs_are_for_the_shortfall(order: Order, runs: [Run]) {
   claim every run in runs { is_all_needed(order, [], run) }
 
   prove every at, run in runs { is_all_needed(order, [], run) } by {
-    stays_needed(order, runs.without(at), [], run)
+    run_stays_needed(order, runs.without(at), [], run)
   }
 }
 
