@@ -1,5 +1,6 @@
 // One wedding's order at several stages, for the other tests to start from.
 import json
+import random { Rng }
 import ./amounts { Count, Price }
 import ./changes { Add, Change, Recolor, Recount, Reword }
 import ./orders { Card, Layout, Line, Order, Plate, Press, Stack }
@@ -111,3 +112,5 @@ pub fn completed() -> Order {
 
 // README.md's example. The invitations and replies are finished, and the menus have had their gold.
 pub fn demo() -> Order { json.decode<Order>(demo_json) }
+
+pub fn pick(edit rng: Rng, choices: [Text]) -> Text { choices[rng.below(choices.size)] }

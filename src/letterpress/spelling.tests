@@ -1,7 +1,7 @@
 // Draws what a card should show, and then types it in any of the ways that would show that.
 import random { Rng }
 import ./quotes { quote }
-import ./samples { completed, plate_of, recolor_ink, reword }
+import ./samples { completed, pick, plate_of, recolor_ink, reword }
 import ./validation { OrderError }
 
 const words: List<Text> = ["Mill", "mill", "Zoé", "Zoe", "12", "Old-Mill", "が", "か", "한"]
@@ -52,8 +52,6 @@ fn chars_with(property: Str) -> List<Char> {
 fn all_spaces() -> List<Text> {
   chars_with("White_Space").map(char => "{char}").filter(space => not line_breaks.has(space))
 }
-
-fn pick(edit rng: Rng, choices: [Text]) -> Text { choices[rng.below(choices.size)] }
 
 fn draw_shown(edit rng: Rng) -> Text {
   var shown = ""
