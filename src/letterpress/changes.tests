@@ -109,52 +109,53 @@ test "a rewording reaches a new card wherever it comes, and a recoloring doesn't
   expect inks_after(changes) == "red red red red red navy navy gold"
 }
 
-fn refusal(changes: [Change]) -> Text {
+fn change_error(changes: [Change]) -> Text {
   _ = redesign(approved(), changes) catch e { return "{e}" }
   "accepted"
 }
 
 test "a new card, phrase or layout can't take a name that is in use" {
   notes = thanks_alone()
-  expect refusal([:add(Add { ..notes, card: "menu" })])
+  expect change_error([:add(Add { ..notes, card: "menu" })])
     == "change 1: there is already a card 'menu'"
-  expect refusal([:add(Add { ..notes, wording: approved().wording })])
+  expect change_error([:add(Add { ..notes, wording: approved().wording })])
     == "change 1: there is already a phrase 'names'"
-  expect refusal([:add(Add { ..notes, layout: "suite" })])
+  expect change_error([:add(Add { ..notes, layout: "suite" })])
     == "change 1: there is already a layout 'suite', so it takes no prices"
 
-  expect refusal([:add(notes), :add(notes)]) == "change 2: there is already a card 'thanks'"
-  expect refusal([:add(notes), :add(Add { ..notes, card: "tag" })])
+  expect change_error([:add(notes), :add(notes)]) == "change 2: there is already a card 'thanks'"
+  expect change_error([:add(notes), :add(Add { ..notes, card: "tag" })])
     == "change 2: there is already a phrase 'thanks'"
-  expect refusal([:add(notes), :add(Add { ..notes, card: "tag", wording: Map() })])
+  expect change_error([:add(notes), :add(Add { ..notes, card: "tag", wording: Map() })])
     == "change 2: there is already a layout 'notes', so it takes no prices"
 }
 
 test "an add can't use an unknown phrase or layout, even if a later add has it" {
-  expect refusal([:add(favor_tags()), :add(thanks_alone())])
+  expect change_error([:add(favor_tags()), :add(thanks_alone())])
     == "change 1: 'thanks' isn't in the wording"
-  expect refusal([:add(Add { ..favor_tags(), lines: [] }), :add(thanks_alone())])
+  expect change_error([:add(Add { ..favor_tags(), lines: [] }), :add(thanks_alone())])
     == "change 1: there is no layout 'notes', and a new one needs its prices"
 }
 
 test "an add has both prices or neither" {
   notes = thanks_on(each("notes", "suite"), "navy")
-  expect refusal([:add(each(Add { ..notes, plate_price: 60 }, Add { ..notes, sheet_price: 2 }))])
-    == "change 1: give layout '{notes.layout}' both plate_price and sheet_price, or neither"
+  expect change_error([
+    :add(each(Add { ..notes, plate_price: 60 }, Add { ..notes, sheet_price: 2 })),
+  ]) == "change 1: give layout '{notes.layout}' both plate_price and sheet_price, or neither"
 }
 
 test "a new card's ink has a name, and only one spelling" {
-  expect refusal([:add(thanks_on("suite", " "))]) == "an ink's name is blank"
-  expect refusal([:add(thanks_on("suite", "Navy"))])
+  expect change_error([:add(thanks_on("suite", " "))]) == "an ink's name is blank"
+  expect change_error([:add(thanks_on("suite", "Navy"))])
     == "'navy' and 'Navy' are one ink, so spell them alike"
-  expect refusal([:add(thanks_on("suite", "red")), recolor_ink("gold", "Red")])
+  expect change_error([:add(thanks_on("suite", "red")), recolor_ink("gold", "Red")])
     == "'red' and 'Red' are one ink, so spell them alike"
 }
 
 test "a rewording or a recount can't name what an add brings" {
-  expect refusal([:add(thanks_alone()), reword("thanks", "Thanks!")])
+  expect change_error([:add(thanks_alone()), reword("thanks", "Thanks!")])
     == "change 2: 'thanks' isn't in the wording"
-  expect refusal([:add(thanks_alone()), recount("thanks", 7)])
+  expect change_error([:add(thanks_alone()), recount("thanks", 7)])
     == "change 2: the approved order has no card 'thanks'"
 }
 
@@ -164,6 +165,6 @@ test "a recoloring can't name what an add brings, and is told which name that is
     ("thanks", Recolor { phrase: "thanks", to: "gold" }),
     ("red", Recolor { from: "red", to: "gold" }),
   )
-  expect refusal([:add(Add { ..thanks_on("suite", "red"), card: "note" }), :recolor(recolor)])
+  expect change_error([:add(Add { ..thanks_on("suite", "red"), card: "note" }), :recolor(recolor)])
     == "change 2: no line of the approved order matches '{name}'"
 }

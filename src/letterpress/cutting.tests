@@ -1,6 +1,6 @@
 import ./orders { Stack }
 import ./plans { plan }
-import ./samples { card_of, completed, cut_run, half_printed, layout_of, plate_of }
+import ./samples { card_of, completed, cut_run, half_printed, layout_of, plate_of, stack_run }
 
 // Adds two cards in different inks, and two stacks on which one or the other only needs cutting.
 fn add_pair(edit order: Order, name: Str) {
@@ -19,7 +19,7 @@ test "stacks that are cut in place of a run are used and given as the order list
   order.work.stacks["gold tags"].sheets = 8
   order.work.stacks["more tags"] = Stack { layout: "tags", sheets: 9, printed: ["gold"] }
   expect plan(order).runs == [
-    Run { paper: :stack("rack"), inks: ["navy"], sheets: 55 },
+    stack_run("rack", ["navy"], 55),
     cut_run("gold tags", 8),
     cut_run("navy tags", 10),
     cut_run("gold notes", 10),
@@ -33,7 +33,7 @@ test "a run that costs nothing isn't replaced by cutting" {
   add_pair(edit order, "tags")
   order.press.setup_price = 0
   order.press.impression_price = 0
-  expect plan(order).runs == [Run { paper: :stack("gold tags"), inks: ["navy"], sheets: 15 }]
+  expect plan(order).runs == [stack_run("gold tags", ["navy"], 15)]
 }
 
 test "a stack can be cut though all of it would yield more cards than an Int holds" {

@@ -3,7 +3,7 @@ import ./costs { price_runs }
 import ./orders { Stack }
 import ./revisions { revise }
 import ./runs { allot }
-import ./samples { approved, card_of, completed, layout_of, plate_of, reword }
+import ./samples { approved, blank_run, card_of, completed, layout_of, plate_of, reword }
 
 test "a new order needs all of its plates, and a finished one needs nothing" {
   expect plan(approved()).plates.size == 4 and plan(approved()).cost.total == 695
@@ -18,7 +18,7 @@ test "an unprinted card needs paper and no passes" {
   var order = completed()
   order.cards["backing"] = card_of(100, [])
   order.layouts["backings"] = layout_of([("backing", 3)])
-  expect plan(order).runs == [Run { paper: :blank("backings"), inks: [], sheets: 34 }]
+  expect plan(order).runs == [blank_run("backings", [], 34)]
 }
 
 // Every card is on the last layout, and some are on others too. Each layout has a stack.

@@ -1,10 +1,10 @@
 import ./amounts { Money, TooLarge }
 import ./changes { Add }
 import ./costs { Cost }
-import ./orders { Layout, Press, Stack }
+import ./orders { Press, Stack }
 import ./samples {
-  approved, card_of, completed, cut_run, half_printed, layout_of, new_venue, plate_of, plated,
-  recolor_ink, recolor_line, recount, reword, thanks_alone, thanks_on,
+  approved, blank_run, card_of, completed, cut_run, half_printed, layout_of, new_venue, plate_of,
+  plated, recolor_ink, recolor_line, recount, reword, stack_run, thanks_alone, thanks_on, with_fee,
 }
 import ./spoilage { Spoilage }
 import ./validation { OrderError }
@@ -24,7 +24,7 @@ test "a reprint takes both passes, but remakes only the plate that changed" {
   expect quoted.remade_plates == [plate_of("suite", "navy")]
   expect quoted.plan == Plan {
     plates: [plate_of("suite", "navy")],
-    runs: [Run { paper: :blank("suite"), inks: ["gold", "navy"], sheets: 60 }],
+    runs: [blank_run("suite", ["gold", "navy"], 60)],
     cost: Cost { plates: 60, setups: 80, paper: 120, impressions: 57.5, total: 317.5 },
   }
 }
@@ -75,7 +75,7 @@ test "a third color adds a plate, a pass and its spoilage, even before work star
 test "a plate with nothing left to print isn't remade" {
   quoted = quote(completed(), [reword("dinner", "")])
   expect quoted.plan.plates == []
-  expect quoted.plan.runs == [Run { paper: :blank("menus"), inks: ["gold"], sheets: 35 }]
+  expect quoted.plan.runs == [blank_run("menus", ["gold"], 35)]
 }
 
 test "a change that saves work is free" {
@@ -137,14 +137,6 @@ test "an ink that an earlier change gave up can't come back in another spelling"
   expect quote(order, [change]) fails OrderError.ink_spelled_two_ways("gold", "Gold")
 }
 
-fn priced_layout(cards: [(Str, Int)], plate_price: Price, sheet_price: Price) -> Layout {
-  Layout { ..layout_of(cards), plate_price, sheet_price }
-}
-
-fn blank_run(layout: Str, inks: [Text], sheets: Count) -> Run {
-  Run { paper: :blank(layout), inks, sheets }
-}
-
 // Replies and menus are on both layouts, and nothing has been made.
 fn two_layouts() -> Order {
   var order = approved()
@@ -152,8 +144,8 @@ fn two_layouts() -> Order {
   order.cards["invitation"] = card_of(40, [("names", "navy"), ("date", "gold")])
   order.cards["reply"].ordered = 150
   order.cards["menu"] = card_of(60, [("venue", "navy"), ("dinner", "gold")])
-  order.layouts["suite"] = priced_layout([("reply", 2), ("menu", 2)], 55, 3)
-  order.layouts["menus"] = priced_layout([("invitation", 2), ("reply", 1), ("menu", 3)], 55, 2)
+  order.layouts["suite"] = layout_of([("reply", 2), ("menu", 2)], 55, 3)
+  order.layouts["menus"] = layout_of([("invitation", 2), ("reply", 1), ("menu", 3)], 55, 2)
   spoilage = Spoilage { setup_sheets: 8, percent: 4 }
   order.press = Press { setup_price: 20, impression_price: 0.35, spoilage }
   order
@@ -165,8 +157,8 @@ fn two_plated_layouts() -> Order {
   order.cards["invitation"] = card_of(150, [("names", "navy"), ("date", "navy")])
   order.cards["reply"].ordered = 120
   order.cards["menu"] = card_of(120, [("venue", "gold"), ("dinner", "navy")])
-  order.layouts["suite"] = priced_layout([("invitation", 3), ("reply", 1)], 55, 3)
-  order.layouts["menus"] = priced_layout([("invitation", 1), ("reply", 4), ("menu", 2)], 65, 2)
+  order.layouts["suite"] = layout_of([("invitation", 3), ("reply", 1)], 55, 3)
+  order.layouts["menus"] = layout_of([("invitation", 1), ("reply", 4), ("menu", 2)], 65, 2)
   order.press.setup_price = 30
   order.work.plates = [
     plate_of("suite", "navy"),
@@ -181,9 +173,9 @@ fn three_layouts() -> Order {
   var order = two_plated_layouts()
   order.cards["invitation"] = card_of(150, [("names", "navy"), ("date", "gold")])
   order.cards["menu"] = card_of(120, [("venue", "navy"), ("dinner", "navy")])
-  order.layouts["suite"] = priced_layout([("reply", 1)], 40, 3)
-  order.layouts["menus"] = priced_layout([("invitation", 1), ("reply", 3), ("menu", 2)], 65, 3)
-  order.layouts["mixed"] = priced_layout([("invitation", 4), ("menu", 4)], 55, 2)
+  order.layouts["suite"] = layout_of([("reply", 1)], 40, 3)
+  order.layouts["menus"] = layout_of([("invitation", 1), ("reply", 3), ("menu", 2)], 65, 3)
+  order.layouts["mixed"] = layout_of([("invitation", 4), ("menu", 4)], 55, 2)
   order.work.plates = order.layouts.map((name, _) => plate_of(name, "navy"))
   order
 }
@@ -237,9 +229,9 @@ test "the approved runs don't leave out a stack that the change makes worth usin
   order.cards["invitation"] = card_of(60, [("names", "navy"), ("date", "navy")])
   order.cards["reply"] = card_of(40, [("rsvp", "gold")])
   order.cards["menu"].ordered = 40
-  order.layouts["suite"] = priced_layout([("invitation", 2), ("reply", 1), ("menu", 2)], 65, 2)
-  order.layouts["menus"] = priced_layout([("reply", 1), ("menu", 4)], 55, 3)
-  order.layouts["mixed"] = priced_layout([("invitation", 2), ("reply", 2), ("menu", 1)], 65, 3)
+  order.layouts["suite"] = layout_of([("invitation", 2), ("reply", 1), ("menu", 2)], 65, 2)
+  order.layouts["menus"] = layout_of([("reply", 1), ("menu", 4)], 55, 3)
+  order.layouts["mixed"] = layout_of([("invitation", 2), ("reply", 2), ("menu", 1)], 65, 3)
   order.work.plates.clear()
   for (layout, sheets) in [("menus", 10), ("mixed", 20)] {
     for ink in ["gold", "navy"] { order.work.plates.push(plate_of(layout, ink)) }
@@ -252,8 +244,8 @@ test "the approved runs don't leave out a stack that the change makes worth usin
   expect plans.plan(quoted.revised).cost.total == 321.50
   expect quoted.plan.cost.total == 269.10
     and quoted.plan.runs == [
-      Run { paper: :stack("menus"), inks: [], sheets: 3 },
-      Run { paper: :stack("mixed"), inks: ["navy"], sheets: 20 },
+      cut_run("menus", 3),
+      stack_run("mixed", ["navy"], 20),
       blank_run("mixed", ["navy", "gold"], 38),
     ]
 }
@@ -283,8 +275,8 @@ test "ordering fewer doesn't raise the price, though a fresh plan for fewer is d
   order.cards["invitation"] = card_of(80, [("names", "gold"), ("date", "navy")])
   order.cards["reply"].ordered = 40
   order.cards["menu"] = card_of(60, [("venue", "gold"), ("dinner", "gold")])
-  order.layouts["suite"] = priced_layout([("invitation", 4), ("reply", 2), ("menu", 4)], 55, 3)
-  order.layouts["menus"] = priced_layout([("reply", 1), ("menu", 2)], 40, 1)
+  order.layouts["suite"] = layout_of([("invitation", 4), ("reply", 2), ("menu", 4)], 55, 3)
+  order.layouts["menus"] = layout_of([("reply", 1), ("menu", 2)], 40, 1)
   order.work.plates.push(plate_of("suite", "gold"))
 
   quoted = quote(order, [reword("names", ""), recount("invitation", 70)])
@@ -305,10 +297,10 @@ fn extra_replies() -> Order {
   order.cards["reply"].ordered = 30
   order.cards["backing"] = card_of(10, [])
   order.layouts = Map.of_pairs([
-    ("suite", priced_layout([("invitation", 4), ("reply", 1)], 65, 3)),
-    ("menus", priced_layout([("invitation", 2), ("menu", 1), ("reply", 1)], 65, 3)),
-    ("mixed", priced_layout([("invitation", 1), ("menu", 3), ("reply", 3)], 65, 3)),
-    ("backings", priced_layout([("backing", 1)], 65, 1)),
+    ("suite", layout_of([("invitation", 4), ("reply", 1)], 65, 3)),
+    ("menus", layout_of([("invitation", 2), ("menu", 1), ("reply", 1)], 65, 3)),
+    ("mixed", layout_of([("invitation", 1), ("menu", 3), ("reply", 3)], 65, 3)),
+    ("backings", layout_of([("backing", 1)], 65, 1)),
   ])
   order
 }
@@ -358,9 +350,9 @@ test "a draft that a rival beats ends up no dearer than the fresh one" {
     ("tag", card_of(20, [("names", "gold")])),
   ])
   order.layouts = Map.of_pairs([
-    ("A", priced_layout([("invitation", 3), ("menu", 3), ("tag", 4)], 60, 3)),
-    ("B", priced_layout([("invitation", 2), ("reply", 2), ("menu", 1), ("tag", 2)], 0, 1)),
-    ("C", priced_layout([("invitation", 1), ("reply", 4), ("menu", 3)], 55, 3)),
+    ("A", layout_of([("invitation", 3), ("menu", 3), ("tag", 4)], 60, 3)),
+    ("B", layout_of([("invitation", 2), ("reply", 2), ("menu", 1), ("tag", 2)], 0, 1)),
+    ("C", layout_of([("invitation", 1), ("reply", 4), ("menu", 3)], 55, 3)),
   ])
   spoilage = Spoilage { setup_sheets: 0, percent: 0 }
   order.press = Press { setup_price: 45, impression_price: 0, spoilage }
@@ -390,22 +382,20 @@ test "a new card costs its plate, and whatever sheets the approved runs don't gi
   expect quote(half_printed("gold"), [:add(thanks_alone())]).price == 237.5
 }
 
-fn with_fee(order: Order) -> Order { Order { ..order, handling_fee: 25 } }
-
 test "each submission pays the handling fee once" {
-  first = quote(with_fee(plated()), [new_venue(), reword("rsvp", "Do reply"), new_venue()])
+  first = quote(with_fee(plated(), 25), [new_venue(), reword("rsvp", "Do reply"), new_venue()])
   expect first.handling_fee == 25 and first.price == 85
   expect quote(first.revised, [reword("rsvp", "Please reply")]).price == 25
 }
 
 test "saved work isn't set against the handling fee" {
-  expect quote(with_fee(approved()), [recolor_ink("gold", "navy")]).price == 25
-  expect quote(with_fee(plated()), [new_venue(), recount("menu", 80)]).price == 55
-  expect quote(with_fee(plated()), [recount("reply", 101), recount("menu", 0)]).price == 25
+  expect quote(with_fee(approved(), 25), [recolor_ink("gold", "navy")]).price == 25
+  expect quote(with_fee(plated(), 25), [new_venue(), recount("menu", 80)]).price == 55
+  expect quote(with_fee(plated(), 25), [recount("reply", 101), recount("menu", 0)]).price == 25
 }
 
 test "changes that leave every card and its number as they were pay no handling fee" {
-  var order = with_fee(half_printed("gold"))
+  var order = with_fee(half_printed("gold"), 25)
   order.wording["unused"] = "Carriages at midnight"
   unchanged: List<List<Change>> = [
     [],
@@ -422,21 +412,21 @@ test "changes that leave every card and its number as they were pay no handling 
 }
 
 test "only ordering fewer pays no handling fee, since leaving the numbers alone would be free" {
-  order = with_fee(half_printed("gold"))
+  order = with_fee(half_printed("gold"), 25)
   expect quote(order, [recount("reply", each(0, 99))]).price == 0
   expect quote(order, [recount("reply", 200), recount("reply", 50), recount("menu", 1)]).price == 0
   expect quote(order, [recount("reply", 50), reword("venue", "The Old Mill")]).price == 0
 }
 
 test "a new card pays the handling fee, unless it has no words and none are ordered" {
-  order = with_fee(approved())
+  order = with_fee(approved(), 25)
   expect quote(order, [:add(Add { ..thanks_alone(), ordered: 0 })]).price == 25
   expect quote(order, [:add(Add { ..thanks_alone(), lines: [] })]).handling_fee == 25
   expect quote(order, [:add(Add { ..thanks_alone(), ordered: 0, lines: [] })]).price == 0
 }
 
 test "a handling fee that takes the price past 64 bits is refused" {
-  order = Order { ..plated(), handling_fee: Money.units(Int.max_value()) }
+  order = with_fee(plated(), Money.units(Int.max_value()))
   expect quote(order, [new_venue()]) fails TooLarge {}
   expect quote(order, []).price == 0
 }

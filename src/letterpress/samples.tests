@@ -32,7 +32,15 @@ pub fn plate_of(layout: Str, ink: Str) -> Plate { Plate { layout, ink } }
 
 pub fn with_fee(order: Order, handling_fee: Price) -> Order { Order { ..order, handling_fee } }
 
-pub fn cut_run(stack: Str, sheets: Size) -> Run { Run { paper: :stack(stack), inks: [], sheets } }
+pub fn blank_run(layout: Str, inks: [Text], sheets: Count) -> Run {
+  Run { paper: :blank(layout), inks, sheets }
+}
+
+pub fn stack_run(stack: Str, inks: [Text], sheets: Count) -> Run {
+  Run { paper: :stack(stack), inks, sheets }
+}
+
+pub fn cut_run(stack: Str, sheets: Count) -> Run { stack_run(stack, [], sheets) }
 
 pub fn reword(phrase: Str, text: Str) -> Change { :reword(Reword { phrase, text }) }
 

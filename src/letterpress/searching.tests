@@ -3,7 +3,10 @@ import ./amounts { Money }
 import ./orders { Stack }
 import ./plans { plan }
 import ./runs { shortfall }
-import ./samples { approved, card_of, completed, demo, half_printed, layout_of, plate_of }
+import ./samples {
+  approved, blank_run, card_of, completed, cut_run, demo, half_printed, layout_of, plate_of,
+  stack_run,
+}
 
 fn papers_used(order: Order) -> List<Paper> { plan(order).runs.map(run => run.paper) }
 
@@ -28,7 +31,7 @@ test "a partly spoiled stack is finished for the cards that are still good" {
   var order = half_printed("gold")
   order.work.stacks["rack"].spoiled_cards = ["invitation"]
   order.work.finished["invitation"] = 100
-  expect plan(order).runs == [Run { paper: :stack("rack"), inks: ["navy"], sheets: 55 }]
+  expect plan(order).runs == [stack_run("rack", ["navy"], 55)]
 }
 
 test "a stack isn't used if its spoilage costs more than it saves" {
@@ -45,13 +48,10 @@ test "a layout's blank sheets share their inks, even where two runs would cost l
   order.cards["reply"].ordered = 300
   order.work.plates.retain(plate => plate != plate_of("suite", "navy"))
   order.work.retired_plates = [plate_of("suite", "navy")]
-  expect plan(order).runs == [Run { paper: :blank("suite"), inks: ["gold", "navy"], sheets: 180 }]
+  expect plan(order).runs == [blank_run("suite", ["gold", "navy"], 180)]
   expect plan(order).cost.total == 707.75
 
-  split = [
-    Run { paper: :blank("suite"), inks: ["gold", "navy"], sheets: 23 },
-    Run { paper: :blank("suite"), inks: ["navy"], sheets: 160 },
-  ]
+  split = [blank_run("suite", ["gold", "navy"], 23), blank_run("suite", ["navy"], 160)]
   expect order.cards.all((card, _) => shortfall(order, split, card) == 0)
   expect price_runs(order, split).cost.total == 663.15
 }
@@ -73,10 +73,7 @@ test "correct sheets aren't reprinted because of a layout that the plan doesn't 
     spoiled_cards: ["invitation"],
   }
 
-  expect plan(order).runs == [
-    Run { paper: :stack("rack"), inks: [], sheets: 23 },
-    Run { paper: :blank("suite"), inks: ["navy", "gold"], sheets: 137 },
-  ]
+  expect plan(order).runs == [cut_run("rack", 23), blank_run("suite", ["navy", "gold"], 137)]
 }
 
 // The unprinted stack has just enough sheets for the menus, which share them with some invitations.
@@ -99,9 +96,9 @@ fn two_stacks(invitations: Int) -> Order {
 
 fn runs_on_both_stacks() -> List<Run> {
   [
-    Run { paper: :stack("printed"), inks: [], sheets: 10 },
-    Run { paper: :stack("unprinted"), inks: ["navy"], sheets: 40 },
-    Run { paper: :blank("suite"), inks: ["gold", "navy"], sheets: 30 },
+    cut_run("printed", 10),
+    stack_run("unprinted", ["navy"], 40),
+    blank_run("suite", ["gold", "navy"], 30),
   ]
 }
 
