@@ -30,6 +30,10 @@ pub fn press_of(
 
 pub fn plate_of(layout: Str, ink: Str) -> Plate { Plate { layout, ink } }
 
+pub fn plates_of(layout: Str, inks: [Text]) -> List<Plate> {
+  inks.map(ink => plate_of(layout, ink))
+}
+
 pub fn with_fee(order: Order, handling_fee: Price) -> Order { Order { ..order, handling_fee } }
 
 pub fn blank_run(layout: Str, inks: [Text], sheets: Count) -> Run {
