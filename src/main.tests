@@ -3,15 +3,19 @@ import server/scenarios { CommandResult, run_command, start_command, write_file 
 import ./letterpress/orders { Stack }
 
 const demo_order: [u8] = embed "../demo/order.json"
-const new_venue: [u8] = embed "../demo/new-venue.json"
-const new_venue_report: [u8] = embed "../demo/new-venue.txt"
-const new_colors: [u8] = embed "../demo/new-colors.json"
+const venue_changes: [u8] = embed "../demo/new-venue.json"
+pub const new_venue_report: [u8] = embed "../demo/new-venue.txt"
+const color_changes: [u8] = embed "../demo/new-colors.json"
 const new_colors_report: [u8] = embed "../demo/new-colors.txt"
 
 // Runs the command on a machine that has just these files.
 pub fn run_on_files(files: [(Str, [u8])], arguments: Str) -> CommandResult {
   var ran = CommandResult {}
-  scenarios.run(main, autostart: false, files: files, () => { ran = run_command(arguments) })
+  scenarios.run(main, autostart: false, () => {
+    for (name, contents) in files { write_file(name, contents) }
+    ran = run_command(arguments)
+  })
+
   ran
 }
 
@@ -19,7 +23,7 @@ pub fn run_on_json(order: [u8], changes: [u8], options: Str = "") -> CommandResu
   run_on_files([("order", order), ("changes", changes)], "order changes {options}")
 }
 
-pub fn run_quote(order: Order, changes: List<Change>, options: Str = "") -> CommandResult {
+pub fn run_quote(order: Order, changes: [Change], options: Str = "") -> CommandResult {
   run_on_json(json.encode(order), json.encode(changes), options)
 }
 
@@ -29,8 +33,8 @@ pub fn prints(lines: Str) -> CommandResult { CommandResult { stdout: "{lines}\n"
 fn with_demo(scene: fn()) {
   scenarios.run(main, autostart: false, () => {
     write_file("order", demo_order)
-    write_file("venue", new_venue)
-    write_file("colors", new_colors)
+    write_file("venue", venue_changes)
+    write_file("colors", color_changes)
     scene()
   })
 }
@@ -47,7 +51,7 @@ test "the demo's reports" with scenarios {
 }
 
 test "the JSON is the library's quote" with scenarios {
-  expected = quote(json.decode<Order>(demo_order), json.decode<List<Change>>(new_venue))
+  expected = quote(json.decode<Order>(demo_order), json.decode<List<Change>>(venue_changes))
   with_demo(() => {
     expect json.try_decode<Quote>(run_command("order venue --show json").stdout) == expected
   })
@@ -97,46 +101,11 @@ test "a quote that couldn't be written exits with 3" with scenarios {
   })
 }
 
-test "a name can't send control characters to the terminal" with scenarios {
-  with_demo(() => {
-    write_file("escape", `[{"change": "recolor", "to": "\u001b[2J"}]`)
-    ran = run_command("order escape")
-    expect ran.exit_code == 0 and not ran.stdout.contains("\u{1b}")
-  })
-}
-
-// The demo's report for a new venue, as it would be with other old and new texts.
-fn venue_report(was: Str, now: Str) -> CommandResult {
-  stdout = new_venue_report.utf8_lossy().replace("The Old Mill", was).replace("Harbor House", now)
-  CommandResult { stdout }
-}
-
-test "a pasted joiner is a change, and the report shows it" with scenarios {
-  with_demo(() => {
-    write_file("joiner", new_venue.replace("Harbor House", `The Old Mill\u200d`))
-    expect run_command("order joiner") == venue_report("The Old Mill", `The Old Mill\u200d`)
-    for output in ["json", "revised"] {
-      printed = run_command("order joiner --show {output}").stdout
-      expect printed.contains("The Old Mill\u{200d}") and not printed.contains(`\u200d`)
-    }
-  })
-}
-
-test "the old and new texts show their invisible characters, and keep their letters"
-    with scenarios {
-  with_demo(() => {
-    write_file("marked", demo_order.replace("The Old Mill", `The Old Mill\u200f`))
-    write_file("pasted", new_venue.replace("Harbor House", "Café Har\u{ad}bor 葛\u{e0100}"))
-    expect run_command("marked pasted")
-      == venue_report(`The Old Mill\u200f`, `Café Har\u00adbor 葛\udb40\udd00`)
-  })
-}
-
 test "a damaged order is quoted or refused, and never panics" (position: u16, new_byte: u8) {
   var damaged = copy demo_order
   damaged[Int(position) % damaged.size] = new_byte
   order = json.decode_strict<Order>(damaged) catch _ { return }
-  quoted = quote(order, json.decode<List<Change>>(new_colors)) catch _ { return }
+  quoted = quote(order, json.decode<List<Change>>(color_changes)) catch _ { return }
   expect report.describe(quoted).contains("Price of the changes")
 }
 
@@ -148,224 +117,11 @@ fn expect_report(order: [u8], changes: [Text], expected: Str) {
   })
 }
 
-test "more cards are quoted after the extra ones are counted" with scenarios {
-  order = demo_order.replace("150", "148").replace(`120, "reply": 120`, `126, "reply": 126`)
-  changes: List<Text> = [
-    `{"change": "recount", "card": "menu", "ordered": 150}`,
-    `{"change": "recount", "card": "invitation", "ordered": 200}`,
-    `{"change": "recount", "card": "reply", "ordered": 120}`,
-    `{"change": "recount", "card": "invitation", "ordered": 140}`,
-  ]
-  expected = """
-    Changes
-      invitation: 120 -> 140 ordered
-      menu: 148 -> 150 ordered
-
-    Card        Ordered  Usable  Spoiled  Short  Planned
-    invitation      140     126        0     14       14
-    reply           120     126        0      0       14
-    menu            150       0        0    150      150
-
-    Plates to make: none
-
-    Layout  Paper   Passes      Sheets  Spoilage  Good
-    menus   rack 1  navy            61        11    50
-    suite   blank   gold, navy      25        18     7
-
-    Plates                           0.00
-    Press setups                   135.00
-    Paper                           60.00
-    Impressions                     35.70
-    Cost to finish                 230.70
-    Already in the approved price   66.35
-    Price of the changes           164.35
-    """
-  expect_report(order, changes, expected)
-}
-
-test "fewer cards earn no refund" with scenarios {
-  changes: List<Text> = [
-    `{"change": "recount", "card": "invitation", "ordered": 100}`,
-    `{"change": "recount", "card": "menu", "ordered": 0}`,
-  ]
-  expected = """
-    Changes
-      invitation: 120 -> 100 ordered
-      menu: 150 -> 0 ordered
-
-    Card        Ordered  Usable  Spoiled  Short  Planned
-    invitation      100     120        0      0        0
-    reply           120     120        0      0        0
-    menu              0       0        0      0        0
-
-    Plates to make: none
-
-    Sheets to print: none
-
-    Plates                          0.00
-    Press setups                    0.00
-    Paper                           0.00
-    Impressions                     0.00
-    Cost to finish                  0.00
-    Already in the approved price  66.35
-    Price of the changes            0.00
-    """
-  expect_report(demo_order, changes, expected)
-}
-
-test "numbers are reported after the lines, in the order of the cards" with scenarios {
-  changes: List<Text> = [
-    `{"change": "recount", "card": "menu", "ordered": 90}`,
-    `{"change": "reword", "phrase": "venue", "text": "Harbor House"}`,
-    `{"change": "recount", "card": "invitation", "ordered": 130}`,
-  ]
-  expected = """
-    Changes
-      invitation, venue: "The Old Mill" in navy -> "Harbor House" in navy
-        spoils the navy plate of suite
-      menu, venue: "The Old Mill" in navy -> "Harbor House" in navy
-        spoils the navy plate of menus
-      invitation: 120 -> 130 ordered
-      menu: 150 -> 90 ordered
-
-    Card        Ordered  Usable  Spoiled  Short  Planned
-    invitation      130       0      120    130      130
-    reply           120     120        0      0      130
-    menu             90       0        0     90       90
-
-    Plates to make
-      navy plate of menus (remake)
-      navy plate of suite (remake)
-
-    Layout  Paper   Passes      Sheets  Spoilage  Good
-    menus   rack 1  navy            40        10    30
-    suite   blank   gold, navy      88        23    65
-
-    Plates                         120.00
-    Press setups                   135.00
-    Paper                          211.20
-    Impressions                     71.40
-    Cost to finish                 537.60
-    Already in the approved price   66.35
-    Price of the changes           471.25
-    """
-  expect_report(demo_order, changes, expected)
-}
-
-test "two new cards share a new layout, and a later rewording reaches them" with scenarios {
-  changes: List<Text> = [
-    `{"change": "add", "card": "thanks", "ordered": 80, "wording": {"thanks": "Thank you"},`
-      + `"lines": [{"phrase": "thanks", "ink": "navy"}],`
-      + `"layout": "notes", "copies": 4, "plate_price": 40, "sheet_price": 1.5}`,
-    `{"change": "add", "card": "favor tag", "ordered": 100, "layout": "notes", "copies": 6,`
-      + `"lines": [{"phrase": "thanks", "ink": "navy"}, {"phrase": "dinner", "ink": "navy"}]}`,
-    `{"change": "reword", "phrase": "dinner", "text": "Lamb"}`,
-  ]
-  expected = """
-    Changes
-      menu, dinner: "Trout, new potatoes, lemon tart" in navy -> "Lamb" in navy
-        spoils the navy plate of menus
-      thanks, thanks: nothing -> "Thank you" in navy
-      favor tag, thanks: nothing -> "Thank you" in navy
-      favor tag, dinner: nothing -> "Lamb" in navy
-      thanks: 0 -> 80 ordered
-      favor tag: 0 -> 100 ordered
-
-    Card        Ordered  Usable  Spoiled  Short  Planned
-    invitation      120     120        0      0        0
-    reply           120     120        0      0        0
-    menu            150       0        0    150      150
-    thanks           80       0        0     80       80
-    favor tag       100       0        0    100      120
-
-    Plates to make
-      navy plate of menus (remake)
-      navy plate of notes (new)
-
-    Layout  Paper   Passes  Sheets  Spoilage  Good
-    menus   rack 1  navy        61        11    50
-    notes   blank   navy        29         9    20
-
-    Plates                          95.00
-    Press setups                    90.00
-    Paper                           43.50
-    Impressions                     31.50
-    Cost to finish                 260.00
-    Already in the approved price   66.35
-    Price of the changes           193.65
-    """
-  expect_report(demo_order, changes, expected)
-}
-
 fn add_table_card(ink: Str) -> Text {
   `{"change": "add", "card": "table card", "ordered": 15, "wording": {"welcome": "Welcome"},`
     + `"lines": [{"phrase": "welcome", "ink": `
     + json.quote(ink)
     + `}], "layout": "menus", "copies": 1}`
-}
-
-test "a stack gives a new card whose pass is still to come" with scenarios {
-  changes = [add_table_card("navy")]
-  expected = """
-    Changes
-      table card, welcome: nothing -> "Welcome" in navy
-        spoils the navy plate of menus
-      table card: 0 -> 15 ordered
-
-    Card        Ordered  Usable  Spoiled  Short  Planned
-    invitation      120     120        0      0        0
-    reply           120     120        0      0        0
-    menu            150       0        0    150      150
-    table card       15       0        0     15       50
-
-    Plates to make
-      navy plate of menus (remake)
-
-    Layout  Paper   Passes  Sheets  Spoilage  Good
-    menus   rack 1  navy        61        11    50
-
-    Plates                          55.00
-    Press setups                    45.00
-    Paper                            0.00
-    Impressions                     21.35
-    Cost to finish                 121.35
-    Already in the approved price   66.35
-    Price of the changes            55.00
-    """
-  expect_report(demo_order, changes, expected)
-}
-
-test "a stack that has had a new card's pass can't give it" with scenarios {
-  changes = [add_table_card("gold")]
-  expected = """
-    Changes
-      table card, welcome: nothing -> "Welcome" in gold
-        spoils the gold plate of menus
-        spoils the gold pass on rack 1
-      table card: 0 -> 15 ordered
-
-    Card        Ordered  Usable  Spoiled  Short  Planned
-    invitation      120     120        0      0        0
-    reply           120     120        0      0        0
-    menu            150       0        0    150      150
-    table card       15       0        0     15       15
-
-    Plates to make
-      gold plate of menus (remake)
-
-    Layout  Paper   Passes  Sheets  Spoilage  Good
-    menus   rack 1  navy        61        11    50
-    menus   blank   gold        24         9    15
-
-    Plates                          55.00
-    Press setups                    90.00
-    Paper                           45.60
-    Impressions                     29.75
-    Cost to finish                 220.35
-    Already in the approved price   66.35
-    Price of the changes           154.00
-    """
-  expect_report(demo_order, changes, expected)
 }
 
 test "a new card can't be recounted in the same submission" with scenarios {
@@ -612,103 +368,6 @@ test "a handling fee of 0 has no row" with scenarios {
     Price of the changes            60.00
     """
   expect_report(one_card_order("0").replace(`"press"`, work), changes, expected)
-}
-
-test "a name that is corrected to another form of its kanji is reprinted" with scenarios {
-  order = demo_order.replace("Zoé", `\u795e\u7530`)
-  changes: List<Text> = [`{"change": "reword", "phrase": "names", "text": "\ufa19\u7530 & Sam"}`]
-  expected = """
-    Changes
-      invitation, names: "\u{795e}\u{7530} & Sam" in gold -> "\u{fa19}\u{7530} & Sam" in gold
-        spoils the gold plate of suite
-      menu, names: "\u{795e}\u{7530} & Sam" in gold -> "\u{fa19}\u{7530} & Sam" in gold
-        spoils the gold plate of menus
-        spoils the gold pass on rack 1
-
-    Card        Ordered  Usable  Spoiled  Short  Planned
-    invitation      120       0      120    120      120
-    reply           120     120        0      0      120
-    menu            150       0        0    150      150
-
-    Plates to make
-      gold plate of suite (remake)
-      gold plate of menus (remake)
-
-    Layout  Paper  Passes      Sheets  Spoilage  Good
-    suite   blank  gold, navy      82        22    60
-    menus   blank  gold, navy      72        22    50
-
-    Plates                         120.00
-    Press setups                   180.00
-    Paper                          333.60
-    Impressions                    100.10
-    Cost to finish                 733.70
-    Already in the approved price   66.35
-    Price of the changes           667.35
-    """
-  expect_report(order, changes, expected)
-}
-
-test "the revised order keeps a corrected kanji as it was typed" with scenarios {
-  (was, now) = each(("\u{795e}", "\u{fa19}"), ("\u{fa19}", "\u{795e}"))
-  with_demo(() => {
-    write_file("order", demo_order.replace("The Old Mill", was))
-    write_file("venue", new_venue.replace("Harbor House", now))
-    expect json.decode<Order>(run_command("order venue --show revised").stdout).wording["venue"]
-      == now
-  })
-}
-
-fn rewording(phrase: Str, json_text: Str) -> Text {
-  `{"change": "reword", "phrase": "` + phrase + `", "text": "` + json_text + `"}`
-}
-
-const unchanged_demo_report = """
-  Changes: none
-
-  Card        Ordered  Usable  Spoiled  Short  Planned
-  invitation      120     120        0      0        0
-  reply           120     120        0      0        0
-  menu            150       0        0    150      150
-
-  Plates to make: none
-
-  Layout  Paper   Passes  Sheets  Spoilage  Good
-  menus   rack 1  navy        61        11    50
-
-  Plates                          0.00
-  Press setups                   45.00
-  Paper                           0.00
-  Impressions                    21.35
-  Cost to finish                 66.35
-  Already in the approved price  66.35
-  Price of the changes            0.00
-  """
-
-test "a pasted space at the end of a line is no change" with scenarios {
-  order = demo_order.replace("The Old Mill", `The Old Mill\nKyoto`)
-  expect_report(order, [rewording("venue", `The Old Mill\u3000\nKyoto`)], unchanged_demo_report)
-}
-
-test "other line endings and a narrow no-break space are no change" with scenarios {
-  order = demo_order
-    .replace("Zoé", `\u304c\u304f`)
-    .replace("Saturday, the twelfth of June", "June 12, 4:00 PM")
-    .replace("Trout, new potatoes, lemon tart", `Trout\nNew potatoes\nLemon tart\nCoffee`)
-  changes = [
-    rewording("date", `June 12, 4:00\u202fPM`),
-    rewording("dinner", `Trout\rNew potatoes\u2009\u2028Lemon tart\u000bCoffee`),
-    rewording("names", `\u304b\u3099\u304f & Sam`),
-  ]
-  expect_report(order, changes, unchanged_demo_report)
-}
-
-test "a new line break is a change" with scenarios {
-  with_demo(() => {
-    write_file("order", demo_order.replace("The Old Mill", "The Old Mill Kyoto"))
-    write_file("break", new_venue.replace("Harbor House", `The Old Mill\rKyoto`))
-    expect run_command("order break") == venue_report("The Old Mill Kyoto", `The Old Mill\rKyoto`)
-  })
 }
 
 test "an ink's name with a space left out is refused as a second spelling" with scenarios {

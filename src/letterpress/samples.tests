@@ -75,6 +75,23 @@ pub fn thanks_alone() -> Add {
   Add { ..thanks_on("notes", "navy"), plate_price: 60, sheet_price: 2 }
 }
 
+// The same notes as README.md adds them.
+pub fn readme_thanks() -> Add {
+  Add { ..thanks_alone(), ordered: 80, copies: 4, plate_price: 40, sheet_price: 1.5 }
+}
+
+// Table cards, in spare room beside the menus.
+pub fn table_cards(ink: Str) -> Add {
+  Add {
+    card: "table card",
+    ordered: 15,
+    wording: Map.of_pairs([("welcome", "Welcome")]),
+    lines: [Line { phrase: "welcome", ink }],
+    layout: "menus",
+    copies: 1,
+  }
+}
+
 pub fn new_venue() -> Change { reword("venue", "Harbor House") }
 
 // Invitations and reply cards share a sheet, and menus have their own. Nothing has been made yet.
