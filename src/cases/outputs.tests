@@ -2,8 +2,9 @@
 import json
 import server/scenarios { CommandResult }
 import ../letterpress/orders { Order, Stack, Work }
-import ../letterpress/samples { card_of, layout_of, plate_of, press_of, reword }
-import ../main { prints, run_quote }
+import ../letterpress/quotes { Quote, quote }
+import ../letterpress/samples { card_of, demo, layout_of, new_venue, plate_of, press_of, reword }
+import ../main { prints, run_on_json, run_quote }
 
 const quote_json: [u8] = embed "golden/quote.json"
 const revised_json: [u8] = embed "golden/revised.json"
@@ -62,6 +63,18 @@ test "a second round pays the fee again, but not for the plate or the sheets" wi
     Handling fee                    25.00
     Price of the changes            25.00
     """
-  expect run_quote(json.decode_strict<Order>(revised_json), [reword("rsvp", "Please reply")])
+  expect run_on_json(revised_json, json.encode([reword("rsvp", "Please reply")]))
     == prints(expected)
+}
+
+test "the JSON is the library's quote" with scenarios {
+  printed = run_quote(demo(), [new_venue()], "--show json").stdout
+  expect json.try_decode<Quote>(printed) == quote(demo(), [new_venue()])
+}
+
+test "the revised order can be read back, and the same change is then free" with scenarios {
+  revised = run_quote(demo(), [new_venue()], "--show revised").stdout
+  printed = run_on_json(revised, json.encode([new_venue()])).stdout
+  expect printed.starts_with("Changes: none\n")
+  expect printed.ends_with("approved price  526.70\nPrice of the changes             0.00\n")
 }

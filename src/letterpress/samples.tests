@@ -7,7 +7,7 @@ import ./orders { Card, Layout, Line, Order, Plate, Press, Stack }
 import ./runs { Run }
 import ./spoilage { Percent, Spoilage }
 
-const demo_json: [u8] = embed "../../demo/order.json"
+pub const demo_json: [u8] = embed "../../demo/order.json"
 
 pub fn card_of(ordered: Size, lines: [(Str, Str)]) -> Card {
   Card { ordered, lines: lines.map(((phrase, ink)) => Line { phrase, ink }) }
