@@ -206,15 +206,24 @@ internal fn redesign(approved: Order, changes: [Change]) -> Order {
   claim if succeeds { is_as_requested(approved, changes, result) }
   claim if succeeds { has_one_name_per_ink(approved, result) }
 
-  Design { wording, cards, layouts } = apply_changes(approved, changes)
-  Order { ..approved, wording, cards, layouts, work: Work {} }
+  with_design(approved, apply_changes(approved, changes))
 }
 
 // The parts of an order that a change can alter.
 data Design { wording: Map<Text, Text>, cards: Map<Text, Card>, layouts: Map<Text, Layout> }
 
-// Where changes overlap, the last one wins.
+fn with_design(order: Order, take design: Design) -> Order {
+  Design { wording, cards, layouts } = take design
+  Order { ..order, wording, cards, layouts, work: Work {} }
+}
+
+// Where changes overlap, the last one wins. This returns only the design, and so never reads the
+// handling fee, which `fee_never_changes_the_plan` relies on.
 fn apply_changes(approved: Order, changes: [Change]) -> Design {
+  claim if succeeds {
+    has_one_name_per_ink(approved, with_design(approved, result))
+  }
+
   var wording = approved.wording, cards = approved.cards, layouts = approved.layouts
   var inks = approved.named_inks()
   for at, change in changes {

@@ -207,6 +207,7 @@ fn match_rivals(order: Order, start: Plan, rivals: [Plan]) -> Plan {
 
   var best = start
   for at, rival in rivals {
+    // The prover can do without this, but only by a long search.
     invariant every done in rivals[..at] { is_no_dearer_than_rival(order, done, best) }
 
     if rival.cost.total < best.cost.total { best = take_if_cheaper(order, best, rival.runs) }

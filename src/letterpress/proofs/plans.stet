@@ -153,10 +153,6 @@ proof fn plan_keeps_its_own_runs(order: Order, plan: Plan) {
   claim is_no_dearer_than_keeping(order, plan.runs, plan)
 
   needed_passes_print_something(order, plan.runs)
-  prove every kept: Plan {
-    if keeps_runs(order, plan.runs, kept.runs) { kept.runs == plan.runs }
-  }
-
   trimmed_plan_costs_no_more(order, plan.runs, plan)
 }
 
