@@ -1,12 +1,17 @@
+import json
 import random { Rng }
 import ./amounts { Money }
+import ./changes { Change }
 import ./orders { Stack }
 import ./plans { plan }
+import ./revisions { revise }
 import ./runs { shortfall }
 import ./samples {
   approved, blank_run, card_of, completed, cut_run, demo, half_printed, layout_of, plate_of,
   stack_run,
 }
+
+const more_replies_json: [u8] = embed "../../demo/more-replies.json"
 
 fn papers_used(order: Order) -> List<Paper> { plan(order).runs.map(run => run.paper) }
 
@@ -43,11 +48,8 @@ test "a stack isn't used if its spoilage costs more than it saves" {
 
 // README.md gives this limit, with these figures.
 test "a layout's blank sheets share their inks, even where two runs would cost less" {
-  var order = demo()
-  order.work.finished = Map.of_pairs([("invitation", 110), ("reply", 0), ("menu", 150)])
-  order.cards["reply"].ordered = 300
-  order.work.plates.retain(plate => plate != plate_of("suite", "navy"))
-  order.work.retired_plates = [plate_of("suite", "navy")]
+  var order = revise(demo(), json.decode<List<Change>>(more_replies_json))
+  order.work.finished["menu"] = 150  // This leaves only the suite to plan.
   expect plan(order).runs == [blank_run("suite", ["gold", "navy"], 180)]
   expect plan(order).cost.total == 707.75
 
@@ -106,7 +108,7 @@ test "correct sheets aren't reprinted because of blank paper that the plan doesn
   expect plan(two_stacks(invitations: 2)).runs == runs_on_both_stacks()
 }
 
-// README.md gives this limit, with these figures.
+// README.md gives this limit.
 test "starting with a stack sizes every run anew, even where trimming them would cost less" {
   order = two_stacks(invitations: 3)
   expect papers_used(order) == [Paper.stack("unprinted"), :blank("suite")]
