@@ -162,7 +162,7 @@ The proofs say nothing about a call that fails, panics or never ends. Apart from
 - Each change is traced to the right plates and passes, and each plate is rightly called new or a remake.
 - The JSON, the report and the command are as this page says.
 
-To run the tests, use `stet test --scripts`. The command's cases are in src/cases/, and the library's are beside its modules. A model workshop, in src/letterpress/workshop/, also carries out the quotes for generated orders, reads the cards that come out, and checks the bill and the tracing. Each quote is compared with keeping to the approved runs and with cutting the stacks. It's also asked for again without the lowered numbers, without the fee, and with each choice of the extra cards. Other tests generate orders in which many layouts compete, and many ways of typing the same text. Every kanji is told from every other, and every kind of space is tried before every kind of line break.
+To run the tests, use `stet test --scripts`. The command's cases are in src/cases/, and the library's are beside its modules. A model workshop, in src/letterpress/workshop/, also carries out the quotes for generated orders, reads the cards that come out, and checks the bill and the tracing. Those quotes are compared with keeping to the approved runs and with cutting the stacks. They're also asked for again without the lowered numbers, without the fee, and with each choice of the extra cards. Other tests generate orders in which many layouts compete, and many ways of typing the same text. Every kanji is told from every other, and every kind of space is tried before every kind of line break.
 
 ## Limits
 
